@@ -1,0 +1,48 @@
+// Pitches as they're spelled, so that F sharp and G flat are different values that sound the same.
+
+// A line or space of the staff, counted from C0. The notation writes 0 to 69, which is C0 to B9.
+// The rest leaves room to move those by the widest interval.
+pub type Position = Int where -140 <= it <= 210
+
+// Semitones above the natural note, from a double flat to a double sharp.
+pub type Alteration = Int where -2 <= it <= 2
+
+pub data Pitch { position: Position, alteration: Alteration }
+
+// `fifths` is the letter's distance from C around the circle of fifths.
+pub table Letter | symbol: Char | semitone: u8 | fifths: i8 {
+  c              | 'C'          | 0            | 0
+  d              | 'D'          | 2            | 2
+  e              | 'E'          | 4            | 4
+  f              | 'F'          | 5            | -1
+  g              | 'G'          | 7            | 1
+  a              | 'A'          | 9            | 3
+  b              | 'B'          | 11           | 5
+}
+
+pub fn letter_at(position: Position) -> Letter { Letter.all[position.floor_mod(7)] }
+
+pub fn octave_at(position: Position) -> Int { position.floor_div(7) }
+
+// Semitones from C0 up to the natural note at a position.
+pub fn natural_semitone(position: Position) -> Int {
+  12 * octave_at(position) + Int(letter_at(position).semitone)
+}
+
+// How high the pitch sounds, in semitones above C0.
+pub fn Pitch.semitone(self) -> Int { natural_semitone(@position) + @alteration }
+
+// Moves the pitch by `steps` on the staff and `semitones` in sound. If that would take more than a
+// double sharp or flat, it's written on the nearest position that doesn't.
+pub fn Pitch.moved(self, steps: Int, semitones: Int) -> Pitch {
+  claim result.semitone() == @semitone() + semitones
+  claim if -2 <= result.semitone() - natural_semitone(@position + steps) <= 2 {
+    result.position == @position + steps
+  }
+
+  sound = @semitone() + semitones
+  var position: Position = @position + steps
+  while sound - natural_semitone(position) > 2 { position += 1 }
+  while sound - natural_semitone(position) < -2 { position -= 1 }
+  Pitch { position, alteration: sound - natural_semitone(position) }
+}
