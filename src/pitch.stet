@@ -29,6 +29,11 @@ pub fn natural_semitone(position: Position) -> Int {
   12 * octave_at(position) + Int(letter_at(position).semitone)
 }
 
+// Ties the two columns of Letter together, so that proofs about keys needn't try each letter.
+pub proof fn fifths_follow_semitones(position: Position) {
+  claim letter_at(position).fifths == 7 * natural_semitone(position) - 12 * position
+}
+
 // How high the pitch sounds, in semitones above C0.
 pub fn Pitch.semitone(self) -> Int { natural_semitone(@position) + @alteration }
 

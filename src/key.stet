@@ -1,0 +1,77 @@
+// Keys, their signatures, and what becomes of them when music is moved.
+import ./interval { Interval }
+import ./pitch { Alteration, Letter, Pitch, Position }
+
+// `tonic_fifths` is how far the tonic is around the circle of fifths from the major key with the
+// same signature.
+pub table Mode | tonic_fifths: u8 {
+  major        | 0
+  minor        | 3
+}
+
+// Flats count as negative. Past seven, a signature would have double sharps or flats.
+pub type Sharps = Int where -14 <= it <= 14
+
+pub data Key { sharps: Sharps, mode: Mode }
+
+pub const c_major = Key { sharps: 0, mode: :major }
+
+// Returns none if even double sharps or flats can't make its signature.
+pub fn on_tonic(letter: Letter, alteration: Alteration, mode: Mode) -> Key? {
+  sharps = try Sharps.of(Int(letter.fifths) + 7 * alteration - Int(mode.tonic_fifths))
+  Key { sharps, mode }
+}
+
+// What the signature does to the notes at a position.
+pub fn Key.alteration(self, position: Position) -> Alteration {
+  (@sharps + 5 - Int(pitch.letter_at(position).fifths)).floor_div(7)
+}
+
+// The key note, in octave 0.
+pub fn Key.tonic(self) -> Pitch {
+  claim 7 * result.semitone() - 12 * result.position == @sharps + @mode.tonic_fifths
+
+  position = (4 * (@sharps + Int(@mode.tonic_fifths))).floor_mod(7)  // A fifth is four steps.
+  Pitch { position, alteration: @alteration(position) }
+}
+
+// How many sharps a signature gains when it's moved by the interval.
+fn added_sharps(interval: Interval) -> Int { 7 * interval.semitones - 12 * interval.steps }
+
+// The interval by which this key and its notes are written to move. That's the one that was asked
+// for, unless the new key would need more than seven sharps or flats. Then it's an equivalent, such
+// as a diminished third for a major second.
+pub fn Key.spelling(self, interval: Interval) -> Interval {
+  claim result.semitones == interval.semitones
+  claim -7 <= @sharps + added_sharps(result) <= 7
+  claim if -7 <= @sharps + added_sharps(interval) <= 7 { result == interval }
+
+  // Writing everything one step higher trades twelve sharps for flats.
+  sharps = @sharps + added_sharps(interval)
+  extra_steps = sharps.sign() * max(sharps.abs() - 7, 0).ceil_div(12)
+  Interval { ..interval, steps: interval.steps + extra_steps }
+}
+
+pub fn Key.moved(self, interval: Interval) -> Key {
+  claim -7 <= result.sharps <= 7
+  claim result.mode == @mode
+  claim (result.tonic().semitone() - @tonic().semitone() - interval.semitones).floor_mod(12) == 0
+
+  Key { sharps: @sharps + added_sharps(@spelling(interval)), mode: @mode }
+}
+
+// Moves a note that's in music of this key.
+pub fn Key.move_note(self, note: Pitch, interval: Interval) -> Pitch {
+  claim result.semitone() == note.semitone() + interval.semitones
+
+  // A note of the scale never comes out looking foreign to the key, even if that's respelled.
+  claim if note.alteration == @alteration(note.position) {
+    result.alteration == @moved(interval).alteration(result.position)
+  }
+
+  steps = @spelling(interval).steps
+  moved = note.moved(steps, interval.semitones)
+  proof pitch.fifths_follow_semitones(note.position)
+  proof pitch.fifths_follow_semitones(note.position + steps)
+  moved
+}
