@@ -1,0 +1,39 @@
+// What an exercise is made of. A note's `P` is a Notehead as it's printed, or a Pitch as it's
+// played.
+import ./key { Key }
+import ./pitch { Alteration, Position }
+
+// What it sounds like depends on the key, and on what came before it in the bar.
+pub data Notehead { position: Position, accidental: Alteration? }
+
+pub table NoteValue | written: Str {
+  breve             | "breve"
+  whole             | "1"
+  half              | "2"
+  quarter           | "4"
+  eighth            | "8"
+  sixteenth         | "16"
+  thirty_second     | "32"
+  sixty_fourth      | "64"
+}
+
+pub type Dots = Int where 0 <= it <= 3
+
+pub data Rhythm { value: NoteValue, dots: Dots = 0, is_triplet: Bool = false }
+
+// `is_tied` joins it to the next note.
+pub data Note<P> { pitch: P, rhythm: Rhythm, is_tied: Bool = false }
+
+pub table Barline | written: Str {
+  single          | "|"
+  double          | "||"
+}
+
+// The things that have no pitch, and so stay as they are.
+pub type Sign =
+  | rest(Rhythm)
+  | barline(Barline)
+  | text(Text)  // A line that's copied out, such as a comment or a time signature.
+  | line_end
+
+pub type Symbol<P> = note(Note<P>) | key(Key) | sign(Sign)
