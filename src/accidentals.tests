@@ -1,0 +1,25 @@
+import ./samples
+
+fn heard(words: Str) -> Text { samples.pitch_names(play(samples.page(words))) }
+
+test "the key signature applies in every octave" {
+  expect heard("D:major F4 C5 F2 G4") == "F#4 C#5 F#2 G4"
+}
+
+test "an accidental lasts until the bar ends, in its own octave" {
+  expect heard("C:major F4 F#4 r F4 F5 | F4") == "F4 F#4 F#4 F5 F4"
+  expect heard("G:major Fn4 F4 F##4 F4 || F4") == "F4 F4 F##4 F##4 F#4"
+}
+
+test "a new key cancels the accidentals before it" {
+  expect heard("C:major F#4 B4 F:major F4 B4") == "F#4 B4 F4 Bb4"
+}
+
+test "a tie carries its pitch into the next bar, for the tied notes alone" {
+  expect heard("C:major F#4~ | F4~ | F4 F4") == "F#4 F#4 F#4 F4"
+  expect heard("G:major F4~ | C:major F4 F4") == "F#4 F#4 F4"
+}
+
+test "an accidental that's repeated on a tied note lasts as any other does" {
+  expect heard("C:major F#4~ | F#4 F4") == "F#4 F#4 F#4"
+}

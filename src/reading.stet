@@ -1,0 +1,60 @@
+// The rules by which a player reads a printed page. Only claims use them. They look back from each
+// note as a person would, where the code keeps track as it goes, so don't merge the two.
+import ./key { Key }
+import ./pitch { Alteration, Pitch, Position }
+import ./score { Note, Notehead, Symbol }
+
+// The latest key signature.
+pub spec fn key_after(page: [Symbol<Notehead>]) -> Key {
+  last = page.last() else return key.c_major
+  if last is :key(signature) { signature } else { key_after(page[..page.size - 1]) }
+}
+
+// The bar's latest accidental at this position, or else what the key signature says.
+pub spec fn in_force_after(page: [Symbol<Notehead>], position: Position) -> Alteration {
+  last = page.last() else return key.c_major.alteration(position)
+  if last is :key(_) | :sign(:barline(_)) { return key_after(page).alteration(position) }
+  if last is :note(note) and note.pitch.position == position {
+    if note.pitch.accidental is some(alteration) { return alteration }
+  }
+
+  in_force_after(page[..page.size - 1], position)
+}
+
+// The pitch that a tie is still holding. Barlines and keys don't end a tie.
+pub spec fn tie_after(music: [Symbol<Pitch>]) -> Pitch? {
+  last = music.last() else return none
+  match last {
+    :note(note) => if note.is_tied { note.pitch } else { none }
+    :sign(:rest(_)) => none
+    else => tie_after(music[..music.size - 1])
+  }
+}
+
+// What a notehead means after this page: its own accidental, or the tie's, or the one in force.
+pub spec fn pitch_after(page: [Symbol<Notehead>], tie: Pitch?, head: Notehead) -> Pitch {
+  if head.accidental is some(alteration) { return Pitch { position: head.position, alteration } }
+  if tie is some(held) and held.position == head.position { return held }
+
+  Pitch { position: head.position, alteration: in_force_after(page, head.position) }
+}
+
+// The page with each notehead replaced by the pitch that's played.
+pub spec fn played(page: [Symbol<Notehead>]) -> [Symbol<Pitch>] {
+  claim result.size == page.size
+
+  last = page.last() else return []
+  before = page[..page.size - 1]
+  music = played(before)
+  symbol: Symbol<Pitch> = match last {
+    :note(note) => :note(Note {
+      pitch: pitch_after(before, tie_after(music), note.pitch),
+      rhythm: note.rhythm,
+      is_tied: note.is_tied,
+    })
+    :key(signature) => :key(signature)
+    :sign(sign) => :sign(sign)
+  }
+
+  music + [symbol]
+}

@@ -1,0 +1,30 @@
+// Helpers that let tests give music as text.
+import ./accidentals
+import ./notation
+import ./pitch { Pitch }
+import ./score { Notehead, Symbol }
+
+// Reads words such as "G:major F4~ | F4 r". Every note and rest is a quarter.
+pub fn page(words: Str) -> List<Symbol<Notehead>> { words.words().map(word => symbol(word)) }
+
+fn symbol(word: Str) -> Symbol<Notehead> {
+  if word.cut(':') is (tonic, some(mode)) {
+    return :key(notation.parse_key(tonic, mode) else panic("not a key"))
+  }
+
+  tie = if word.ends_with("~") { "~" } else { "" }
+  notation.parse_symbol(word)
+    else notation.parse_symbol("{word.trim_suffix("~")}/4{tie}")
+    else panic("not a symbol")
+}
+
+pub fn music(words: Str) -> List<Symbol<Pitch>> { accidentals.play(page(words)) }
+
+pub fn pitch_names(played: [Symbol<Pitch>]) -> Text {
+  played
+    .filter_map(each_symbol => {
+      :note(note) = each_symbol else return none
+      notation.pitch_text(note.pitch)
+    })
+    .join(" ")
+}
