@@ -2,12 +2,13 @@
 import ./key { Key }
 import ./pitch { Alteration, Pitch, Position }
 import ./reading
-import ./score { Note, Notehead, Symbol }
+import ./score { Notehead, Symbol }
 
 // What a player has in mind at some point on the page.
 type Player {
   key: Key = key.c_major,
   accidentals: Map<Position, Alteration> = Map(),  // Those printed so far in this bar.
+  last_heard: Map<Position, Alteration> = Map(),   // The latest note at each position in this bar.
   tie: Pitch? = none,
 }
 
@@ -16,6 +17,7 @@ spec fn Player.has_read(self, page: [Symbol<Notehead>]) -> Bool {
     and @tie == reading.tie_after(reading.played(page))
     and every position: Position {
       @in_force(position) == reading.in_force_after(page, position)
+        and @last_heard.get(position) == reading.last_heard(reading.played(page), position)
     }
 }
 
@@ -31,22 +33,40 @@ fn Player.pitch_of(self, head: Notehead) -> Pitch {
   Pitch { position: head.position, alteration: head.accidental else @in_force(head.position) }
 }
 
+// The notehead that gets this player to play the note next.
+fn Player.notehead_for(self, note: Pitch) -> Notehead {
+  plain = Notehead { position: note.position, accidental: none }
+
+  // A sharp that's tied into a bar doesn't last there. But players often take it to, so the note
+  // that goes back to the key signature says so.
+  is_change = @last_heard.get(note.position) is some(heard) and heard != note.alteration
+  if @pitch_of(plain) == note and not is_change { return plain }
+
+  Notehead { position: note.position, accidental: note.alteration }
+}
+
+fn Player.start_bar(edit self) {
+  @accidentals.clear()
+  @last_heard.clear()
+}
+
 // Reads the next symbol, and returns what's played for it.
 fn Player.play(edit self, symbol: Symbol<Notehead>) -> Symbol<Pitch> {
   match symbol {
     :note(note) => {
       played = @pitch_of(note.pitch)
       if note.pitch.accidental is some(alteration) { @accidentals[played.position] = alteration }
+      @last_heard[played.position] = played.alteration
       @tie = if note.is_tied { played } else { none }
-      :note(Note { pitch: played, rhythm: note.rhythm, is_tied: note.is_tied })
+      :note(note.with_pitch(played))
     }
     :key(signature) => {
       @key = signature
-      @accidentals.clear()
+      @start_bar()
       :key(signature)
     }
     :sign(sign) => {
-      if sign is :barline(_) { @accidentals.clear() }
+      if sign is :barline(_) { @start_bar() }
       if sign is :rest(_) { @tie = none }
       :sign(sign)
     }
@@ -66,4 +86,28 @@ pub fn play(page: [Symbol<Notehead>]) -> List<Symbol<Pitch>> {
   }
 
   music
+}
+
+// Writes the music down, with the accidentals that a player needs.
+pub fn engrave(music: [Symbol<Pitch>]) -> List<Symbol<Notehead>> {
+  claim reading.played(result) == music
+  claim reading.has_just_the_needed_accidentals(result)
+
+  var player = Player {}, page = List<Symbol<Notehead>>()
+  for at, symbol in music {
+    invariant reading.played(page) == music[..at]
+    invariant player.has_read(page)
+    invariant reading.has_just_the_needed_accidentals(page)
+
+    printed: Symbol<Notehead> = match symbol {
+      :note(note) => :note(note.with_pitch(player.notehead_for(note.pitch)))
+      :key(signature) => :key(signature)
+      :sign(sign) => :sign(sign)
+    }
+
+    _ = player.play(printed)
+    page.push(printed)
+  }
+
+  page
 }

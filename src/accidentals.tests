@@ -1,3 +1,4 @@
+import ./notation
 import ./samples
 
 fn heard(words: Str) -> Text { samples.pitch_names(play(samples.page(words))) }
@@ -22,4 +23,23 @@ test "a tie carries its pitch into the next bar, for the tied notes alone" {
 
 test "an accidental that's repeated on a tied note lasts as any other does" {
   expect heard("C:major F#4~ | F#4 F4") == "F#4 F#4 F#4"
+}
+
+fn expect_engraved(words: Str, expected: Str) {
+  expect notation.page_text(engrave(samples.music(words)))
+    == notation.page_text(samples.page(expected))
+}
+
+test "an accidental is printed once in a bar, and again in the next" {
+  expect_engraved("C:major F#4 F#4 F#5 | F#4", "C:major F#4 F4 F#5 | F#4")
+}
+
+test "a natural is printed only to cancel something" {
+  expect_engraved("G:major Cn4 Fn4 F#4 Fn4 | F#4", "G:major C4 Fn4 F#4 Fn4 | F4")
+}
+
+test "a tied note has no accidental, but the next at its position does" {
+  expect_engraved("C:major F#4~ | F#4 F#4", "C:major F#4~ | F4 F#4")
+  expect_engraved("C:major F#4~ | F4 G4 F4 F4", "C:major F#4~ | F4 G4 Fn4 F4")
+  expect_engraved("G:major F4~ | F4 F4", "G:major F4~ | F4 F4")
 }

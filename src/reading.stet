@@ -58,3 +58,37 @@ pub spec fn played(page: [Symbol<Notehead>]) -> [Symbol<Pitch>] {
 
   music + [symbol]
 }
+
+// How the bar's latest note at this position sounded.
+pub spec fn last_heard(music: [Symbol<Pitch>], position: Position) -> Alteration? {
+  last = music.last() else return none
+  if last is :key(_) | :sign(:barline(_)) { return none }
+  if last is :note(note) and note.pitch.position == position { return note.pitch.alteration }
+
+  last_heard(music[..music.size - 1], position)
+}
+
+// Whether a note that follows this page, whose pitches are `music`, must have an accidental. It
+// must if it would be misread without one, or if it differs from the last note at its position.
+pub spec fn needs_accidental(
+  page: [Symbol<Notehead>],
+  music: [Symbol<Pitch>],
+  note: Pitch,
+) -> Bool {
+  plain = Notehead { position: note.position, accidental: none }
+  pitch_after(page, tie_after(music), plain) != note
+    or (last_heard(music, note.position) is some(heard) and heard != note.alteration)
+}
+
+// The page has an accidental wherever one is needed, and nowhere else.
+pub spec fn has_just_the_needed_accidentals(page: [Symbol<Notehead>]) -> Bool {
+  last = page.last() else return true
+  before = page[..page.size - 1]
+  if last is :note(note) {
+    sound = pitch_after(before, tie_after(played(before)), note.pitch)
+    is_printed = note.pitch.accidental is not none
+    if is_printed != needs_accidental(before, played(before), sound) { return false }
+  }
+
+  has_just_the_needed_accidentals(before)
+}

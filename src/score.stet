@@ -24,6 +24,10 @@ pub data Rhythm { value: NoteValue, dots: Dots = 0, is_triplet: Bool = false }
 // `is_tied` joins it to the next note.
 pub data Note<P> { pitch: P, rhythm: Rhythm, is_tied: Bool = false }
 
+pub fn Note.with_pitch<P, Q>(self, take other: Q) -> Note<Q> {
+  Note { pitch: other, rhythm: @rhythm, is_tied: @is_tied }
+}
+
 pub table Barline | written: Str {
   single          | "|"
   double          | "||"
