@@ -1,0 +1,64 @@
+// Moves the notes and keys of a piece of music by an interval.
+import ./interval { Interval }
+import ./key
+import ./pitch { Pitch }
+import ./reading
+import ./score { Symbol }
+import ./ties
+
+spec fn is_symbol_moved(from: Symbol<Pitch>, to: Symbol<Pitch>, semitones: Int) -> Bool {
+  match from {
+    :note(was) => to is :note(now)
+      and now.pitch.semitone() == was.pitch.semitone() + semitones
+      and now.rhythm == was.rhythm
+      and now.is_tied == was.is_tied
+    :key(was) => to is :key(now)
+      and -7 <= now.sharps <= 7
+      and now.mode == was.mode
+      and (now.tonic().semitone() - was.tonic().semitone() - semitones).floor_mod(12) == 0
+    :sign(_) => to == from
+  }
+}
+
+// Every note and key has moved by that many semitones, no key has more than seven sharps or flats,
+// and nothing else has changed.
+pub spec fn is_moved(from: [Symbol<Pitch>], to: [Symbol<Pitch>], semitones: Int) -> Bool {
+  to.size == from.size and every at in 0..from.size { is_symbol_moved(from[at], to[at], semitones) }
+}
+
+pub fn move(music: [Symbol<Pitch>], interval: Interval) -> List<Symbol<Pitch>> {
+  proved require ties.keep_their_sound(music)
+
+  claim is_moved(music, result, interval.semitones)
+  claim ties.keep_their_spelling(result)
+
+  var moved = List<Symbol<Pitch>>(), written_key = key.c_major, tie: Pitch? = none
+  for at, symbol in music {
+    invariant is_moved(music[..at], moved, interval.semitones)
+    invariant ties.keep_their_spelling(moved)
+    invariant tie == reading.tie_after(moved)
+    invariant match reading.tie_after(music[..at]) {
+      some(held) => tie is some(now) and now.semitone() == held.semitone() + interval.semitones
+      none => tie is none
+    }
+
+    match symbol {
+      :note(note) => {
+        // A tie may cross into a key that's respelled, and its note mustn't be.
+        sound = tie else written_key.move_note(note.pitch, interval)
+        tie = if note.is_tied { sound } else { none }
+        moved.push(:note(note.with_pitch(sound)))
+      }
+      :key(signature) => {
+        written_key = signature
+        moved.push(:key(signature.moved(interval)))
+      }
+      :sign(sign) => {
+        if sign is :rest(_) { tie = none }
+        moved.push(symbol)
+      }
+    }
+  }
+
+  moved
+}

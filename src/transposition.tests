@@ -1,0 +1,29 @@
+import ./samples
+
+fn up(name: Str, words: Str) -> List<Symbol<Pitch>> {
+  music = samples.music(words)
+  if ties.find_broken(music) is not none { panic("a broken tie") }
+  move(music, interval.parse(name) else panic("not an interval"))
+}
+
+test "notes keep their place in the scale" {
+  expect up("M2", "F:major F4 B4 Bn4 r | E5") == samples.music("G:major G4 C5 C#5 r | F5")
+  expect up("m3", "A:minor A4 G#4 F4") == samples.music("C:minor C5 Bn4 A4")
+}
+
+test "each key of a piece is respelled or not by itself" {
+  expect up("M2", "B:major F4 | F#:major F4 | B:major F4")
+    == samples.music("C#:major G4 | Ab:major A4 | C#:major G4")
+}
+
+test "a tie into a respelled key keeps its spelling" {
+  expect samples.pitch_names(up("M2", "B:major F4~ | F#:major F4~ F4 F4")) == "G#4 G#4 G#4 Ab4"
+}
+
+test "a tie between two spellings comes out with one" {
+  expect samples.pitch_names(up("P1", "F#4~ | Gb4")) == "F#4 F#4"
+}
+
+test "a note that would be a triple sharp is respelled by itself" {
+  expect samples.pitch_names(up("A1", "C:major F##4 G4")) == "G#4 G#4"
+}
