@@ -2,6 +2,7 @@
 import ./accidentals
 import ./notation
 import ./pitch { Pitch }
+import ./range { Range }
 import ./score { Notehead, Symbol }
 
 // Reads words such as "G:major F4~ | F4 r". Every note and rest is a quarter.
@@ -27,4 +28,11 @@ pub fn pitch_names(played: [Symbol<Pitch>]) -> Text {
       notation.pitch_text(note.pitch)
     })
     .join(" ")
+}
+
+pub fn range_of(lowest: Str, highest: Str) -> Range {
+  Range {
+    lowest: notation.parse_pitch(lowest) else panic("not a pitch"),
+    highest: notation.parse_pitch(highest) else panic("not a pitch"),
+  }
 }
