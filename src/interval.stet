@@ -53,3 +53,7 @@ pub fn parse(name: Str) -> Interval? {
 }
 
 pub fn Interval.reversed(self) -> Interval { Interval { steps: -@steps, semitones: -@semitones } }
+
+pub fn Interval.plus_octaves(self, octaves: Int) -> Interval {
+  Interval { steps: @steps + 7 * octaves, semitones: @semitones + 12 * octaves }
+}

@@ -1,0 +1,42 @@
+// Rewrites one printed page for another instrument. The claims here are the program's main rules.
+import ./accidentals
+import ./interval { Interval }
+import ./range { Range }
+import ./reading { played }
+import ./score { Notehead, Symbol }
+import ./ties
+import ./transposition
+
+pub data Arrangement {
+  page: List<Symbol<Notehead>>,
+  octaves: Int?,  // Added to the interval. If no octave fits, it's none, and none are added.
+}
+
+// `at` is the index of the note that the tie starts on.
+pub data BrokenTie { at: Int }
+
+pub fn arrange(page: [Symbol<Notehead>], interval: Interval, allowed: Range) -> Arrangement {
+  claim if succeeds {
+    transposition.is_moved(
+      played(page),
+      played(result.page),
+      interval.semitones + 12 * (result.octaves else 0),
+    )
+  }
+
+  claim if succeeds { ties.keep_their_spelling(played(result.page)) }
+  claim if succeeds { reading.has_just_the_needed_accidentals(result.page) }
+  claim if succeeds and result.octaves is not none { allowed.holds(played(result.page), 0) }
+  claim every other: Int {
+    if succeeds and allowed.holds(played(page), interval.semitones + 12 * other) {
+      result.octaves is some(octaves) and octaves.abs() <= other.abs()
+    }
+  }
+
+  music = accidentals.play(page)
+  if ties.find_broken(music) is some(at) { fail BrokenTie { at } }
+
+  octaves = allowed.pick_octaves(music, interval.semitones)
+  moved = transposition.move(music, interval.plus_octaves(octaves else 0))
+  Arrangement { page: accidentals.engrave(moved), octaves }
+}

@@ -1,0 +1,25 @@
+import ./samples
+
+fn up(name: Str, words: Str, lowest: Str, highest: Str) -> Arrangement {
+  by = interval.parse(name) else panic("not an interval")
+  arrange(samples.page(words), by, samples.range_of(lowest, highest))
+}
+
+test "accidentals are worked out again for the new key" {
+  expect up("M2", "F:major Bn4 B4 Eb5~ | E5 En5", "C4", "C6")
+    == Arrangement { page: samples.page("G:major C#5 C5 Fn5~ | F5 F#5"), octaves: 0 }
+}
+
+test "the whole page drops an octave to fit" {
+  expect up("M6", "C:major C5 G5", "C4", "C6")
+    == Arrangement { page: samples.page("A:major A4 E5"), octaves: -1 }
+}
+
+test "a page that can't fit stays at the named interval" {
+  expect up("P5", "C:major C4 D5", "C4", "C5")
+    == Arrangement { page: samples.page("G:major G4 A5"), octaves: none }
+}
+
+test "a broken tie is refused" {
+  expect up("P1", "C:major C4~ D4", "C4", "C5") fails BrokenTie { at: 1 }
+}
