@@ -112,3 +112,7 @@ pub fn page_text(page: [Symbol<Notehead>]) -> Text {
 
   text
 }
+
+pub fn is_comment_or_blank(line: Str) -> Bool {
+  line.is_blank() or line.trim_start().starts_with("#")
+}

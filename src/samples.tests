@@ -36,3 +36,5 @@ pub fn range_of(lowest: Str, highest: Str) -> Range {
     highest: notation.parse_pitch(highest) else panic("not a pitch"),
   }
 }
+
+pub fn lines(text: Str) -> List<List<u8>> { text.lines().map(line => copy line.bytes) }
