@@ -1,0 +1,75 @@
+// One exercise as text: from its `exercise` line up to the next one.
+import ./mistake { Mistake }
+import ./notation
+import ./score { Notehead, Symbol }
+
+pub data Exercise {
+  heading: Text,  // The `exercise` line.
+  grade: Text,
+  grade_line_number: Int,
+  page: List<Symbol<Notehead>>,  // All that's below the heading.
+  line_numbers: List<Int>,       // Where each symbol was in the input.
+}
+
+pub fn is_heading(line: [u8]) -> Bool { line.words().first() == "exercise".bytes }
+
+fn is_time_signature(word: Str) -> Bool {
+  (beats, some(unit)) = word.cut('/') else return false
+  [beats, unit].all(digits => digits.parse_digits(10) is some(number) and number > 0)
+}
+
+// The symbols of any line but a heading or a flag.
+fn parse_line(line: Str, line_number: Int) -> List<Symbol<Notehead>> {
+  if notation.is_comment_or_blank(line) { return [:sign(:text(line))] }
+
+  words = line.words().list()
+  match words {
+    ["grade", _] => [:sign(:text(line))]
+    ["grade", ..] => fail Mistake { line_number, message: "expected a grade such as 'grade 2'" }
+    ["time", meter] if is_time_signature(meter) => [:sign(:text(line))]
+    ["time", ..] => fail Mistake { line_number, message: "expected a time such as 'time 3/4'" }
+    ["key", tonic, mode] if notation.parse_key(tonic, mode) is some(key) => [:key(key)]
+    ["key", ..] => fail Mistake { line_number, message: "expected a key such as 'key F# minor'" }
+    else => words.map(word => {
+      notation.parse_symbol(word)
+        else fail Mistake { line_number, message: "'{word}' isn't a note, a rest or a barline" }
+    })
+  }
+}
+
+// The first of the lines is the heading.
+pub fn parse(lines: [List<u8>], first_line_number: Int) -> Exercise {
+  require lines.size > 0
+
+  heading = mistake.line_text(lines[0], first_line_number)
+  var page = List<Symbol<Notehead>>(), line_numbers = List<Int>()
+  var found_grade: (Text, Int)? = none, has_key = false
+  for index in 1..lines.size {
+    line_number = first_line_number + index
+    line = mistake.line_text(lines[index], line_number)
+    first_word = line.words().first()
+    if first_word == "flag" { continue }  // It was an earlier run's, about another range.
+
+    symbols = parse_line(line, line_number)
+    if first_word == "key" { has_key = true }
+    if not has_key and symbols.any(symbol => symbol is :note(_)) {
+      fail Mistake { line_number, message: "there's no key before the first note" }
+    }
+
+    if first_word == "grade" and line.words().get(1) is some(grade) {
+      if found_grade is not none {
+        fail Mistake { line_number, message: "there's a second grade" }
+      }
+
+      found_grade = (grade, line_number)
+    }
+
+    page.append(symbols)
+    page.push(:sign(:line_end))
+    line_numbers.grow_to(page.size, line_number)
+  }
+
+  (grade, grade_line_number) = found_grade
+    else fail Mistake { line_number: first_line_number, message: "there's no grade" }
+  Exercise { heading, grade, grade_line_number, page, line_numbers }
+}
