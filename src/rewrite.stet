@@ -1,0 +1,99 @@
+// Turns the lines of one exercise into what's printed for it.
+import ./accidentals
+import ./arrangement
+import ./exercise
+import ./grades { Grades }
+import ./interval { Interval }
+import ./mistake { Mistake }
+import ./notation
+import ./range { Range }
+import ./score { Notehead, Symbol }
+
+// In rising order of how much it needs the writer's attention.
+pub type Outcome = done | flagged | left_out
+
+// `message` is for standard error.
+pub data Rewritten { text: Text, outcome: Outcome = :done, message: Text? = none }
+
+fn range_text(ends: Range) -> Text {
+  "{notation.pitch_text(ends.lowest)} to {notation.pitch_text(ends.highest)}"
+}
+
+fn flag_reason(page: [Symbol<Notehead>], grade: Str, allowed: Range) -> Text {
+  ends = range.span(accidentals.play(page)) else panic("rests fit any range")
+  "no octave of {range_text(ends)} fits grade {grade}'s range of {range_text(allowed)}"
+}
+
+fn rewrite_exercise(
+  lines: [List<u8>],
+  line_number: Int,
+  by: Interval,
+  grades: Grades,
+) -> Rewritten {
+  source = exercise.parse(lines, line_number)
+  allowed = grades.range_for(source.grade) else fail Mistake {
+    line_number: source.grade_line_number,
+    message: "the ranges file has no grade {source.grade}",
+  }
+
+  arranged = arrangement.arrange(source.page, by, allowed) catch broken {
+    fail Mistake {
+      line_number: source.line_numbers[broken.at],
+      message: "a tie doesn't lead to a note of the same pitch",
+    }
+  }
+
+  body = notation.page_text(arranged.page)
+  name = source.heading.trim()
+  octaves = arranged.octaves else {
+    reason = flag_reason(arranged.page, source.grade, allowed)
+    return Rewritten {
+      text: "{source.heading}\nflag {reason}\n{body}",
+      outcome: :flagged,
+      message: "line {line_number}: flagged '{name}': {reason}",
+    }
+  }
+
+  text = "{source.heading}\n{body}"
+  if octaves == 0 { return Rewritten { text } }
+
+  shift = "{if octaves > 0 { "up" } else { "down" }} {octaves.abs().with_noun("octave", "octaves")}"
+  Rewritten {
+    text,
+    message: "line {line_number}: put '{name}' {shift} to fit grade {source.grade}",
+  }
+}
+
+// Only comments may come before the first exercise.
+fn copy_preamble(lines: [List<u8>], first_line_number: Int) -> Rewritten {
+  var text = ""
+  for index, bytes in lines {
+    line_number = first_line_number + index
+    line = mistake.line_text(bytes, line_number)
+    if not notation.is_comment_or_blank(line) {
+      fail Mistake { line_number, message: "expected a line such as 'exercise Minuet'" }
+    }
+
+    text.add("{line}\n")
+  }
+
+  Rewritten { text }
+}
+
+fn left_out(name: Str, wrong: Mistake) -> Rewritten {
+  message = "line {wrong.line_number}: left out {name}: {wrong.message}"
+  Rewritten { text: "", outcome: :left_out, message }
+}
+
+// Takes one exercise, or what comes before the first. `line_number` is that of its first line.
+pub fn section(lines: [List<u8>], line_number: Int, by: Interval, grades: Grades) -> Rewritten {
+  if lines.first() is some(heading) and exercise.is_heading(heading) {
+    rewrite_exercise(lines, line_number, by, grades) catch wrong {
+      left_out("'{heading.trim().utf8_lossy()}'", wrong)
+    }
+  } else {
+    copy_preamble(lines, line_number) catch wrong {
+      left_out("all before the first exercise", wrong)
+    }
+  }
+}

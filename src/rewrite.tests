@@ -1,0 +1,53 @@
+import ./samples
+
+fn up_a_tone(text: Str) -> Rewritten {
+  ranges = grades.parse(samples.lines("grade 1 C4 G5"))
+  section(samples.lines(text), 5, Interval { steps: 1, semitones: 2 }, ranges)
+}
+
+const top = "exercise A\ngrade 1\nkey F major\n"
+
+test "an exercise in range is rewritten with no message" {
+  expect up_a_tone("{top}F4/4. Bn4/8t r/2 |")
+    == Rewritten { text: "exercise A\ngrade 1\nkey G major\nG4/4. C#5/8t r/2 |\n" }
+}
+
+test "a change of octave is mentioned" {
+  expect up_a_tone("{top}F2/1") == Rewritten {
+    text: "exercise A\ngrade 1\nkey G major\nG4/1\n",
+    message: "line 5: put 'exercise A' up 2 octaves to fit grade 1",
+  }
+
+  expect up_a_tone("{top}G5/1").message == "line 5: put 'exercise A' down 1 octave to fit grade 1"
+}
+
+test "an exercise that can't fit is printed under a flag" {
+  reason = "no octave of F#4 to A5 fits grade 1's range of C4 to G5"
+  expect up_a_tone("{top}G5/2 E4/2") == Rewritten {
+    text: "exercise A\nflag {reason}\ngrade 1\nkey G major\nA5/2 F4/2\n",
+    outcome: :flagged,
+    message: "line 5: flagged 'exercise A': {reason}",
+  }
+}
+
+test "an exercise with a mistake is left out" {
+  (text, message) = each(
+    (
+      "{top}F4/2 |\nF4/2~ |\nG4/2",
+      "line 9: left out 'exercise A': a tie doesn't lead to a note of the same pitch",
+    ),
+    ("exercise B\n\ngrade 2", "line 7: left out 'exercise B': the ranges file has no grade 2"),
+    ("exercise C", "line 5: left out 'exercise C': there's no grade"),
+  )
+  expect up_a_tone(text) == Rewritten { text: "", outcome: :left_out, message }
+}
+
+test "only comments may come before the first exercise" {
+  expect up_a_tone("") == Rewritten { text: "" }
+  expect up_a_tone("# Book 1\n\n") == Rewritten { text: "# Book 1\n\n" }
+  expect up_a_tone("# Book 1\nC4/4") == Rewritten {
+    text: "",
+    outcome: :left_out,
+    message: "line 6: left out all before the first exercise: expected a line such as 'exercise Minuet'",
+  }
+}
