@@ -1,0 +1,18 @@
+exercise Morning Walk
+grade 1
+key G major
+time 3/4
+G3/4 B3/4 C#4/4 | D4/2 C4/4 | B3/4. A3/8 A3/4 | G3/2. ||
+
+exercise Lament
+grade 3
+key Ab major
+time 4/4
+A4/4 C5/4 Dn5/2~ | D5/4 E5/4 Db5/4 Cb5/4 | B4/2 A4/2 ||
+
+exercise Leaps
+flag no octave of D4 to F#5 fits grade 1's range of G3 to A4
+grade 1
+key D major
+time 2/4
+D4/4 A4/4 | F5/4 r/4 ||
