@@ -51,3 +51,31 @@ test "only comments may come before the first exercise" {
     message: "line 6: left out all before the first exercise: expected a line such as 'exercise Minuet'",
   }
 }
+
+test "damaged input is rewritten or left out with a message" (position: u16, new_byte: u8?) {
+  var input = copy "{top}time 3/4\n# x\nF#4/4.~ | F4/8t r/2 ||\nkey C# minor\nBbb4/breve".bytes
+  index = Int(position) % input.size
+  if new_byte is some(byte) { input[index] = byte } else { input.truncate(index) }
+
+  ranges = grades.parse(samples.lines("grade 1 C4 G5"))
+  lines = input.split('\n').map(line => copy line)
+  rewritten = section(lines, 1, Interval { steps: 1, semitones: 2 }, ranges)
+  if rewritten.outcome == :left_out {
+    expect rewritten.text == "" and rewritten.message is not none
+  } else if not input.is_empty() {
+    expect rewritten.text != ""
+  }
+}
+
+test "the ends of the notation can be moved by the widest intervals" {
+  upward = interval.parse(each("A70", "d70", "A67", "d2", "A7", "d1")) else panic("not an interval")
+  by = each(upward, upward.reversed())
+  key = each("F## major", "C## minor", "Cbb major", "Abb minor", "C major")
+  (notes, outcome) = each(
+    ("Cbb0/4 B##9/4", Outcome.flagged),
+    ("Cbb0/4 F##0/4", Outcome.done),
+    ("Fbb9/4 B##9/4", Outcome.done),
+  )
+  lines = samples.lines("exercise A\ngrade 1\nkey {key}\n{notes}")
+  expect section(lines, 1, by, grades.parse(samples.lines("grade 1 C0 B9"))).outcome == outcome
+}

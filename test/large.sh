@@ -1,0 +1,25 @@
+#!/bin/sh
+# Runs a long stream, and then one very long exercise, through the built program.
+set -eu
+
+echo 'grade 1 C4 C6' > ranges
+in_f='F4/4 Bn4/4 B4/4 Eb5/4~ | E5/4 En5/4 r/2 |'
+in_g='G4/4 C#5/4 C5/4 Fn5/4~ | F5/4 F#5/4 r/2 |'
+
+# Prints $1 exercises in the key of $3, each with $2 copies of the line $4.
+exercises() {
+  awk -v count="$1" -v lines="$2" -v key="$3" -v bars="$4" 'BEGIN {
+    for (i = 1; i <= count; i++) {
+      printf "exercise %d\ngrade 1\nkey %s major\n", i, key
+      for (j = 1; j <= lines; j++) print bars
+    }
+  }'
+}
+
+check() {
+  exercises "$1" "$2" F "$in_f" | "$PROGRAM" up M2 --ranges ranges > out
+  exercises "$1" "$2" G "$in_g" | cmp - out
+}
+
+check 50000 4
+check 1 100000
