@@ -19,3 +19,23 @@
 6. An exercise comes out inside its grade's range, or it's flagged. It's never flagged as out of
    range if some octave would fit.
 7. No exercise goes missing without a message and a failing exit code.
+
+## Other rules
+- A key that's respelled takes its notes with it: G sharp major becomes A flat major. Each key of an
+  exercise is judged by itself, and seven sharps or flats are kept.
+- A key with more than seven, such as G sharp major, is accepted as input.
+- A note that would need a triple sharp or flat goes to the nearest letter that doesn't.
+- Courtesy accidentals in the input are dropped. Just one is added: after a sharp, flat or natural
+  is tied into a bar, the next note there that goes back to the key signature says so.
+- A `key` line cancels the bar's accidentals, even in the middle of a bar.
+- A tie may join two spellings of one sound, and comes out with the first. A tie to another sound,
+  to a rest or to nothing is a mistake.
+- Ranges include both ends and go by sound, so B#3 is inside a range that starts at C4.
+- An exercise whose grade isn't in the ranges file is a mistake, and isn't merely flagged.
+- Bars aren't checked against the time signature.
+- A `flag` line in the input is dropped, since the range is judged again.
+- Line breaks and comments are kept, and symbols get one space between them. A comment belongs to
+  the exercise above it, and is left out with it. Only comments may come before the first exercise.
+- Only an exercise's first mistake is reported. The exit code is the highest that applies.
+- A note that lands outside octaves 0 to 9 is printed as it is, as in `C10/4`, but can't be read in.
+- If the output's reader closes the pipe, the program ends quietly with 141.
