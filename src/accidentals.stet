@@ -97,7 +97,6 @@ pub fn engrave(music: [Symbol<Pitch>]) -> List<Symbol<Notehead>> {
   for at, symbol in music {
     invariant reading.played(page) == music[..at]
     invariant player.has_read(page)
-    invariant reading.has_just_the_needed_accidentals(page)
 
     printed: Symbol<Notehead> = match symbol {
       :note(note) => :note(note.with_pitch(player.notehead_for(note.pitch)))

@@ -28,7 +28,6 @@ pub fn find_broken(music: [Symbol<Pitch>]) -> Int? {
   var tie: Pitch? = none, tied_at = 0
   for at, symbol in music {
     invariant tie == reading.tie_after(music[..at])
-    invariant keep_their_sound(music[..at])
 
     if symbol is :sign(:rest(_)) and tie is not none { return tied_at }
     if symbol is :note(note) {

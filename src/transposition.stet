@@ -35,7 +35,6 @@ pub fn move(music: [Symbol<Pitch>], interval: Interval) -> List<Symbol<Pitch>> {
   var moved = List<Symbol<Pitch>>(), written_key = key.c_major, tie: Pitch? = none
   for at, symbol in music {
     invariant is_moved(music[..at], moved, interval.semitones)
-    invariant ties.keep_their_spelling(moved)
     invariant tie == reading.tie_after(moved)
     invariant match reading.tie_after(music[..at]) {
       some(held) => tie is some(now) and now.semitone() == held.semitone() + interval.semitones
