@@ -34,8 +34,10 @@
 - An exercise whose grade isn't in the ranges file is a mistake, and isn't merely flagged.
 - Bars aren't checked against the time signature.
 - A `flag` line in the input is dropped, since the range is judged again.
-- Line breaks and comments are kept, and symbols get one space between them. A comment belongs to
-  the exercise above it, and is left out with it. Only comments may come before the first exercise.
+- Line breaks are kept. Lines of music and keys lose any indentation and extra spaces, and other
+  lines are copied as they are.
+- A comment belongs to the exercise above it, and is left out with it. Only comments may come before
+  the first exercise.
 - Only an exercise's first mistake is reported. The exit code is the highest that applies.
 - A note that lands outside octaves 0 to 9 is printed as it is, as in `C10/4`, but can't be read in.
 - If the output's reader closes the pipe, the program ends quietly with 141.
