@@ -22,4 +22,6 @@ test "a page that can't fit stays at the named interval" {
 
 test "a broken tie is refused" {
   expect up("P1", "C:major C4~ D4", "C4", "C5") fails BrokenTie { at: 1 }
+  expect up("P1", "C:major C4~ r C4", "C4", "C5") fails BrokenTie { at: 1 }
+  expect up("P1", "C:major C4~ C4~ |", "C4", "C5") fails BrokenTie { at: 2 }
 }

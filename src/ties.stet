@@ -21,13 +21,56 @@ pub spec fn keep_their_spelling(music: [Symbol<Pitch>]) -> Bool {
   }
 }
 
+// There's no note or rest from `from` up to `to`.
+spec fn takes_no_time(music: [Symbol<Pitch>], from: Int, to: Int) -> Bool {
+  every at in 0..music.size {
+    if from <= at < to { music[at] is not :note(_) | :sign(:rest(_)) }
+  }
+}
+
+// The note at `at` is tied, but to a different sound, to a rest or to nothing. This looks forward
+// from the tie, where the rules above and the code look back at it.
+pub spec fn is_broken(music: [Symbol<Pitch>], at: Int) -> Bool {
+  if not (0 <= at < music.size) { return false }
+
+  music[at] is :note(note) and note.is_tied and not any next in at + 1..music.size {
+    takes_no_time(music, at + 1, next)
+      and music[next] is :note(other)
+      and other.pitch.semitone() == note.pitch.semitone()
+  }
+}
+
+pub spec fn none_is_broken(music: [Symbol<Pitch>]) -> Bool {
+  every at in 0..music.size { not is_broken(music, at) }
+}
+
+pub spec fn is_first_broken(music: [Symbol<Pitch>], at: Int) -> Bool {
+  is_broken(music, at) and every earlier in 0..at { not is_broken(music, earlier) }
+}
+
 // Finds the first note that's tied to a different sound, to a rest or to nothing.
 pub fn find_broken(music: [Symbol<Pitch>]) -> Int? {
+  claim match result {
+    some(at) => is_first_broken(music, at)
+    none => none_is_broken(music)
+  }
+
   claim if result is none { keep_their_sound(music) }
 
   var tie: Pitch? = none, tied_at = 0
   for at, symbol in music {
     invariant tie == reading.tie_after(music[..at])
+    invariant if tie is some(held) {
+      0 <= tied_at < at
+        and takes_no_time(music, tied_at + 1, at)
+        and music[tied_at] is :note(note)
+        and note.is_tied
+        and note.pitch == held
+    }
+
+    invariant every earlier in 0..at {
+      if tie is none or earlier != tied_at { not is_broken(music, earlier) }
+    }
 
     if symbol is :sign(:rest(_)) and tie is not none { return tied_at }
     if symbol is :note(note) {
