@@ -22,14 +22,28 @@ pub fn on_tonic(letter: Letter, alteration: Alteration, mode: Mode) -> Key? {
   Key { sharps, mode }
 }
 
+// How many of a signature's signs fall on a letter, if `earlier` letters come before it in their
+// order. The eighth sign starts the order again.
+spec fn signs_on(earlier: Int, signs: Int) -> Int {
+  if signs > earlier + 7 { 2 } else if signs > earlier { 1 } else { 0 }
+}
+
 // What the signature does to the notes at a position.
 pub fn Key.alteration(self, position: Position) -> Alteration {
+  // Sharps come in the order F C G D A E B, and flats in the opposite one.
+  claim every earlier, step in [3, 0, 4, 1, 5, 2, 6] {
+    if position.floor_mod(7) == step {
+      result == signs_on(earlier, @sharps) - signs_on(6 - earlier, -@sharps)
+    }
+  }
+
   (@sharps + 5 - Int(pitch.letter_at(position).fifths)).floor_div(7)
 }
 
 // The key note, in octave 0.
 pub fn Key.tonic(self) -> Pitch {
-  claim 7 * result.semitone() - 12 * result.position == @sharps + @mode.tonic_fifths
+  claim 7 * result.semitone() - 12 * result.position
+    == @sharps + if @mode == :minor { 3 } else { 0 }
 
   position = (4 * (@sharps + Int(@mode.tonic_fifths))).floor_mod(7)  // A fifth is four steps.
   Pitch { position, alteration: @alteration(position) }

@@ -24,8 +24,16 @@ pub fn letter_at(position: Position) -> Letter { Letter.all[position.floor_mod(7
 
 pub fn octave_at(position: Position) -> Int { position.floor_div(7) }
 
+// The same as `natural_semitone`, from the keyboard and not from the table: each white key is two
+// semitones above the last, except that F and C are one.
+pub spec fn white_key(position: Int) -> Int {
+  2 * position - (position + 4).floor_div(7) - position.floor_div(7)
+}
+
 // Semitones from C0 up to the natural note at a position.
 pub fn natural_semitone(position: Position) -> Int {
+  claim result == white_key(position)
+
   12 * octave_at(position) + Int(letter_at(position).semitone)
 }
 
@@ -35,7 +43,11 @@ pub proof fn fifths_follow_semitones(position: Position) {
 }
 
 // How high the pitch sounds, in semitones above C0.
-pub fn Pitch.semitone(self) -> Int { natural_semitone(@position) + @alteration }
+pub fn Pitch.semitone(self) -> Int {
+  claim result == white_key(@position) + @alteration
+
+  natural_semitone(@position) + @alteration
+}
 
 // Moves the pitch by `steps` on the staff and `semitones` in sound. If that would take more than a
 // double sharp or flat, it's written on the nearest position that doesn't.
