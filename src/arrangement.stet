@@ -4,6 +4,7 @@ import ./interval { Interval }
 import ./range { Range }
 import ./reading { played }
 import ./score { Notehead, Symbol }
+import ./spelling
 import ./ties
 import ./transposition
 
@@ -28,6 +29,17 @@ pub fn arrange(page: [Symbol<Notehead>], interval: Interval, allowed: Range) -> 
     )
   }
 
+  claim if succeeds {
+    octaves = result.octaves else 0
+    spelling.follows_the_interval(
+      played(page),
+      played(result.page),
+      interval.steps + 7 * octaves,
+      interval.semitones + 12 * octaves,
+    )
+  }
+
+  claim if succeeds { spelling.keeps_the_scale(played(page), played(result.page)) }
   claim if succeeds { ties.keep_their_spelling(played(result.page)) }
   claim if succeeds { reading.has_just_the_needed_accidentals(result.page) }
   claim if succeeds and result.octaves is not none { allowed.holds(played(result.page), 0) }

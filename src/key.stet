@@ -1,6 +1,7 @@
 // Keys, their signatures, and what becomes of them when music is moved.
 import ./interval { Interval }
 import ./pitch { Alteration, Letter, Pitch, Position }
+import ./spelling
 
 // `tonic_fifths` is how far the tonic is around the circle of fifths from the major key with the
 // same signature.
@@ -57,8 +58,11 @@ fn added_sharps(interval: Interval) -> Int { 7 * interval.semitones - 12 * inter
 // as a diminished third for a major second.
 pub fn Key.spelling(self, interval: Interval) -> Interval {
   claim result.semitones == interval.semitones
-  claim -7 <= @sharps + added_sharps(result) <= 7
-  claim if -7 <= @sharps + added_sharps(interval) <= 7 { result == interval }
+  claim result.steps == spelling.note_steps(self, interval.steps, interval.semitones)
+  claim -7 <= spelling.exact_sharps(self, result.steps, result.semitones) <= 7
+  claim if -7 <= spelling.exact_sharps(self, interval.steps, interval.semitones) <= 7 {
+    result == interval
+  }
 
   // Writing everything one step higher trades twelve sharps for flats.
   sharps = @sharps + added_sharps(interval)
@@ -68,6 +72,7 @@ pub fn Key.spelling(self, interval: Interval) -> Interval {
 
 pub fn Key.moved(self, interval: Interval) -> Key {
   claim -7 <= result.sharps <= 7
+  claim result.sharps == spelling.new_sharps(self, interval.steps, interval.semitones)
   claim result.mode == @mode
   claim (result.tonic().semitone() - @tonic().semitone() - interval.semitones).floor_mod(12) == 0
 
@@ -77,6 +82,9 @@ pub fn Key.moved(self, interval: Interval) -> Key {
 // Moves a note that's in music of this key.
 pub fn Key.move_note(self, note: Pitch, interval: Interval) -> Pitch {
   claim result.semitone() == note.semitone() + interval.semitones
+  claim result.is_nearest_to(
+    note.position + spelling.note_steps(self, interval.steps, interval.semitones)
+  )
 
   // A note of the scale never comes out looking foreign to the key, even if that's respelled.
   claim if note.alteration == @alteration(note.position) {

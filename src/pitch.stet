@@ -49,6 +49,14 @@ pub fn Pitch.semitone(self) -> Int {
   natural_semitone(@position) + @alteration
 }
 
+// It's written at this position. Or if that would take a triple sharp or flat, it's written at the
+// nearest that doesn't.
+pub spec fn Pitch.is_nearest_to(self, position: Int) -> Bool {
+  sound = white_key(@position) + @alteration
+  if @position > position { return sound - white_key(@position - 1) > 2 }
+  if @position < position { sound - white_key(@position + 1) < -2 } else { true }
+}
+
 // Moves the pitch by `steps` on the staff and `semitones` in sound. If that would take more than a
 // double sharp or flat, it's written on the nearest position that doesn't.
 pub fn Pitch.moved(self, steps: Int, semitones: Int) -> Pitch {
@@ -56,6 +64,8 @@ pub fn Pitch.moved(self, steps: Int, semitones: Int) -> Pitch {
   claim if -2 <= result.semitone() - natural_semitone(@position + steps) <= 2 {
     result.position == @position + steps
   }
+
+  claim result.is_nearest_to(@position + steps)
 
   sound = @semitone() + semitones
   var position: Position = @position + steps

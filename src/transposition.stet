@@ -4,6 +4,7 @@ import ./key
 import ./pitch { Pitch }
 import ./reading
 import ./score { Symbol }
+import ./spelling
 import ./ties
 
 spec fn is_symbol_moved(from: Symbol<Pitch>, to: Symbol<Pitch>, semitones: Int) -> Bool {
@@ -31,6 +32,8 @@ pub fn move(music: [Symbol<Pitch>], interval: Interval) -> List<Symbol<Pitch>> {
 
   claim is_moved(music, result, interval.semitones)
   claim ties.keep_their_spelling(result)
+  claim spelling.follows_the_interval(music, result, interval.steps, interval.semitones)
+  claim spelling.keeps_the_scale(music, result)
 
   var moved = List<Symbol<Pitch>>(), written_key = key.c_major, tie: Pitch? = none
   for at, symbol in music {
@@ -40,6 +43,14 @@ pub fn move(music: [Symbol<Pitch>], interval: Interval) -> List<Symbol<Pitch>> {
       some(held) => tie is some(now) and now.semitone() == held.semitone() + interval.semitones
       none => tie is none
     }
+
+    invariant match spelling.key_after(music[..at]) {
+      some(was) => written_key == was and spelling.key_after(moved) == was.moved(interval)
+      none => written_key == key.c_major
+    }
+
+    invariant spelling.follows_the_interval(music[..at], moved, interval.steps, interval.semitones)
+    invariant spelling.keeps_the_scale(music[..at], moved)
 
     match symbol {
       :note(note) => {

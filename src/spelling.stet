@@ -1,0 +1,67 @@
+// The rules for how moved music is spelled, which its sound leaves open. Only claims use them, so
+// don't merge them with the code. An interval is given here as its steps and its semitones.
+import ./key { Key }
+import ./pitch { Pitch }
+import ./reading
+import ./score { Symbol }
+
+// The signature of the key that's the interval away, if it's never respelled. Flats are negative.
+pub spec fn exact_sharps(was: Key, steps: Int, semitones: Int) -> Int {
+  was.sharps + 7 * semitones - 12 * steps
+}
+
+// A key with up to seven sharps or flats is kept. Any other becomes its nearest equivalent that has
+// no more than seven: eight sharps become four flats, and nineteen become seven sharps.
+pub spec fn new_sharps(was: Key, steps: Int, semitones: Int) -> Int {
+  exact = exact_sharps(was, steps, semitones)
+  if exact > 7 { return 7 - (7 - exact).floor_mod(12) }
+  if exact < -7 { (exact + 7).floor_mod(12) - 7 } else { exact }
+}
+
+// How many lines and spaces the notes of a key move. That's the interval's steps, and one more for
+// each twelve sharps that the key loses in being respelled.
+pub spec fn note_steps(was: Key, steps: Int, semitones: Int) -> Int {
+  steps + (exact_sharps(was, steps, semitones) - new_sharps(was, steps, semitones)).floor_div(12)
+}
+
+// The latest key signature, if there's been one.
+pub spec fn key_after(music: [Symbol<Pitch>]) -> Key? {
+  last = music.last() else return none
+  if last is :key(signature) { signature } else { key_after(music[..music.size - 1]) }
+}
+
+// Each key has its new signature, and each note has moved by as many letters as its key. A note
+// that a tie leads to is left to `ties.keep_their_spelling`.
+pub spec fn follows_the_interval(
+  from: [Symbol<Pitch>],
+  to: [Symbol<Pitch>],
+  steps: Int,
+  semitones: Int,
+) -> Bool {
+  to.size == from.size and every at in 0..from.size {
+    match from[at] {
+      :key(was) => to[at] is :key(now) and now.sharps == new_sharps(was, steps, semitones)
+      :note(was) => if reading.tie_after(from[..at]) is none {
+        letters = note_steps(key_after(from[..at]) else key.c_major, steps, semitones)
+        to[at] is :note(now) and now.pitch.is_nearest_to(was.pitch.position + letters)
+      }
+      :sign(_) => true
+    }
+  }
+}
+
+spec fn is_in_scale(symbol: Symbol<Pitch>, signature: Key?) -> Bool {
+  symbol is :note(note)
+    and signature is some(scale)
+    and note.pitch.alteration == scale.alteration(note.pitch.position)
+}
+
+// Whatever the rule above says, a note of the scale never comes out looking foreign to its key,
+// unless a tie leads to it.
+pub spec fn keeps_the_scale(from: [Symbol<Pitch>], to: [Symbol<Pitch>]) -> Bool {
+  to.size == from.size and every at in 0..from.size {
+    if is_in_scale(from[at], key_after(from[..at])) and reading.tie_after(from[..at]) is none {
+      is_in_scale(to[at], key_after(to[..at]))
+    }
+  }
+}
