@@ -92,3 +92,18 @@ test "a reader that goes away ends the tool quietly" with scenarios {
     expect process.stderr() == ""
   })
 }
+
+test "lines that end with CR alone can't hide an exercise in a comment or a flag" with scenarios {
+  hidden = minuet.replace("\n", "\r")
+  (input, place) = each(
+    ("# Book\r{hidden}", "line 1: left out all before the first exercise"),
+    ("{minuet}# Next\r{hidden}", "line 5: left out 'exercise Minuet'"),
+    ("{minuet}flag old\r{hidden}", "line 5: left out 'exercise Minuet'"),
+  )
+  with_tool(() => {
+    expect run_command("up M2 -r ranges", input: input) == CommandResult {
+      exit_code: 2,
+      stderr: "transpose: {place}: a line has to end with LF or CR LF, and not CR alone\n",
+    }
+  })
+}
