@@ -37,20 +37,45 @@ fn parse_line(line: Str, line_number: Int) -> List<Symbol<Notehead>> {
   }
 }
 
+// The line at `at` names this grade, and no other below the heading starts with the word `grade`.
+spec fn is_only_grade_line(lines: [List<u8>], at: Int, grade: Str) -> Bool {
+  1 <= at < lines.size
+    and lines[at].word_list().get(1) == grade.bytes
+    and every other in 1..lines.size {
+      (lines[other].word_list().first() == "grade".bytes) == (other == at)
+    }
+}
+
 // The first of the lines is the heading.
 pub fn parse(lines: [List<u8>], first_line_number: Int) -> Exercise {
   require lines.size > 0
+
+  claim if succeeds {
+    result.heading.bytes == lines[0]
+      and is_only_grade_line(lines, result.grade_line_number - first_line_number, result.grade)
+      and result.line_numbers.size == result.page.size
+  }
 
   heading = mistake.line_text(lines[0], first_line_number)
   var page = List<Symbol<Notehead>>(), line_numbers = List<Int>()
   var found_grade: (Text, Int)? = none, has_key = false
   for index in 1..lines.size {
+    invariant line_numbers.size == page.size
+    invariant match found_grade {
+      some((grade, number)) => is_only_grade_line(lines[..index], number - first_line_number, grade)
+      none => every other in 1..index { lines[other].word_list().first() != "grade".bytes }
+    }
+
     line_number = first_line_number + index
     line = mistake.line_text(lines[index], line_number)
     first_word = line.words().first()
+    prove line.bytes == lines[index]
+    prove (first_word == "grade") == (line.bytes.word_list().first() == "grade".bytes)
+    prove (first_word == "grade") == (lines[index].word_list().first() == "grade".bytes)
     if first_word == "flag" { continue }  // It was an earlier run's, about another range.
 
     symbols = parse_line(line, line_number)
+    prove if first_word == "grade" { line.words().get(1) is not none }
     if first_word == "key" { has_key = true }
     if not has_key and symbols.any(symbol => symbol is :note(_)) {
       fail Mistake { line_number, message: "there's no key before the first note" }
@@ -61,6 +86,7 @@ pub fn parse(lines: [List<u8>], first_line_number: Int) -> Exercise {
         fail Mistake { line_number, message: "there's a second grade" }
       }
 
+      prove lines[index].word_list().get(1) == grade.bytes
       found_grade = (grade, line_number)
     }
 

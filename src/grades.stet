@@ -13,7 +13,26 @@ fn parse_line(line: Str) -> (Text, Range)? {
   )
 }
 
+// The line reads "grade", this grade, the range's lowest note and its highest.
+spec fn gives(line: [u8], grade: Str, allowed: Range) -> Bool {
+  line.utf8() is some(text)
+    and not notation.is_comment_or_blank(text)
+    and text.words().list() is ["grade", name, lowest, highest]
+    and name == grade
+    and notation.parse_pitch(lowest) == allowed.lowest
+    and notation.parse_pitch(highest) == allowed.highest
+}
+
 pub fn parse(lines: [List<u8>]) -> Grades {
+  // A grade has a range just if a line gives it that one.
+  claim if succeeds {
+    every grade: Text {
+      every allowed: Range {
+        (result.range_for(grade) == allowed) == any line in lines { gives(line, grade, allowed) }
+      }
+    }
+  }
+
   var ranges = Map<Text, Range>()
   for index, bytes in lines {
     line_number = index + 1
