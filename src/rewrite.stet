@@ -7,7 +7,9 @@ import ./interval { Interval }
 import ./mistake { Mistake }
 import ./notation
 import ./range { Range }
+import ./reading { played }
 import ./score { Notehead, Symbol }
+import ./ties
 
 // In rising order of how much it needs the writer's attention.
 pub type Outcome = done | flagged | left_out
@@ -87,6 +89,46 @@ fn left_out(name: Str, wrong: Mistake) -> Rewritten {
 
 // Takes one exercise, or what comes before the first. `line_number` is that of its first line.
 pub fn section(lines: [List<u8>], line_number: Int, by: Interval, grades: Grades) -> Rewritten {
+  spec is_exercise = lines.size > 0 and exercise.is_heading(lines[0])
+
+  // An exercise is left out just if it can't be read, its grade has no range or a tie is broken.
+  claim if is_exercise and exercise.parse(lines, line_number) fails _ {
+    result.outcome == :left_out
+  }
+
+  claim if is_exercise and exercise.parse(lines, line_number) returns source {
+    (result.outcome == :left_out)
+      == (grades.range_for(source.grade) is none or not ties.none_is_broken(played(source.page)))
+  }
+
+  // Any other is arranged for its own grade's range. It's printed under its heading, with a flag
+  // between them just if no octave fits.
+  claim if is_exercise
+      and exercise.parse(lines, line_number) returns source
+      and grades.range_for(source.grade) is some(allowed)
+      and arrangement.arrange(source.page, by, allowed) returns arranged {
+    body = notation.page_text(arranged.page)
+    if any octaves: Int {
+      allowed.holds(played(source.page), by.semitones + 12 * octaves)
+    } {
+      result.outcome == :done
+        and result.text == "{source.heading}\n{body}"
+        and allowed.holds(played(arranged.page), 0)
+    } else {
+      reason = flag_reason(arranged.page, source.grade, allowed)
+      result.outcome == :flagged and result.text == "{source.heading}\nflag {reason}\n{body}"
+    }
+  }
+
+  // Nothing is flagged or left out in silence, and nothing is printed in part.
+  claim if result.outcome != :done { result.message is some(message) and message.size > 0 }
+  claim if result.outcome == :left_out { result.text == "" }
+
+  // What's before the first exercise is all copied, unless it's left out.
+  claim if not is_exercise and result.outcome != :left_out {
+    result.outcome == :done and result.text.bytes == lines.flat_map(line => line + ['\n'])
+  }
+
   if lines.first() is some(heading) and exercise.is_heading(heading) {
     rewrite_exercise(lines, line_number, by, grades) catch wrong {
       left_out("'{heading.trim().utf8_lossy()}'", wrong)
