@@ -33,6 +33,9 @@ table exit_code(outcome: Outcome) -> u8 {
 }
 
 fn report(code: u8, message: Str) -> u8 {
+  claim result == code
+  claim Log.line called
+
   io.report(code, "transpose: {system.unquoted_line(message)}")
 }
 
@@ -44,6 +47,17 @@ fn read_grades(path: Path) -> Grades {
 
 // Returns the exit code that this section calls for.
 fn print_section(lines: [List<u8>], line_number: Int, by: Interval, ranges: Grades) -> u8 {
+  spec wanted = rewrite.section(lines, line_number, by, ranges)
+  claim if succeeds { io.printed() == wanted.text.bytes }
+  claim if succeeds and wanted.message is some(message) { report(message: message) called }
+  claim if succeeds {
+    result == match wanted.outcome {
+      :done => 0
+      :flagged => 1
+      :left_out => 2
+    }
+  }
+
   rewritten = rewrite.section(lines, line_number, by, ranges)
   io.write_stdout(rewritten.text) catch cause { fail OutputLost { cause } }
 
@@ -51,10 +65,58 @@ fn print_section(lines: [List<u8>], line_number: Int, by: Interval, ranges: Grad
   if rewritten.message is some(message) { report(code, message) } else { code }
 }
 
+// All the lines that have been read so far.
+spec fn lines_read() -> [List<u8>] {
+  io.Reader.read_line.calls.filter_map(call => call.result else none)
+}
+
+// The sections that have been printed end just before this line.
+spec fn is_printed_up_to(line_number: Int) -> Bool {
+  (print_section never called and line_number == 1)
+    or (last print_section(lines, first) returned _ and first + lines.size == line_number)
+}
+
+// The first section has no heading. Each later one starts with a heading, and has no other.
+spec fn is_one_section(lines: [List<u8>]) -> Bool {
+  every at, line in lines {
+    exercise.is_heading(line) == (at == 0 and print_section called)
+  }
+}
+
 // Returns the highest of the sections' exit codes.
 fn transpose_all(path: Path?, by: Interval, ranges: Grades) -> u8 {
+  // Each section takes up where the one before it ended, and the last ends with the input. So no
+  // line is lost, repeated or misnumbered.
+  claim before print_section(lines, first) {
+    is_printed_up_to(first)
+      and 0 <= first - 1 <= lines_read().size - lines.size
+      and lines == lines_read()[first - 1..first - 1 + lines.size]
+  }
+
+  claim if succeeds {
+    last io.Reader.read_line returned none and is_printed_up_to(lines_read().size + 1)
+  }
+
+  claim before print_section(lines) { is_one_section(lines) }
+  claim before print_section(by: given_by, ranges: given_ranges) {
+    given_by == by and identical(given_ranges, ranges)
+  }
+
+  claim if succeeds {
+    print_section returned result and every print_section returned code { code <= result }
+  }
+
+  var input = io.reader_or_stdin(path)
   var held = List<List<u8>>(), first_line_number = 1, code: u8 = 0
-  io.reader_or_stdin(path).each_line(line => {
+  while input.read_line() is some(line) {
+    invariant is_printed_up_to(first_line_number) and first_line_number >= 1
+    invariant first_line_number - 1 + held.size == lines_read().size
+    invariant held == lines_read()[first_line_number - 1..]
+    invariant is_one_section(held)
+    invariant print_section never called or held.size > 0
+    invariant every print_section returned earlier { earlier <= code }
+    invariant code == 0 or print_section returned code
+
     if exercise.is_heading(line) {
       code = max(code, print_section(held, first_line_number, by, ranges))
       first_line_number += held.size
@@ -62,12 +124,37 @@ fn transpose_all(path: Path?, by: Interval, ranges: Grades) -> u8 {
     }
 
     held.push(line)
-  })
+  }
 
   max(code, print_section(held, first_line_number, by, ranges))
 }
 
 fn main() -> u8 {
+  // Only the sections and `--help` are printed, from one pass over the input.
+  claim never uses Stdout except [print_section, cli.read, cli.report]
+  claim never uses print_section except [transpose_all]
+  claim transpose_all.calls.size <= 1
+
+  // The interval is the one that was named, in the direction that was asked for.
+  claim before transpose_all(_, by, ranges) {
+    last read_grades returned found
+      and identical(found, ranges)
+      and any cli.read<Options>(_, _, _, _, _) returned options {
+        sign = if options.direction == :up { 1 } else { -1 }
+        interval.parse(options.interval) is some(named)
+          and by.steps == named.steps * sign
+          and by.semitones == named.semitones * sign
+      }
+  }
+
+  // The exit code is the sections' highest. If any may be missing, it's 2 or more, and there's a
+  // message unless the output's reader has gone. `--help` counts as a failure of `cli.read`.
+  claim every transpose_all returned code { result == code }
+  claim transpose_all returned _
+    or cli.read failed _
+    or (result >= 2 and report called)
+    or (result == 141 and io.write_stdout failed io.Error { reason: :closed, .. })
+
   options = cli.read<Options>("transpose") catch e { return cli.report(e) }
   upward = interval.parse(options.interval)
     else return report(2, "'{options.interval}' isn't an interval such as M2, P5 or minor-third")

@@ -1,5 +1,5 @@
 // These tests run the real main on a simulated machine.
-import server/scenarios { CommandResult, becomes_true, run_command, start_command }
+import server/scenarios { CommandResult, becomes_true, run_command, start_command, write_file }
 
 const minuet = "exercise Minuet\ngrade 1\nkey F major\nF4/4 Bn4/2~ | B4/4 B4/2 ||\n"
 const minuet_in_g = "exercise Minuet\ngrade 1\nkey G major\nG4/4 C#5/2~ | C5/4 Cn5/2 ||\n"
@@ -19,6 +19,7 @@ test "exercises come from a file or from standard input" with scenarios {
     expect run_command("up major-second -r ranges -", input: minuet) == expected
     expect run_command("up M2 -r ranges", input: minuet.replace("\n", "\r\n")) == expected
     expect run_command("up M2 -r ranges", input: minuet.trim_end()) == expected
+    expect run_command("up M2 -r ranges", input: "\u{feff}{minuet}") == expected
     expect run_command("up M2 -r ranges", input: "") == CommandResult {}
   })
 }
@@ -105,5 +106,26 @@ test "lines that end with CR alone can't hide an exercise in a comment or a flag
       exit_code: 2,
       stderr: "transpose: {place}: a line has to end with LF or CR LF, and not CR alone\n",
     }
+  })
+}
+
+test "if reading fails part way, only whole exercises are printed, and it says so" with scenarios {
+  // The comments make the book too long for one read.
+  padding = "# {"-".repeat(100_000)}\n"
+  rewritten = "{minuet_in_g}{padding}"
+  with_tool(() => {
+    write_file("book", "{minuet}{padding}".repeat(3))
+    var counts_printed = Set<Int>()
+    for good_calls in 0..20 {
+      scenarios.main_host().edit_disk(disk => { disk.failing_calls = [good_calls] })
+      ended = run_command("up M2 -r ranges book")
+      count = ended.stdout.count("exercise")
+      expect ended.stdout == rewritten.repeat(count)
+      expect ended.exit_code == if count == 3 { 0 } else { 2 }
+      expect (ended.stderr == "") == (count == 3)
+      counts_printed.add(count)
+    }
+
+    expect counts_printed == Set.of([0, 1, 2, 3])
   })
 }
