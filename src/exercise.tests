@@ -1,4 +1,7 @@
+import ./key { Key }
+import ./pitch { Alteration }
 import ./samples
+import ./score { Barline, Note, Rhythm }
 
 fn parsed(text: Str) -> Exercise { parse(samples.lines(text), 10) }
 
@@ -52,4 +55,53 @@ test "text has to be UTF-8" {
 test "a spare CR at the end of a line is only a space" {
   found = parse([copy "exercise A\r".bytes, copy "grade 1\r".bytes, copy "r/4\r".bytes], 1)
   expect found.grade == "1" and notation.page_text(found.page) == "grade 1\r\nr/4\n"
+}
+
+type WrittenPosition = Int where 0 <= it <= 69
+type Count = Int where 1 <= it <= 64
+
+type Word = note(WrittenPosition, Alteration?, Rhythm, Bool) | rest(Rhythm) | barline(Barline)
+type Line = music(Word, List<Word>) | key(Key) | time(Count, Count) | comment(Text) | blank
+
+fn Word.symbol(self) -> Symbol<Notehead> {
+  match self {
+    :note(position, accidental, rhythm, is_tied) =>
+      :note(Note { pitch: Notehead { position, accidental }, rhythm, is_tied })
+    :rest(rhythm) => :sign(:rest(rhythm))
+    :barline(barline) => :sign(:barline(barline))
+  }
+}
+
+fn Line.symbols(self) -> List<Symbol<Notehead>> {
+  match self {
+    :music(first, others) => [first.symbol()] + others.map(word => word.symbol())
+    :key(signature) => [:key(signature)]
+    :time(beats, unit) => [:sign(:text("time {beats}/{unit}"))]
+    :comment(text) => [:sign(:text(" #{text.replace("\n", "").replace("\r", "")}"))]
+    :blank => [:sign(:text(""))]
+  }
+}
+
+test "a whole page reads back as the same symbols" (
+  first_key: Key,
+  above_grade: List<Line>,
+  below_grade: List<Line>,
+) {
+  var lines = [Line.key(first_key).symbols()] + above_grade.map(line => line.symbols())
+  lines.push([:sign(:text("grade 3"))])
+  lines.append(below_grade.map(line => line.symbols()))
+
+  var page = List<Symbol<Notehead>>(), line_numbers = List<Int>()
+  for index, symbols in lines {
+    page.append(symbols + [:sign(:line_end)])
+    line_numbers.append(List.filled(symbols.size + 1, 11 + index))
+  }
+
+  expect parsed("exercise A\n{notation.page_text(page)}") == Exercise {
+    heading: "exercise A",
+    grade: "3",
+    grade_line_number: 12 + above_grade.size,
+    page,
+    line_numbers,
+  }
 }

@@ -39,6 +39,45 @@ test "a word that's accepted is written as it was read" (word: Text) {
   if parse_symbol(word) is some(symbol) { expect symbol_text(symbol) == word }
 }
 
+test "every note and rest reads back as it was written" {
+  rhythm = Rhythm { value: each(NoteValue.all), dots: each(0..4), is_triplet: each(false, true) }
+  rest: Symbol<Notehead> = :sign(:rest(rhythm))
+  expect parse_symbol(symbol_text(rest)) == rest
+
+  accidentals: List<Alteration?> = [none, -2, -1, 0, 1, 2]
+  for position in 0..70 {
+    for accidental in accidentals {
+      for is_tied in [false, true] {
+        head = Notehead { position, accidental }
+        note: Symbol<Notehead> = :note(Note { pitch: head, rhythm, is_tied })
+        expect parse_symbol(symbol_text(note)) == note
+      }
+    }
+  }
+}
+
+// Random text is seldom anything like a note, so this tries all that's one slip away from one.
+test "a mistyped word is refused, or else written as it was read" {
+  word = each("C4/4", "F##0/16..t~", "Bb9/breve.", "An3/1~", "r/8.t", "||")
+  for at in 0..=word.size {
+    for typed in [
+      "", "C", "H", "b", "n", "#", "0", "1", "6", "/", ".", "t", "~", "r", "|", "-", "é",
+    ] {
+      for after in [word[at..], word[min(at + 1, word.size)..]] {
+        mistyped = "{word[..at]}{typed}{after}"
+        if parse_symbol(mistyped) is some(symbol) { expect symbol_text(symbol) == mistyped }
+      }
+    }
+  }
+}
+
+test "every key reads back as it was written" {
+  signature = Key { sharps: each(-14..=14), mode: each(Mode.all) }
+  text = symbol_text(:key(signature))
+  ["key", tonic, mode] = text.words().list() else panic("not a key line")
+  expect parse_key(tonic, mode) == signature
+}
+
 test "a key is written as it was read" {
   tonic = each("C", "F#", "Bb", "Cb", "A#", "Fb", "B#")
   mode = each("major", "minor")
