@@ -1,59 +1,114 @@
 // Compares the whole command with a slow model, which shares no code with it. The model counts in
 // fifths, as a theory book does, where the program counts in steps and semitones.
-import server/scenarios { run_command }
+import server/scenarios { CommandResult, run_command }
 import ./main
 
 type Accidental = Int where -2 <= it <= 2
-type Signature = Int where -8 <= it <= 8
+type Signature = Int where -14 <= it <= 14
+data Scale { sharps: Signature, is_minor: Bool }
+
+// An exercise uses just four lines or spaces, so that its notes often meet in a bar. They can be
+// anywhere from C0 to B9, within an eleventh of each other.
+type Bottom = Int where 0 <= it <= 59
+type Height = Int where 0 <= it <= 10
+data Palette { bottom: Bottom, heights: [Height; 4] }
 type Place = Int where 0 <= it <= 3
 
-// Few notes are used, so that they often meet in a bar. E, F and B are next to the half steps.
-const places = [30, 31, 34, 38]
+type Value = Int where 0 <= it <= 7
+type Dots = Int where 0 <= it <= 3
+data Length { value: Value, dots: Dots, is_triplet: Bool }
+
+fn Length.text(self) -> Text {
+  value = ["breve", "1", "2", "4", "8", "16", "32", "64"][@value]
+  "{value}{".".repeat(@dots)}{if @is_triplet { "t" } else { "" }}"
+}
 
 // What's between a note and the one that it's tied to.
-type Gap = nothing | barline | key(Signature)
+type Gap = nothing | barline | line_break | key(Scale)
+data Tie { gap: Gap, length: Length }
 
 type Step =
-  | note(Place, Accidental?)
-  | tie(Place, Accidental?, Gap)
-  | rest
-  | barline
-  | key(Signature)
+  | note(Place, Accidental?, Length)
+  | tie(Place, Accidental?, Length, Tie)
+  | rest(Length)
+  | barline(Bool)  // It's true for a double one.
+  | line_break
+  | key(Scale)
 
-table Shift    | words: Str | fifths: Int | semitones: Int {
-  unison       | "up P1"    | 0           | 0
-  sharpen      | "up A1"    | 7           | 1
-  b_flat       | "up M2"    | 2           | 2
-  a            | "up m3"    | -3          | 3
-  horn         | "up P5"    | 1           | 7
-  baritone     | "up M13"   | 3           | 21
-  extreme      | "up A7"    | 12          | 12
-  flatten      | "down A1"  | -7          | -1
-  tone_down    | "down M2"  | -2          | -2
-  tritone_down | "down A4"  | -6          | -6
-  tenth_down   | "down m10" | 3           | -15
+// Any interval. A unison, a fourth or a fifth is perfect, whether `quality` says major or minor.
+type Quality = diminished | minor | major | augmented
+type Number = Int where 1 <= it <= 70
+data Shift { is_up: Bool, quality: Quality, number: Number }
+
+fn Shift.degree(self) -> Int { (@number - 1) % 7 }
+
+// The letter that names the quality, and how many semitones it adds.
+table named_quality(quality: Quality, degree: Int) -> (Str, Int) {
+  :augmented  | _           => ("A", 1)
+  :diminished | 0 or 3 or 4 => ("d", -1)
+  :diminished | _           => ("d", -2)
+  _           | 0 or 3 or 4 => ("P", 0)
+  :minor      | _           => ("m", -1)
+  :major      | _           => ("M", 0)
 }
 
-table Limits | words: Str | lowest: Int | highest: Int {
-  wide       | "C1 C8"    | 12          | 96
-  low        | "Bb1 G3"   | 22          | 43
-  high       | "F#5 E7"   | 66          | 88
-  narrow     | "D4 C5"    | 50          | 60
+fn Shift.words(self) -> Text {
+  "{if @is_up { "up" } else { "down" }} {named_quality(@quality, @degree()).0}{@number}"
 }
+
+// The note that C0 is moved to.
+fn Shift.tone(self) -> Tone {
+  above = tone_at(@number - 1, named_quality(@quality, @degree()).1)
+  if @is_up { above } else { Tone { fifths: -above.fifths, semitone: -above.semitone } }
+}
+
+table Limits | lowest_name: Str | highest_name: Str | lowest: Int | highest: Int {
+  whole      | "Cbb0"           | "B##9"            | -2          | 121
+  wide       | "C1"             | "C8"              | 12          | 96
+  low        | "Bb1"            | "G3"              | 22          | 43
+  high       | "F#5"            | "E7"              | 66          | 88
+  narrow     | "D4"             | "C5"              | 50          | 60
+}
+
+fn Limits.ranges_line(self) -> Text { "grade {@name} {@lowest_name} {@highest_name}\n" }
 
 // A note's name is its distance from C in fifths.
 data Tone { fifths: Int, semitone: Int }
-type Event = note(Tone, Bool) | rest | barline | key(Int)
+type Event = note(Tone, Length, Bool) | rest(Text) | barline(Text) | line_break | key(Scale)
+
+fn tone_at(position: Int, sharps: Int) -> Tone {
+  Tone {
+    fifths: [0, 2, 4, -1, 1, 3, 5][position % 7] + 7 * sharps,
+    semitone: 12 * (position / 7) + [0, 2, 4, 5, 7, 9, 11][position % 7] + sharps,
+  }
+}
+
+fn Tone.octave(self) -> Int { (@semitone - sharps_on(@fifths)).floor_div(12) }
 
 fn letter(fifths: Int) -> Char { "FCGDAEB".char_list()[(fifths + 1).floor_mod(7)] }
 fn sharps_on(fifths: Int) -> Int { (fifths + 1).floor_div(7) }
 fn sign(sharps: Int) -> Str { ["bb", "b", "n", "#", "##"][sharps + 2] }
 
-fn key_line(sharps: Int) -> Text {
-  "\nkey {letter(sharps)}{sign(sharps_on(sharps)).replace("n", "")} major\n"
+fn name_of(fifths: Int) -> Text { "{letter(fifths)}{sign(sharps_on(fifths)).replace("n", "")}" }
+
+fn Scale.line(self) -> Text {
+  if @is_minor { "key {name_of(@sharps + 3)} minor" } else { "key {name_of(@sharps)} major" }
 }
 
-// A major key has the seven names from one fifth below its tonic to five above.
+fn end_line(edit text: Text) {
+  if not text.is_empty() and not text.ends_with("\n") { text.add("\n") }
+}
+
+fn add_line(edit text: Text, line: Str) {
+  end_line(edit text)
+  text.add("{line}\n")
+}
+
+fn add_word(edit text: Text, word: Str) {
+  text.add(if text.is_empty() or text.ends_with("\n") { "{word}" } else { " {word}" })
+}
+
+// A signature has the seven names from one fifth below its major tonic to five above.
 fn in_key(sharps: Int, name: Char) -> Int {
   for fifths in sharps - 1..=sharps + 5 {
     if letter(fifths) == name { return sharps_on(fifths) }
@@ -69,7 +124,8 @@ fn respelled(fifths: Int, least: Int, most: Int) -> Int {
 
 // Builds an input, and beside it the events that it should turn into, before an octave is picked.
 type Source {
-  shift: Shift,
+  shift: Tone,
+  palette: Palette,
   text: Text = "",
   events: List<Event> = [],
   sharps: Int = 0,
@@ -78,45 +134,55 @@ type Source {
 
 fn Source.new_sharps(self) -> Int { respelled(@sharps + @shift.fifths, -7, 7) }
 
-fn Source.add_note(edit self, place: Place, accidental: Accidental?, gap: Gap?) {
-  position = places[place]
+fn Source.add_note(edit self, place: Place, accidental: Accidental?, length: Length, tie: Tie?) {
+  position = @palette.bottom + @palette.heights[place]
   name = "CDEFGAB".char_list()[position % 7]
   if accidental is some(sharps) { @bar[position] = sharps }
   sharps = @bar.get(position) else in_key(@sharps, name)
-  fifths = [0, 2, 4, -1, 1, 3, 5][position % 7] + 7 * sharps
-  semitone = 12 * (position / 7) + [0, 2, 4, 5, 7, 9, 11][position % 7] + sharps
+  was = tone_at(position, sharps)
   tone = Tone {
-    fifths: respelled(fifths + @new_sharps() - @sharps, -15, 19),
-    semitone: semitone + @shift.semitones,
+    fifths: respelled(was.fifths + @new_sharps() - @sharps, -15, 19),
+    semitone: was.semitone + @shift.semitone,
   }
 
   printed = if accidental is none { "" } else { sign(sharps) }
-  @text.add(" {name}{printed}{position / 7}/8.{if gap is none { "" } else { "~" }}")
-  @events.push(:note(tone, gap is not none))
-  between = gap else return
-  if between is :barline { @add(:barline) }
-  if between is :key(signature) { @add(:key(signature)) }
-  @text.add(" {name}{position / 7}/8.")
-  @events.push(:note(tone, false))
+  add_word(edit @text, "{name}{printed}{position / 7}/{length.text()}")
+  @events.push(:note(tone, length, tie is not none))
+  held = tie else return
+  @text.add("~")
+  match held.gap {
+    :nothing => {}
+    :barline => @add(:barline(false))
+    :line_break => @add(:line_break)
+    :key(scale) => @add(:key(scale))
+  }
+
+  add_word(edit @text, "{name}{position / 7}/{held.length.text()}")
+  @events.push(:note(tone, held.length, false))
 }
 
 fn Source.add(edit self, step: Step) {
-  if step is :barline | :key(_) { @bar.clear() }
+  if step is :barline(_) | :key(_) { @bar.clear() }
   match step {
-    :note(place, accidental) => @add_note(place, accidental, none)
-    :tie(place, accidental, gap) => @add_note(place, accidental, gap)
-    :rest => {
-      @text.add(" r/2")
-      @events.push(:rest)
+    :note(place, accidental, length) => @add_note(place, accidental, length, none)
+    :tie(place, accidental, length, tie) => @add_note(place, accidental, length, tie)
+    :rest(length) => {
+      add_word(edit @text, "r/{length.text()}")
+      @events.push(:rest("r/{length.text()}"))
     }
-    :barline => {
-      @text.add(" |")
-      @events.push(:barline)
+    :barline(is_double) => {
+      word = if is_double { "||" } else { "|" }
+      add_word(edit @text, word)
+      @events.push(:barline(word))
     }
-    :key(sharps) => {
-      @sharps = sharps
-      @text.add(key_line(sharps))
-      @events.push(:key(@new_sharps()))
+    :line_break => {
+      end_line(edit @text)
+      @events.push(:line_break)
+    }
+    :key(scale) => {
+      @sharps = scale.sharps
+      add_line(edit @text, scale.line())
+      @events.push(:key(Scale { ..scale, sharps: @new_sharps() }))
     }
   }
 }
@@ -125,63 +191,116 @@ fn printed(events: [Event], octaves: Int) -> Text {
   var text = "", key_sharps = 0, is_held = false
   var bar = Map<Text, Int>(), carried = Set<Text>()
   for event in events {
-    if event is :barline | :key(_) {
+    if event is :barline(_) | :key(_) {
       bar.clear()
       carried.clear()
     }
 
     match event {
-      :rest => text.add(" r/2")
-      :barline => text.add(" |")
-      :key(sharps) => {
-        key_sharps = sharps
-        text.add(key_line(sharps))
+      :rest(word) | :barline(word) => add_word(edit text, word)
+      :line_break => end_line(edit text)
+      :key(scale) => {
+        key_sharps = scale.sharps
+        add_line(edit text, scale.line())
       }
-      :note(tone, is_tied) => {
+      :note(tone, length, is_tied) => {
         name = letter(tone.fifths)
         sharps = sharps_on(tone.fifths)
-        octave = (tone.semitone - sharps).floor_div(12) + octaves
+        octave = tone.octave() + octaves
         line = "{name}{octave}"
         differs = sharps != (bar.get(line) else in_key(key_sharps, name))
         if is_held and differs { _ = carried.add(line) }
         has_sign = not is_held and (differs or (carried.has(line) and not bar.has(line)))
         if has_sign { bar[line] = sharps }
-        text.add(" {name}{if has_sign { sign(sharps) } else { "" }}{octave}/8.")
+        printed_sign = if has_sign { sign(sharps) } else { "" }
+        add_word(edit text, "{name}{printed_sign}{octave}/{length.text()}")
         if is_tied { text.add("~") }
         is_held = is_tied
       }
     }
   }
 
+  end_line(edit text)
   text
 }
 
-fn fits(events: [Event], limits: Limits, octaves: Int) -> Bool {
-  events.all(event => {
-    :note(tone, _) = event else return true
-    limits.lowest <= tone.semitone + 12 * octaves <= limits.highest
+fn tones(events: [Event]) -> List<Tone> {
+  events.filter_map(event => if event is :note(tone, _, _) { tone } else { none })
+}
+
+// Tries each octave, the nearest first.
+fn fitting_octaves(notes: [Tone], limits: Limits) -> Int? {
+  for distance in 0..25 {
+    for octaves in [distance, -distance] {
+      if notes.all(tone => limits.lowest <= tone.semitone + 12 * octaves <= limits.highest) {
+        return octaves
+      }
+    }
+  }
+
+  none
+}
+
+fn flag_reason(notes: [Tone], limits: Limits) -> Text {
+  [lowest, highest] = [
+    notes.min_by(tone => tone.semitone),
+    notes.max_by(tone => tone.semitone),
+  ].filter_map(end => end.map(tone => "{name_of(tone.fifths)}{tone.octave()}"))
+    else panic("rests fit any range")
+  allowed = "{limits.lowest_name} to {limits.highest_name}"
+  "no octave of {lowest} to {highest} fits grade {limits.name}'s range of {allowed}"
+}
+
+data Piece { limits: Limits, palette: Palette, first_key: Scale, steps: List<Step> }
+
+// An input, and all that the command should answer.
+type Book { shift: Shift, input: Text = "", expected: CommandResult = CommandResult {} }
+
+fn Book.add_message(edit self, exit_code: Int, line_number: Int, message: Str) {
+  @expected.exit_code = max(@expected.exit_code, exit_code)
+  @expected.stderr.add("transpose: line {line_number}: {message}\n")
+}
+
+fn Book.next_line_number(self) -> Int { @input.count("\n") + 1 }
+
+fn Book.add(edit self, piece: Piece) {
+  var source = Source { shift: @shift.tone(), palette: piece.palette }
+  source.add(:key(piece.first_key))
+  for step in piece.steps { source.add(step) }
+  source.add(:line_break)
+
+  line_number = @next_line_number()
+  heading = "exercise {line_number}"
+  grade = "grade {piece.limits.name}"
+  @input.add("{heading}\n{grade}\n{source.text}")
+
+  notes = tones(source.events)
+  fitting = fitting_octaves(notes, piece.limits)
+  @expected.stdout.add("{heading}\n")
+  if fitting is none {
+    reason = flag_reason(notes, piece.limits)
+    @expected.stdout.add("flag {reason}\n")
+    @add_message(1, line_number, "flagged '{heading}': {reason}")
+  }
+
+  octaves = fitting else 0
+  @expected.stdout.add("{grade}\n{printed(source.events, octaves)}")
+  if octaves != 0 {
+    way = if octaves > 0 { "up" } else { "down" }
+    distance = if octaves.abs() == 1 { "1 octave" } else { "{octaves.abs()} octaves" }
+    @add_message(0, line_number, "put '{heading}' {way} {distance} to fit {grade}")
+  }
+}
+
+fn Book.check(self) {
+  ranges = Limits.all.map(limits => limits.ranges_line()).join("")
+  scenarios.run(main.main, autostart: false, files: [("ranges", ranges.bytes)], () => {
+    expect run_command("{@shift.words()} -r ranges", input: @input) == @expected
   })
 }
 
-test "the command matches the model" (
-  first_key: Signature,
-  steps: List<Step>,
-  shift: Shift,
-  limits: Limits,
-) with scenarios {
-  var source = Source { shift }
-  source.add(:key(first_key))
-  for step in steps { source.add(step) }
-  octaves = [0, 1, -1, 2, -2, 3, -3, 4, -4, 5, -5].first_where(n => fits(source.events, limits, n))
-  expected = "exercise A grade 1 {printed(source.events, octaves else 0)}"
-
-  ranges = "grade 1 {limits.words}"
-  scenarios.run(main.main, autostart: false, files: [("ranges", ranges.bytes)], () => {
-    ended = run_command("{shift.words} -r ranges", input: "exercise A\ngrade 1{source.text}")
-    lines = ended.stdout.lines()
-    expect ended.exit_code == if octaves is none { 1 } else { 0 }
-    expect lines[1].starts_with("flag ") == (octaves is none)
-    music = lines.filter(line => not line.starts_with("flag ")).join(" ")
-    expect music.words().list() == expected.words().list()
-  })
+test "the command matches the model" (shift: Shift, piece: Piece) with scenarios {
+  var book = Book { shift }
+  book.add(piece)
+  book.check()
 }
