@@ -34,6 +34,15 @@ type Step =
   | barline(Bool)  // It's true for a double one.
   | line_break
   | key(Scale)
+  | remark(Remark)
+
+// The lines that hold no music. Each is copied, except for an earlier run's flag.
+table Remark | line: Str {
+  comment    | "  # exercise  C4/4 é"
+  blank      | ""
+  time       | "time  6/8"
+  old_flag   | "flag too wide"
+}
 
 // Any interval. A unison, a fourth or a fifth is perfect, whether `quality` says major or minor.
 type Quality = diminished | minor | major | augmented
@@ -74,7 +83,14 @@ fn Limits.ranges_line(self) -> Text { "grade {@name} {@lowest_name} {@highest_na
 
 // A note's name is its distance from C in fifths.
 data Tone { fifths: Int, semitone: Int }
-type Event = note(Tone, Length, Bool) | rest(Text) | barline(Text) | line_break | key(Scale)
+
+type Event =
+  | note(Tone, Length, Bool)
+  | rest(Text)
+  | barline(Text)
+  | line_break
+  | key(Scale)
+  | copied(Text)
 
 fn tone_at(position: Int, sharps: Int) -> Tone {
   Tone {
@@ -184,6 +200,10 @@ fn Source.add(edit self, step: Step) {
       add_line(edit @text, scale.line())
       @events.push(:key(Scale { ..scale, sharps: @new_sharps() }))
     }
+    :remark(remark) => {
+      add_line(edit @text, remark.line)
+      @events.push(if remark == :old_flag { :line_break } else { :copied(remark.line) })
+    }
   }
 }
 
@@ -199,6 +219,7 @@ fn printed(events: [Event], octaves: Int) -> Text {
     match event {
       :rest(word) | :barline(word) => add_word(edit text, word)
       :line_break => end_line(edit text)
+      :copied(line) => add_line(edit text, line)
       :key(scale) => {
         key_sharps = scale.sharps
         add_line(edit text, scale.line())
@@ -251,7 +272,28 @@ fn flag_reason(notes: [Tone], limits: Limits) -> Text {
   "no octave of {lowest} to {highest} fits grade {limits.name}'s range of {allowed}"
 }
 
+const broken_tie = "a tie doesn't lead to a note of the same pitch"
+
+// What's wrong with an exercise, as its last lines. The mistake is on the first of them.
+table Fault      | lines: Str        | message: Str {
+  typo           | "C4/4 H4/4"       | "'H4/4' isn't a note, a rest or a barline"
+  bad_key        | "key C\nC4/4"     | "expected a key such as 'key F# minor'"
+  bad_time       | "time 3"          | "expected a time such as 'time 3/4'"
+  second_grade   | "grade wide"      | "there's a second grade"
+  tie_to_other   | "Cn4/4~ |\nC#4/4" | broken_tie
+  tie_to_rest    | "C4/4~\nr/4 C4/4" | broken_tie
+  tie_to_nothing | "C4/4~ |"         | broken_tie
+}
+
 data Piece { limits: Limits, palette: Palette, first_key: Scale, steps: List<Step> }
+
+fn Piece.source(self, shift: Shift) -> Source {
+  var source = Source { shift: shift.tone(), palette: @palette }
+  source.add(:key(@first_key))
+  for step in @steps { source.add(step) }
+  source.add(:line_break)
+  source
+}
 
 // An input, and all that the command should answer.
 type Book { shift: Shift, input: Text = "", expected: CommandResult = CommandResult {} }
@@ -263,12 +305,24 @@ fn Book.add_message(edit self, exit_code: Int, line_number: Int, message: Str) {
 
 fn Book.next_line_number(self) -> Int { @input.count("\n") + 1 }
 
-fn Book.add(edit self, piece: Piece) {
-  var source = Source { shift: @shift.tone(), palette: piece.palette }
-  source.add(:key(piece.first_key))
-  for step in piece.steps { source.add(step) }
-  source.add(:line_break)
+fn Book.add_faulty(edit self, piece: Piece, fault: Fault) {
+  heading = "exercise {@next_line_number()}"
+  @input.add("{heading}\ngrade {piece.limits.name}\n{piece.source(@shift).text}")
+  @add_message(2, @next_line_number(), "left out '{heading}': {fault.message}")
+  @input.add("{fault.lines}\n")
+}
 
+// Its grade is a piece of the name of one that has a range.
+fn Book.add_ungraded(edit self, piece: Piece) {
+  heading = "exercise {@next_line_number()}"
+  grade = "grade {piece.limits.name[..2]}"
+  @input.add("{heading}\n{piece.source(@shift).text}")
+  @add_message(2, @next_line_number(), "left out '{heading}': the ranges file has no {grade}")
+  @input.add("{grade}\n")
+}
+
+fn Book.add(edit self, piece: Piece) {
+  source = piece.source(@shift)
   line_number = @next_line_number()
   heading = "exercise {line_number}"
   grade = "grade {piece.limits.name}"
@@ -302,5 +356,23 @@ fn Book.check(self) {
 test "the command matches the model" (shift: Shift, piece: Piece) with scenarios {
   var book = Book { shift }
   book.add(piece)
+  book.check()
+}
+
+type Entry = sound(Piece) | faulty(Piece, Fault) | ungraded(Piece)
+
+// Nothing carries over from one exercise to the next: not a key, an accidental, a tie or a grade.
+test "a book of exercises matches the model" (shift: Shift, has_title: Bool, entries: List<Entry>)
+    with scenarios {
+  title = if has_title { "# Book\n\n" } else { "" }
+  var book = Book { shift, input: title, expected: CommandResult { stdout: title } }
+  for entry in entries {
+    match entry {
+      :sound(piece) => book.add(piece)
+      :faulty(piece, fault) => book.add_faulty(piece, fault)
+      :ungraded(piece) => book.add_ungraded(piece)
+    }
+  }
+
   book.check()
 }

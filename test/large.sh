@@ -1,5 +1,5 @@
 #!/bin/sh
-# Runs a long stream, and then one very long exercise, through the built program.
+# Runs a long stream, one very long exercise and a stream of mistakes through the built program.
 set -eu
 
 echo 'grade 1 C4 C6' > ranges
@@ -23,3 +23,10 @@ check() {
 
 check 50000 4
 check 1 100000
+
+# However many exercises are left out, each has its message, even if those are read late.
+exercises 50000 1 F 'F4/4~ r/4' > faulty
+{ "$PROGRAM" up M2 --ranges ranges faulty 2>&1 > out || echo "exit $?"; } | { sleep 1; cat; } > err
+test ! -s out
+test "$(grep -c 'left out' err)" = 50000
+test "$(tail -n 1 err)" = 'exit 2'
