@@ -17,6 +17,10 @@ pub data Arrangement {
 pub data BrokenTie { at: Int }
 
 pub fn arrange(page: [Symbol<Notehead>], interval: Interval, allowed: Range) -> Arrangement {
+  proved require score.is_written(page) and interval.is_in_bounds() and allowed.is_written()
+
+  claim never panics
+
   // A page is refused just if it has a broken tie, and the first is the one that's named.
   claim succeeds == ties.none_is_broken(played(page))
   claim if fails BrokenTie { at } { ties.is_first_broken(played(page), at) }

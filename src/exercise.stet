@@ -20,6 +20,8 @@ fn is_time_signature(word: Str) -> Bool {
 
 // The symbols of any line but a heading or a flag.
 fn parse_line(line: Str, line_number: Int) -> List<Symbol<Notehead>> {
+  claim if succeeds { score.is_written(result) }
+
   if notation.is_comment_or_blank(line) { return [:sign(:text(line))] }
 
   words = line.words().list()
@@ -54,6 +56,7 @@ pub fn parse(lines: [List<u8>], first_line_number: Int) -> Exercise {
     result.heading.bytes == lines[0]
       and is_only_grade_line(lines, result.grade_line_number - first_line_number, result.grade)
       and result.line_numbers.size == result.page.size
+      and score.is_written(result.page)
   }
 
   heading = mistake.line_text(lines[0], first_line_number)

@@ -4,6 +4,7 @@ import ./notation
 import ./range { Range }
 
 pub type Grades { ranges: Map<Text, Range> }
+  claim every _, allowed in @ranges { allowed.is_written() }
 
 fn parse_line(line: Str) -> (Text, Range)? {
   ["grade", grade, lowest, highest] = line.words().list() else return none

@@ -7,6 +7,12 @@ const max_number = 70
 // Both are negative for an interval that goes down. A major second up is 1 step and 2 semitones.
 pub data Interval { steps: Int, semitones: Int }
 
+// It's no wider than the widest that has a name, and no more sharpened or flattened than an
+// augmented seventh or a diminished second.
+pub spec fn Interval.is_in_bounds(self) -> Bool {
+  -69 <= @steps <= 69 and -12 <= 7 * @semitones - 12 * @steps <= 12
+}
+
 table Quality | abbreviation: Str {
   diminished  | "d"
   minor       | "m"
@@ -42,6 +48,8 @@ fn upward(quality: Quality, number: Int) -> Interval? {
 
 // Reads a name such as "M2" or "major-second", as an interval that goes up.
 pub fn parse(name: Str) -> Interval? {
+  claim if result is some(interval) { interval.is_in_bounds() }
+
   if name.cut('-') is (quality, some(ordinal)) {
     index = try ordinals.find_where(word => word == ordinal)
     return upward(try Quality.from_name(quality), index + 1)

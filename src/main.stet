@@ -47,6 +47,7 @@ fn read_grades(path: Path) -> Grades {
 
 // Returns the exit code that this section calls for.
 fn print_section(lines: [List<u8>], line_number: Int, by: Interval, ranges: Grades) -> u8 {
+  proved require by.is_in_bounds()
   spec wanted = rewrite.section(lines, line_number, by, ranges)
   claim if succeeds { io.printed() == wanted.text.bytes }
   claim if succeeds and wanted.message is some(message) { report(message: message) called }
@@ -85,6 +86,8 @@ spec fn is_one_section(lines: [List<u8>]) -> Bool {
 
 // Returns the highest of the sections' exit codes.
 fn transpose_all(path: Path?, by: Interval, ranges: Grades) -> u8 {
+  proved require by.is_in_bounds()
+
   // Each section takes up where the one before it ended, and the last ends with the input. So no
   // line is lost, repeated or misnumbered.
   claim before print_section(lines, first) {

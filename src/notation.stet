@@ -31,6 +31,8 @@ fn parse_notehead(word: Str) -> Notehead? {
 
 // Reads a pitch that stands alone, with no key signature, such as "Bb3".
 pub fn parse_pitch(word: Str) -> Pitch? {
+  claim if result is some(note) { pitch.is_written(note.position) }
+
   head = try parse_notehead(word)
   Pitch { position: head.position, alteration: head.accidental else 0 }
 }
@@ -53,6 +55,8 @@ fn parse_rhythm(word: Str) -> Rhythm? {
 
 // Reads a note, a rest or a barline.
 pub fn parse_symbol(word: Str) -> Symbol<Notehead>? {
+  claim if result is some(:note(note)) { pitch.is_written(note.pitch.position) }
+
   if Barline.all.first_where(barline => barline.written == word) is some(barline) {
     return :sign(:barline(barline))
   }

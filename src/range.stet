@@ -5,6 +5,10 @@ import ./score { Symbol }
 // Both ends are included, and notes are compared by sound.
 pub data Range { lowest: Pitch, highest: Pitch }
 
+pub spec fn Range.is_written(self) -> Bool {
+  pitch.is_written(@lowest.position) and pitch.is_written(@highest.position)
+}
+
 // Every note would be in the range, if it were moved by that many semitones.
 pub spec fn Range.holds(self, music: [Symbol<Pitch>], semitones: Int) -> Bool {
   every symbol in music {

@@ -42,6 +42,11 @@ pub spec fn pitch_after(page: [Symbol<Notehead>], tie: Pitch?, head: Notehead) -
 // The page with each notehead replaced by the pitch that's played.
 pub spec fn played(page: [Symbol<Notehead>]) -> [Symbol<Pitch>] {
   claim result.size == page.size
+  claim every at, symbol in result {
+    if symbol is :note(note) {
+      page[at] is :note(head) and head.pitch.position == note.pitch.position
+    }
+  }
 
   last = page.last() else return []
   before = page[..page.size - 1]

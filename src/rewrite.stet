@@ -32,6 +32,8 @@ fn rewrite_exercise(
   by: Interval,
   grades: Grades,
 ) -> Rewritten {
+  proved require by.is_in_bounds()
+
   source = exercise.parse(lines, line_number)
   allowed = grades.range_for(source.grade) else fail Mistake {
     line_number: source.grade_line_number,
@@ -89,7 +91,11 @@ fn left_out(name: Str, wrong: Mistake) -> Rewritten {
 
 // Takes one exercise, or what comes before the first. `line_number` is that of its first line.
 pub fn section(lines: [List<u8>], line_number: Int, by: Interval, grades: Grades) -> Rewritten {
+  proved require by.is_in_bounds()
+  require 0 <= line_number <= 1 << 62
   spec is_exercise = lines.size > 0 and exercise.is_heading(lines[0])
+
+  claim never panics
 
   // An exercise is left out just if it can't be read, its grade has no range or a tie is broken.
   claim if is_exercise and exercise.parse(lines, line_number) fails _ {

@@ -41,3 +41,10 @@ pub type Sign =
   | line_end
 
 pub type Symbol<P> = note(Note<P>) | key(Key) | sign(Sign)
+
+// Every note is in the octaves that the notation can write.
+pub spec fn is_written(page: [Symbol<Notehead>]) -> Bool {
+  every symbol in page {
+    if symbol is :note(note) { pitch.is_written(note.pitch.position) }
+  }
+}

@@ -29,7 +29,13 @@ pub spec fn is_moved(from: [Symbol<Pitch>], to: [Symbol<Pitch>], semitones: Int)
 
 pub fn move(music: [Symbol<Pitch>], interval: Interval) -> List<Symbol<Pitch>> {
   proved require ties.keep_their_sound(music)
+  proved require -200 <= interval.steps <= 200
+  proved require -12 <= 7 * interval.semitones - 12 * interval.steps <= 12
+  proved require every symbol in music {
+    if symbol is :note(note) { -200 <= note.pitch.semitone() + interval.semitones <= 300 }
+  }
 
+  claim never panics
   claim is_moved(music, result, interval.semitones)
   claim ties.keep_their_spelling(result)
   claim spelling.follows_the_interval(music, result, interval.steps, interval.semitones)
