@@ -4,6 +4,7 @@
 // The rest leaves room to move those by the widest interval.
 pub type Position = Int where -140 <= it <= 210
 
+// The notation can write it.
 pub spec fn is_written(position: Int) -> Bool { 0 <= position <= 69 }
 
 // Semitones above the natural note, from a double flat to a double sharp.

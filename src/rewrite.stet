@@ -95,7 +95,9 @@ pub fn section(lines: [List<u8>], line_number: Int, by: Interval, grades: Grades
   require 0 <= line_number <= 1 << 62
   spec is_exercise = lines.size > 0 and exercise.is_heading(lines[0])
 
+  // No text can crash it or hang it, which would lose the exercises that follow.
   claim never panics
+  claim terminates
 
   // An exercise is left out just if it can't be read, its grade has no range or a tie is broken.
   claim if is_exercise and exercise.parse(lines, line_number) fails _ {

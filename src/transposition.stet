@@ -29,6 +29,8 @@ pub spec fn is_moved(from: [Symbol<Pitch>], to: [Symbol<Pitch>], semitones: Int)
 
 pub fn move(music: [Symbol<Pitch>], interval: Interval) -> List<Symbol<Pitch>> {
   proved require ties.keep_their_sound(music)
+
+  // These keep each note within Position, however it's spelled.
   proved require -200 <= interval.steps <= 200
   proved require -12 <= 7 * interval.semitones - 12 * interval.steps <= 12
   proved require every symbol in music {
