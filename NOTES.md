@@ -22,7 +22,8 @@
 
 ## Other rules
 - A key that's respelled takes its notes with it: G sharp major becomes A flat major. Each key of an
-  exercise is judged by itself, and seven sharps or flats are kept.
+  exercise is judged by itself, and seven sharps or flats are kept. Of two equivalents it takes the
+  nearer, so nineteen sharps become seven, and not five flats.
 - A key with more than seven, such as G sharp major, is accepted as input.
 - A note that would need a triple sharp or flat goes to the nearest letter that doesn't.
 - Courtesy accidentals in the input are dropped. Just one is added: after a sharp, flat or natural

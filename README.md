@@ -56,23 +56,50 @@ that fit, and standard error says so.
 Standard error gives the line number of each flag and mistake.
 
 ## What's proved, and what's tested
-These are proved for every exercise that's rewritten, from its symbols as they were read to its
-symbols before they're written as text. The claims are in src/arrangement.stet, and src/reading.stet
-has the rules by which they read a page.
+**The music.** These are proved for every exercise that's rewritten, from its symbols as they were
+read to its symbols before they're written as text. The claims are on `arrange`, in
+src/arrangement.stet, and src/reading.stet has the rules by which they read a page.
 
 - Read by its key signatures, accidentals and ties, every note has moved by the same number of
   semitones: the interval's, plus whole octaves.
 - Rhythms, rests, ties and barlines are unchanged.
 - Tied notes have one pitch and one spelling.
-- Each key has moved by the interval, keeps its mode, and has at most seven sharps or flats.
+- Each key has moved by the interval, keeps its mode, and has at most seven sharps or flats. It's
+  respelled only if it would have had more.
+- Each note has moved by as many letters as its key, or to the nearest letter that needs no triple
+  sharp or flat, and a note of the scale stays in the scale. A note that a tie leads to keeps the
+  tie's spelling instead.
 - An accidental is printed just where the note would be misread without it, or where it differs
   from the bar's last note on that line or space.
 - If any octave fits the range, the nearest is picked, and every note is then in range.
+- The letters have the keyboard's semitones, and signatures have their sharps and flats in the
+  usual order.
 
-These are only tested, by examples and against a separate model of the whole command:
+**Each exercise.** These claims are on `section`, in src/rewrite.stet, and on `parse` in
+src/exercise.stet and src/grades.stet.
 
-- reading and writing the text, including interval names, the ranges file and the `flag` line
-- each letter's semitone and each key's signature, which the proofs take from the code
-- which letter a note is spelled with
-- that only faulty exercises are left out, and the messages and exit codes
-- that no input crashes it. Arithmetic and indexes that aren't proved safe are checked as it runs.
+- It's judged by the range that the ranges file gives for the grade on its own `grade` line.
+- A `flag` line is put under its heading just when no octave fits that range.
+- It's left out just when its text is refused, its grade has no range, or a tie leads to another
+  sound, to a rest or to nothing. Which text is refused is only tested.
+- If it's flagged or left out, there's a message. If it's left out, none of it is printed.
+- No text can crash or hang its rewriting, short of running out of memory.
+
+**The command.** These claims are in src/main.stet.
+
+- Unless reading or writing fails, the input is cut at its headings with no line lost or repeated.
+  Each exercise is rewritten once and in order, its text is printed, and any message is reported.
+- Every exercise gets the same interval, in the direction that was asked for.
+- The exit code is the highest that any exercise calls for. If the command line is accepted but the
+  run stops early, it's 2 or more, and there's a message unless the output's reader has gone.
+
+**Only tested,** by examples, by reading generated pages back from their text, and by comparing the
+whole command with a separate model on generated books of exercises:
+
+- turning text into symbols and back, which lines are headings, and that sound text is accepted
+- what the names of intervals, keys and a range's notes mean
+- the words and line numbers of messages and flags, and that messages reach standard error
+- the command line, and reading the right files as lines
+- that each exercise is printed before the next is read to its end
+- that nothing outside the rewriting of an exercise crashes. There, arithmetic and indexes that
+  aren't proved safe are checked as it runs, as is the limit of 2^62 on a line's number.
