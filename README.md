@@ -87,8 +87,9 @@ src/exercise.stet and src/grades.stet.
 
 **The command.** These claims are in src/main.stet.
 
-- Unless reading or writing fails, the input is cut at its headings with no line lost or repeated.
-  Each exercise is rewritten once and in order, its text is printed, and any message is reported.
+- Once it starts on the input, it only stops early if reading or writing fails. The input is cut at
+  its headings with no line lost or repeated. Each exercise is rewritten once and in order, its text
+  is printed, and any message is reported.
 - Every exercise gets the same interval, in the direction that was asked for.
 - The exit code is the highest that any exercise calls for. If the command line is accepted but the
   run stops early, it's 2 or more, and there's a message unless the output's reader has gone.
@@ -99,7 +100,7 @@ whole command with a separate model on generated books of exercises:
 - turning text into symbols and back, which lines are headings, and that sound text is accepted
 - what the names of intervals, keys and a range's notes mean
 - the words and line numbers of messages and flags, and that messages reach standard error
-- the command line, and reading the right files as lines
+- that a sound command line is accepted, and that the right files are read as lines
 - that each exercise is printed before the next is read to its end
 - that nothing outside the rewriting of an exercise crashes. There, arithmetic and indexes that
   aren't proved safe are checked as it runs, as is the limit of 2^62 on a line's number.

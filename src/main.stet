@@ -100,6 +100,11 @@ fn transpose_all(path: Path?, by: Interval, ranges: Grades) -> u8 {
     last io.Reader.read_line returned none and is_printed_up_to(lines_read().size + 1)
   }
 
+  // It only stops early if reading or writing fails.
+  claim if fails {
+    io.reader_or_stdin failed _ or io.Reader.read_line failed _ or io.write_stdout failed _
+  }
+
   claim before print_section(lines) { is_one_section(lines) }
   claim before print_section(by: given_by, ranges: given_ranges) {
     given_by == by and identical(given_ranges, ranges)
