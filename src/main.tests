@@ -129,3 +129,11 @@ test "if reading fails part way, only whole exercises are printed, and it says s
     expect counts_printed == Set.of([0, 1, 2, 3])
   })
 }
+
+test "an accidental is canceled in print, even after a change of key in its bar" with scenarios {
+  top = "exercise A\ngrade 1\n"
+  with_tool(() => {
+    expect run_command("up M2 -r ranges", input: "{top}key C major\nF#4/2\nkey F major\nFn4/2 |\n")
+      == CommandResult { stdout: "{top}key D major\nG#4/2\nkey G major\nGn4/2 |\n" }
+  })
+}
