@@ -92,11 +92,17 @@ pub fn play(page: [Symbol<Notehead>]) -> List<Symbol<Pitch>> {
 pub fn engrave(music: [Symbol<Pitch>]) -> List<Symbol<Notehead>> {
   claim reading.played(result) == music
   claim reading.has_just_the_needed_accidentals(result)
+  claim reading.accidentals_last_the_bar(result)
 
   var player = Player {}, page = List<Symbol<Notehead>>()
   for at, symbol in music {
     invariant reading.played(page) == music[..at]
     invariant player.has_read(page)
+    invariant every position: Position {
+      if reading.printed_in_bar(page, position) is some(kept) {
+        player.last_heard.get(position) == kept
+      }
+    }
 
     printed: Symbol<Notehead> = match symbol {
       :note(note) => :note(note.with_pitch(player.notehead_for(note.pitch)))

@@ -97,3 +97,28 @@ pub spec fn has_just_the_needed_accidentals(page: [Symbol<Notehead>]) -> Bool {
 
   has_just_the_needed_accidentals(before)
 }
+
+// The latest accidental at this position since the last barline, whatever keys have come since.
+pub spec fn printed_in_bar(page: [Symbol<Notehead>], position: Position) -> Alteration? {
+  last = page.last() else return none
+  if last is :sign(:barline(_)) { return none }
+  if last is :note(note) and note.pitch.position == position {
+    if note.pitch.accidental is some(alteration) { return alteration }
+  }
+
+  printed_in_bar(page[..page.size - 1], position)
+}
+
+// Whatever the rules above say, a player who keeps each accidental until the barline plays no wrong
+// note by doing so.
+pub spec fn accidentals_last_the_bar(page: [Symbol<Notehead>]) -> Bool {
+  last = page.last() else return true
+  before = page[..page.size - 1]
+  if last is :note(note) and printed_in_bar(page, note.pitch.position) is some(kept) {
+    if pitch_after(before, tie_after(played(before)), note.pitch).alteration != kept {
+      return false
+    }
+  }
+
+  accidentals_last_the_bar(before)
+}
