@@ -26,9 +26,10 @@
   nearer, so nineteen sharps become seven, and not five flats.
 - A key with more than seven, such as G sharp major, is accepted as input.
 - A note that would need a triple sharp or flat goes to the nearest letter that doesn't.
-- Courtesy accidentals in the input are dropped. Just one is added: after a sharp, flat or natural
-  is tied into a bar, the next note there that goes back to the key signature says so.
-- A `key` line cancels the bar's accidentals, even in the middle of a bar.
+- Courtesy accidentals in the input are dropped. One is added where a note differs from the bar's
+  last on its line or space, as it can after a tie into the bar or a change of key.
+- A `key` line in the input cancels the bar's accidentals, even in the middle of a bar. The output
+  reads the same whether or not a player takes it to.
 - A tie may join two spellings of one sound, and comes out with the first. A tie to another sound,
   to a rest or to nothing is a mistake.
 - Ranges include both ends and go by sound, so B#3 is inside a range that starts at C4.

@@ -7,7 +7,7 @@ import ./score { Notehead, Symbol }
 // What a player has in mind at some point on the page.
 type Player {
   key: Key = key.c_major,
-  accidentals: Map<Position, Alteration> = Map(),  // Those printed so far in this bar.
+  accidentals: Map<Position, Alteration> = Map(),  // Those printed in this bar and key.
   last_heard: Map<Position, Alteration> = Map(),   // The latest note at each position in this bar.
   tie: Pitch? = none,
 }
@@ -37,8 +37,8 @@ fn Player.pitch_of(self, head: Notehead) -> Pitch {
 fn Player.notehead_for(self, note: Pitch) -> Notehead {
   plain = Notehead { position: note.position, accidental: none }
 
-  // A sharp that's tied into a bar doesn't last there. But players often take it to, so the note
-  // that goes back to the key signature says so.
+  // A sharp that's tied into a bar doesn't last there, and nor does one from before a change of
+  // key. But players often take it to, so the note that goes back to the key signature says so.
   is_change = @last_heard.get(note.position) is some(heard) and heard != note.alteration
   if @pitch_of(plain) == note and not is_change { return plain }
 
@@ -62,7 +62,7 @@ fn Player.play(edit self, symbol: Symbol<Notehead>) -> Symbol<Pitch> {
     }
     :key(signature) => {
       @key = signature
-      @start_bar()
+      @accidentals.clear()
       :key(signature)
     }
     :sign(sign) => {

@@ -43,3 +43,9 @@ test "a tied note has no accidental, but the next at its position does" {
   expect_engraved("C:major F#4~ | F4 G4 F4 F4", "C:major F#4~ | F4 G4 Fn4 F4")
   expect_engraved("G:major F4~ | F4 F4", "G:major F4~ | F4 F4")
 }
+
+test "a note that a new key changes in mid-bar has an accidental, but not after a barline" {
+  expect_engraved("C:major F#4 B4 F:major F4 B4 B4", "C:major F#4 B4 F:major Fn4 Bb4 B4")
+  expect_engraved("C:major F#4 G:major F4", "C:major F#4 G:major F4")
+  expect_engraved("C:major F#4 B4 | F:major F4 B4", "C:major F#4 B4 | F:major F4 B4")
+}

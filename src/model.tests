@@ -209,12 +209,10 @@ fn Source.add(edit self, step: Step) {
 
 fn printed(events: [Event], octaves: Int) -> Text {
   var text = "", key_sharps = 0, is_held = false
-  var bar = Map<Text, Int>(), carried = Set<Text>()
+  var bar = Map<Text, Int>(), heard = List<(Text, Int)>()
   for event in events {
-    if event is :barline(_) | :key(_) {
-      bar.clear()
-      carried.clear()
-    }
+    if event is :barline(_) | :key(_) { bar.clear() }
+    if event is :barline(_) { heard.clear() }
 
     match event {
       :rest(word) | :barline(word) => add_word(edit text, word)
@@ -230,8 +228,9 @@ fn printed(events: [Event], octaves: Int) -> Text {
         octave = tone.octave() + octaves
         line = "{name}{octave}"
         differs = sharps != (bar.get(line) else in_key(key_sharps, name))
-        if is_held and differs { _ = carried.add(line) }
-        has_sign = not is_held and (differs or (carried.has(line) and not bar.has(line)))
+        changes = heard.last_where(earlier => earlier.0 == line) is some((_, was)) and was != sharps
+        has_sign = not is_held and (differs or changes)
+        heard.push((line, sharps))
         if has_sign { bar[line] = sharps }
         printed_sign = if has_sign { sign(sharps) } else { "" }
         add_word(edit text, "{name}{printed_sign}{octave}/{length.text()}")

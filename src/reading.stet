@@ -67,7 +67,7 @@ pub spec fn played(page: [Symbol<Notehead>]) -> [Symbol<Pitch>] {
 // How the bar's latest note at this position sounded.
 pub spec fn last_heard(music: [Symbol<Pitch>], position: Position) -> Alteration? {
   last = music.last() else return none
-  if last is :key(_) | :sign(:barline(_)) { return none }
+  if last is :sign(:barline(_)) { return none }
   if last is :note(note) and note.pitch.position == position { return note.pitch.alteration }
 
   last_heard(music[..music.size - 1], position)
