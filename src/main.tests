@@ -137,3 +137,15 @@ test "an accidental is canceled in print, even after a change of key in its bar"
       == CommandResult { stdout: "{top}key D major\nG#4/2\nkey G major\nGn4/2 |\n" }
   })
 }
+
+test "a word processor's line break can't hide notes in a comment or a flag" with scenarios {
+  line = each("# Slowly", "flag old")
+  problem = "a line has to end with LF or CR LF, and not U+2028"
+  with_tool(() => {
+    expect run_command("up M2 -r ranges", input: "{minuet}{line}\u{2028}A4/1 ||\n")
+      == CommandResult {
+        exit_code: 2,
+        stderr: "transpose: line 5: left out 'exercise Minuet': {problem}\n",
+      }
+  })
+}
