@@ -17,3 +17,8 @@ test "a bad line is refused, with its number" {
   )
   expect parse(samples.lines("grade 1 C4 C4\n\n{line}")) fails Mistake { line_number: 3, message }
 }
+
+test "a comment can't hide a range behind a break that isn't LF" {
+  text = "# Clarinet{each(samples.other_line_breaks)}grade 1 C4 C5"
+  expect parse(samples.lines(text)) fails Mistake { line_number: 1, .. }
+}

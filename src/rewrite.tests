@@ -79,3 +79,23 @@ test "the ends of the notation can be moved by the widest intervals" {
   lines = samples.lines("exercise A\ngrade 1\nkey {key}\n{notes}")
   expect section(lines, 1, by, grades.parse(samples.lines("grade 1 C0 B9"))).outcome == outcome
 }
+
+test "no kind of line hides the next behind a break that isn't LF" {
+  lines = ["exercise A", "# x", "flag x", "grade 1", "key F major", "time 2/4", "F4/2 |", "G4/2"]
+  at = each(1..lines.size)
+  separator = each(samples.other_line_breaks)
+  rewritten = up_a_tone("{lines[..at].join("\n")}{separator}{lines[at..].join("\n")}")
+  expect rewritten.outcome == :left_out
+  expect rewritten.message is some(message)
+    and message.starts_with("line {4 + at}: ")
+    and message.contains("a line has to end with LF or CR LF")
+}
+
+test "nor does a comment before the first exercise" {
+  expect up_a_tone("# Book{each(samples.other_line_breaks)}exercise A").outcome == :left_out
+}
+
+test "such a break is harmless at the end of a comment" {
+  line = "# Book{each(samples.other_line_breaks)} \n"
+  expect up_a_tone(line) == Rewritten { text: line }
+}

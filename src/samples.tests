@@ -38,3 +38,6 @@ pub fn range_of(lowest: Str, highest: Str) -> Range {
 }
 
 pub fn lines(text: Str) -> List<List<u8>> { text.lines().map(line => copy line.bytes) }
+
+// All but LF of the characters after which Unicode says that a new line must start (UAX #14).
+pub const other_line_breaks: List<Text> = ["\r", "\u{b}", "\u{c}", "\u{85}", "\u{2028}", "\u{2029}"]
