@@ -38,8 +38,9 @@
 - A `flag` line in the input is dropped, since the range is judged again.
 - Line breaks are kept. Lines of music and keys lose any indentation and extra spaces, and other
   lines are copied as they are.
-- Lines end with LF or CR LF, and come out with LF. A CR with text on both sides of it is a mistake,
-  in the ranges file too.
+- Lines end with LF or CR LF, and come out with LF. Any other line break with text on both sides of
+  it is a mistake, in the ranges file too. Those are CR, vertical tab, form feed, U+0085, U+2028 and
+  U+2029.
 - A comment belongs to the exercise above it, and is left out with it. Only comments may come before
   the first exercise.
 - Only an exercise's first mistake is reported. The exit code is the highest that applies.

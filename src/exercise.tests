@@ -72,12 +72,18 @@ fn Word.symbol(self) -> Symbol<Notehead> {
   }
 }
 
+fn on_one_line(text: Str) -> Text {
+  var line = text.replace("\n", "")
+  for separator in samples.other_line_breaks { line = line.replace(separator, "") }
+  line
+}
+
 fn Line.symbols(self) -> List<Symbol<Notehead>> {
   match self {
     :music(first, others) => [first.symbol()] + others.map(word => word.symbol())
     :key(signature) => [:key(signature)]
     :time(beats, unit) => [:sign(:text("time {beats}/{unit}"))]
-    :comment(text) => [:sign(:text(" #{text.replace("\n", "").replace("\r", "")}"))]
+    :comment(text) => [:sign(:text(" #{on_one_line(text)}"))]
     :blank => [:sign(:text(""))]
   }
 }
