@@ -149,3 +149,11 @@ test "a word processor's line break can't hide notes in a comment or a flag" wit
       }
   })
 }
+
+test "books that each start with a byte-order mark can be joined" with scenarios {
+  title = each("", "# Book\n")
+  with_tool(() => {
+    expect run_command("up M2 -r ranges", input: "\u{feff}{title}{minuet}".repeat(2))
+      == CommandResult { stdout: "{title}{minuet_in_g}".repeat(2) }
+  })
+}
