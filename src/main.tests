@@ -157,3 +157,27 @@ test "books that each start with a byte-order mark can be joined" with scenarios
       == CommandResult { stdout: "{title}{minuet_in_g}".repeat(2) }
   })
 }
+
+// A file may start at any line of a joined one, and an empty file may be just its mark.
+type MarkCount = Int where 0 <= it <= 2
+
+fn with_marks(text: Str, counts: [MarkCount]) -> Text {
+  var marked = ""
+  for at, line in text.lines() { marked.add("{"\u{feff}".repeat(counts[at])}{line}\n") }
+  marked
+}
+
+test "byte-order marks that start lines change nothing" (
+  in_book: [MarkCount; 12],
+  in_ranges: [MarkCount; 3],
+) with scenarios {
+  with_tool(() => {
+    write_file("ranges", with_marks("grade 2 C4 C6\n# Low\ngrade 1 C4 G5\n", in_ranges))
+    input = with_marks("# Book\n{leap}flag old\n\n{minuet}time 2/4\n", in_book)
+    expect run_command("up M2 -r ranges", input: input) == CommandResult {
+      exit_code: 1,
+      stdout: "# Book\n{leap_in_d}\n{minuet_in_g}time 2/4\n",
+      stderr: "transpose: line 2: flagged 'exercise Leap': {leap_reason}\n",
+    }
+  })
+}
