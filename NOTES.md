@@ -41,6 +41,7 @@
 - Lines end with LF or CR LF, and come out with LF. Any other line break with text on both sides of
   it is a mistake, in the ranges file too. Those are CR, vertical tab, form feed, U+0085, U+2028 and
   U+2029.
+- Byte-order marks at the start of any line are dropped, so files that have them can be joined.
 - A comment belongs to the exercise above it, and is left out with it. Only comments may come before
   the first exercise.
 - Only an exercise's first mistake is reported. The exit code is the highest that applies.

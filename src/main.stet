@@ -39,9 +39,23 @@ fn report(code: u8, message: Str) -> u8 {
   io.report(code, "transpose: {system.unquoted_line(message)}")
 }
 
+const byte_order_mark = "\u{feff}"
+
+// Where files have been joined, any line may have been a file's first. The reader only drops the
+// mark that starts its input.
+fn without_marks(line: [u8]) -> [u8] {
+  // It takes nothing else off the line.
+  claim line.ends_with(result)
+  claim every byte in line[..line.size - result.size] { byte_order_mark.bytes.has(byte) }
+
+  var rest = line
+  while rest.strip_prefix(byte_order_mark) is some(after) { rest = after }
+  rest
+}
+
 fn read_grades(path: Path) -> Grades {
   var lines = List<List<u8>>()
-  io.reader(path).each_line(line => lines.push(line))
+  io.reader(path).each_line(line => lines.push(without_marks(line)))
   grades.parse(lines)
 }
 
@@ -68,7 +82,9 @@ fn print_section(lines: [List<u8>], line_number: Int, by: Interval, ranges: Grad
 
 // All the lines that have been read so far.
 spec fn lines_read() -> [List<u8>] {
-  io.Reader.read_line.calls.filter_map(call => call.result else none)
+  io.Reader.read_line.calls
+    .filter_map(call => call.result else none)
+    .map(line => copy without_marks(line))
 }
 
 // The sections that have been printed end just before this line.
@@ -116,7 +132,7 @@ fn transpose_all(path: Path?, by: Interval, ranges: Grades) -> u8 {
 
   var input = io.reader_or_stdin(path)
   var held = List<List<u8>>(), first_line_number = 1, code: u8 = 0
-  while input.read_line() is some(line) {
+  while input.read_line() is some(marked) {
     invariant is_printed_up_to(first_line_number) and first_line_number >= 1
     invariant first_line_number - 1 + held.size == lines_read().size
     invariant held == lines_read()[first_line_number - 1..]
@@ -125,6 +141,7 @@ fn transpose_all(path: Path?, by: Interval, ranges: Grades) -> u8 {
     invariant every print_section returned earlier { earlier <= code }
     invariant code == 0 or print_section returned code
 
+    line = without_marks(marked)
     if exercise.is_heading(line) {
       code = max(code, print_section(held, first_line_number, by, ranges))
       first_line_number += held.size
