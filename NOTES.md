@@ -7,6 +7,17 @@
   line, so that the writer can mend it.
 - **Is the input written as it's printed?** It's taken to be: a plain `F4` in G major is F sharp. So
   the output is in the same notation, and can be read again.
+- **Does a `key` line in mid-bar cancel the input's accidentals?** It's taken to, so after `F#4/4`
+  and `key F major`, a plain `F4/4` is F natural. By the spec's words alone it would still be sharp.
+  The output reads the same either way.
+- **Should bars be checked against the time signature?** They aren't, so a barline that's missing
+  lets an accidental run on with no warning. A check would have to allow for upbeats.
+- **Do writers add `flag` lines of their own?** All are taken for an earlier run's, and are dropped
+  with no message. Dropping only those that start `flag no octave of` would keep the others.
+- **Does a comment belong to the exercise above it?** It's taken to, so a remark just over a heading
+  is left out if the exercise before it has a mistake. It could go with the next one instead.
+- **Should a note outside octaves 0 to 9 be a mistake?** It's printed as it is, as in `C10/4` or
+  `B-1/4`, but can't be read in. It takes music or a range far beyond any instrument's.
 
 ## Rules that must always hold
 1. Every note of an exercise moves by the same number of semitones: the named interval, plus any
@@ -24,26 +35,22 @@
 - A key that's respelled takes its notes with it: G sharp major becomes A flat major. Each key of an
   exercise is judged by itself, and seven sharps or flats are kept. Of two equivalents it takes the
   nearer, so nineteen sharps become seven, and not five flats.
-- A key with more than seven, such as G sharp major, is accepted as input.
+- A key with up to fourteen, such as G sharp major, is accepted as input.
+- A diminished unison is a semitone less than nothing, so `up d1` goes down.
 - A note that would need a triple sharp or flat goes to the nearest letter that doesn't.
 - Courtesy accidentals in the input are dropped. One is added where a note differs from the bar's
   last on its line or space, as it can after a tie into the bar or a change of key.
-- A `key` line in the input cancels the bar's accidentals, even in the middle of a bar. The output
-  reads the same whether or not a player takes it to.
 - A tie may join two spellings of one sound, and comes out with the first. A tie to another sound,
   to a rest or to nothing is a mistake.
 - Ranges include both ends and go by sound, so B#3 is inside a range that starts at C4.
 - An exercise whose grade isn't in the ranges file is a mistake, and isn't merely flagged.
-- Bars aren't checked against the time signature.
-- A `flag` line in the input is dropped, since the range is judged again.
 - Line breaks are kept. Lines of music and keys lose any indentation and extra spaces, and other
   lines are copied as they are.
 - Lines end with LF or CR LF, and come out with LF. Any other line break with text on both sides of
   it is a mistake, in the ranges file too. Those are CR, vertical tab, form feed, U+0085, U+2028 and
   U+2029.
 - Byte-order marks at the start of any line are dropped, so files that have them can be joined.
-- A comment belongs to the exercise above it, and is left out with it. Only comments may come before
-  the first exercise.
+- Only comments may come before the first exercise.
 - Only an exercise's first mistake is reported. The exit code is the highest that applies.
-- A note that lands outside octaves 0 to 9 is printed as it is, as in `C10/4`, but can't be read in.
+- A mistyped heading is a mistake in the exercise above it. Both are left out, with one message.
 - If the output's reader closes the pipe, the program ends quietly with 141.

@@ -40,7 +40,8 @@ An exercise runs up to the next `exercise` line. It needs one `grade`, which is 
 | `\|`, `\|\|` | Barlines. The end of a line isn't one. |
 
 A plain note follows the key signature, so `F4` above is F sharp. An accidental lasts until the bar
-ends, in its own octave. A tie carries its pitch over a barline, for the tied note alone.
+ends, in its own octave, though a `key` line in the input cancels it sooner. A tie carries its pitch
+over a barline, for the tied note alone.
 
 ## What comes out
 If the named interval leaves a note out of range, the whole exercise moves by the fewest octaves
@@ -53,7 +54,8 @@ that fit, and standard error says so.
 | 2 | An exercise has a mistake, and is left out while the rest go on. Or the command line or ranges file is wrong, or a file can't be read. |
 | 3 | The output couldn't be written. |
 
-Standard error gives the line number of each flag and mistake.
+Standard error gives the line number of each flag and mistake. Any line of the input that starts with
+the word `flag` is dropped, since the range is judged again.
 
 ## What's proved, and what's tested
 **The music.** These are proved for every exercise that's rewritten, from its symbols as they were
@@ -71,6 +73,7 @@ src/arrangement.stet, and src/reading.stet has the rules by which they read a pa
   tie's spelling instead.
 - An accidental is printed just where the note would be misread without it, or where it differs
   from the bar's last note on that line or space.
+- A player can keep each printed accidental until the barline, even if the key changes before it.
 - If any octave fits the range, the nearest is picked, and every note is then in range.
 - The letters have the keyboard's semitones, and signatures have their sharps and flats in the
   usual order.
@@ -97,9 +100,11 @@ src/exercise.stet and src/grades.stet.
 **Only tested,** by examples, by reading generated pages back from their text, and by comparing the
 whole command with a separate model on generated books of exercises:
 
-- turning text into symbols and back, which lines are headings, and that sound text is accepted
+- turning text into symbols and back, which lines are headings, and that sound text is accepted. So
+  it's only tested that each note in an exercise's text is read, and that each is written out.
 - what the names of intervals, keys and a range's notes mean
-- the words and line numbers of messages and flags, and that messages reach standard error
+- the words and line numbers of messages and flags, that a change of octave gets a message, and
+  that messages reach standard error
 - that a sound command line is accepted, and that the right files are read as lines
 - that each exercise is printed before the next is read to its end
 - that nothing outside the rewriting of an exercise crashes. There, arithmetic and indexes that
