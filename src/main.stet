@@ -46,7 +46,8 @@ const byte_order_mark = "\u{feff}"
 fn without_marks(line: [u8]) -> [u8] {
   // It takes nothing else off the line.
   claim line.ends_with(result)
-  claim every byte in line[..line.size - result.size] { byte_order_mark.bytes.has(byte) }
+  claim (line.size - result.size) % 3 == 0
+  claim every at in 0..line.size - result.size { line[at] == byte_order_mark[at % 3] }
 
   var rest = line
   while rest.strip_prefix(byte_order_mark) is some(after) { rest = after }
@@ -142,6 +143,7 @@ fn transpose_all(path: Path?, by: Interval, ranges: Grades) -> u8 {
     invariant code == 0 or print_section returned code
 
     line = without_marks(marked)
+    prove is_printed_up_to(first_line_number)
     if exercise.is_heading(line) {
       code = max(code, print_section(held, first_line_number, by, ranges))
       first_line_number += held.size
@@ -151,6 +153,8 @@ fn transpose_all(path: Path?, by: Interval, ranges: Grades) -> u8 {
     held.push(line)
   }
 
+  prove is_printed_up_to(first_line_number)
+  prove held == lines_read()[first_line_number - 1..]
   max(code, print_section(held, first_line_number, by, ranges))
 }
 
