@@ -137,9 +137,9 @@ fn transpose_all(path: Path?, by: Interval, ranges: Grades) -> u8 {
     invariant is_printed_up_to(first_line_number) and first_line_number >= 1
     invariant first_line_number - 1 + held.size == lines_read().size
     invariant held == lines_read()[first_line_number - 1..]
-    invariant is_one_section(held)
+    invariant is_one_section(held)  // It's printed before another heading can join it.
     invariant print_section never called or held.size > 0
-    invariant every print_section returned earlier { earlier <= code }
+    invariant every print_section returned earlier { earlier <= code }  // It's the highest so far.
     invariant code == 0 or print_section returned code
 
     line = without_marks(marked)
@@ -154,7 +154,6 @@ fn transpose_all(path: Path?, by: Interval, ranges: Grades) -> u8 {
   }
 
   prove is_printed_up_to(first_line_number)
-  prove held == lines_read()[first_line_number - 1..]
   max(code, print_section(held, first_line_number, by, ranges))
 }
 
