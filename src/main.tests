@@ -181,3 +181,31 @@ test "byte-order marks that start lines change nothing" (
     }
   })
 }
+
+// Runs the command with a clarinet's ranges.
+fn expect_for_clarinet(shift: Str, input: Str, expected: CommandResult) {
+  with_tool(() => {
+    write_file("ranges", "grade 1 G3 C6\ngrade 2 E3 E6\n")
+    expect run_command("{shift} -r ranges", input: input) == expected
+  })
+}
+
+test "a sharp in the input lasts through a change of key" with scenarios {
+  top = "exercise Turn\ngrade 1\n"
+  expect_for_clarinet(
+    "up M2",
+    "{top}key C major\ntime 4/4\nF#4/2\nkey F major\nF4/2 | F4/1 ||\n",
+    CommandResult { stdout: "{top}key D major\ntime 4/4\nG#4/2\nkey G major\nG#4/2 | G4/1 ||\n" },
+  )
+}
+
+test "so does a natural, while other notes follow the new key at once" with scenarios {
+  top = "exercise Natural\ngrade 2\n"
+  expect_for_clarinet(
+    "up P5",
+    "{top}key G major\ntime 4/4\nFn4/4\nkey D major\nF4/4 F5/4 C5/4 | F4/1 ||\n",
+    CommandResult {
+      stdout: "{top}key D major\ntime 4/4\nCn5/4\nkey A major\nCn5/4 C6/4 G5/4 | C5/1 ||\n",
+    },
+  )
+}
