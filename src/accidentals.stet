@@ -76,6 +76,7 @@ fn Player.play(edit self, symbol: Symbol<Notehead>) -> Symbol<Pitch> {
 // Works out the pitch of each note on a page.
 pub fn play(page: [Symbol<Notehead>]) -> List<Symbol<Pitch>> {
   claim result == reading.played(page)
+  claim reading.accidentals_last_the_bar(page)
 
   var player = Player {}, music = List<Symbol<Pitch>>()
   for at, symbol in page {

@@ -178,7 +178,7 @@ fn Source.add_note(edit self, place: Place, accidental: Accidental?, length: Len
 }
 
 fn Source.add(edit self, step: Step) {
-  if step is :barline(_) | :key(_) { @bar.clear() }
+  if step is :barline(_) { @bar.clear() }
   match step {
     :note(place, accidental, length) => @add_note(place, accidental, length, none)
     :tie(place, accidental, length, tie) => @add_note(place, accidental, length, tie)
