@@ -7,9 +7,6 @@
   line, so that the writer can mend it.
 - **Is the input written as it's printed?** It's taken to be: a plain `F4` in G major is F sharp. So
   the output is in the same notation, and can be read again.
-- **Does a `key` line in mid-bar cancel the input's accidentals?** It's taken to, so after `F#4/4`
-  and `key F major`, a plain `F4/4` is F natural. By the spec's words alone it would still be sharp.
-  The output reads the same either way.
 - **Should bars be checked against the time signature?** They aren't, so a barline that's missing
   lets an accidental run on with no warning. A check would have to allow for upbeats.
 - **Do writers add `flag` lines of their own?** All are taken for an earlier run's, and are dropped
@@ -30,6 +27,9 @@
 6. An exercise comes out inside its grade's range, or it's flagged. It's never flagged as out of
    range if some octave would fit.
 7. No exercise goes missing without a message and a failing exit code.
+8. An accidental lasts until its bar ends, in the input as in the output, whatever keys come
+   between.
+9. The output reads the same whether or not a player takes a new key to cancel accidentals.
 
 ## Other rules
 - A key that's respelled takes its notes with it: G sharp major becomes A flat major. Each key of an

@@ -39,9 +39,10 @@ An exercise runs up to the next `exercise` line. It needs one `grade`, which is 
 | `r/4` | A rest |
 | `\|`, `\|\|` | Barlines. The end of a line isn't one. |
 
-A plain note follows the key signature, so `F4` above is F sharp. An accidental lasts until the bar
-ends, in its own octave, though a `key` line in the input cancels it sooner. A tie carries its pitch
-over a barline, for the tied note alone.
+A plain note follows the key signature, so `F4` above is F sharp. An accidental, even a natural,
+lasts in its own octave until a barline or another accidental on that line or space. A `key` line
+doesn't cancel it, though other plain notes follow the new key at once. A tie carries its pitch over
+a barline, for the tied note alone.
 
 ## What comes out
 If the named interval leaves a note out of range, the whole exercise moves by the fewest octaves
@@ -71,9 +72,11 @@ src/arrangement.stet, and src/reading.stet has the rules by which they read a pa
 - Each note has moved by as many letters as its key, or to the nearest letter that needs no triple
   sharp or flat, and a note of the scale stays in the scale. A note that a tie leads to keeps the
   tie's spelling instead.
-- An accidental is printed just where the note would be misread without it, or where it differs
-  from the bar's last note on that line or space.
-- A player can keep each printed accidental until the barline, even if the key changes before it.
+- In the input and in the output, each accidental lasts until the barline or the next accidental on
+  its line or space, even if the key changes first.
+- The output reads the same to a player who takes a new key to cancel accidentals.
+- An accidental is printed just where either kind of player would misread the note without it, or
+  where the note differs from the bar's last on that line or space.
 - If any octave fits the range, the nearest is picked, and every note is then in range.
 - The letters have the keyboard's semitones, and signatures have their sharps and flats in the
   usual order.

@@ -7,7 +7,7 @@ import ./score { Notehead, Symbol }
 // What a player has in mind at some point on the page.
 type Player {
   key: Key = key.c_major,
-  accidentals: Map<Position, Alteration> = Map(),  // Those printed in this bar and key.
+  accidentals: Map<Position, Alteration> = Map(),  // Those printed in this bar.
   last_heard: Map<Position, Alteration> = Map(),   // The latest note at each position in this bar.
   tie: Pitch? = none,
 }
@@ -16,8 +16,7 @@ spec fn Player.has_read(self, page: [Symbol<Notehead>]) -> Bool {
   @key == reading.key_after(page)
     and @tie == reading.tie_after(reading.played(page))
     and every position: Position {
-      @in_force(position) == reading.in_force_after(page, position)
-        and @last_heard.get(position) == reading.last_heard(reading.played(page), position)
+      @last_heard.get(position) == reading.last_heard(reading.played(page), position)
     }
 }
 
@@ -37,8 +36,8 @@ fn Player.pitch_of(self, head: Notehead) -> Pitch {
 fn Player.notehead_for(self, note: Pitch) -> Notehead {
   plain = Notehead { position: note.position, accidental: none }
 
-  // A sharp that's tied into a bar doesn't last there, and nor does one from before a change of
-  // key. But players often take it to, so the note that goes back to the key signature says so.
+  // Players differ on whether a sharp lasts if it's tied into a bar, or is from before a change of
+  // key. So the note that goes back to the key signature says so.
   is_change = @last_heard.get(note.position) is some(heard) and heard != note.alteration
   if @pitch_of(plain) == note and not is_change { return plain }
 
@@ -62,7 +61,6 @@ fn Player.play(edit self, symbol: Symbol<Notehead>) -> Symbol<Pitch> {
     }
     :key(signature) => {
       @key = signature
-      @accidentals.clear()
       :key(signature)
     }
     :sign(sign) => {
@@ -82,6 +80,15 @@ pub fn play(page: [Symbol<Notehead>]) -> List<Symbol<Pitch>> {
   for at, symbol in page {
     invariant music == reading.played(page[..at])
     invariant player.has_read(page[..at])
+    invariant every position: Position {
+      player.accidentals.get(position) == reading.printed_in_bar(page[..at], position)
+    }
+
+    invariant if player.tie is some(held) and player.accidentals.get(held.position) is some(kept) {
+      held.alteration == kept
+    }
+
+    invariant reading.accidentals_last_the_bar(page[..at])
 
     music.push(player.play(symbol))
   }
@@ -94,14 +101,25 @@ pub fn engrave(music: [Symbol<Pitch>]) -> List<Symbol<Notehead>> {
   claim reading.played(result) == music
   claim reading.has_just_the_needed_accidentals(result)
   claim reading.accidentals_last_the_bar(result)
+  claim reading.reads_the_same_if_keys_cancel(result)
 
   var player = Player {}, page = List<Symbol<Notehead>>()
   for at, symbol in music {
     invariant reading.played(page) == music[..at]
     invariant player.has_read(page)
     invariant every position: Position {
+      player.accidentals.get(position) == reading.printed_since_key(page, position)
+    }
+
+    invariant every position: Position {
       if reading.printed_in_bar(page, position) is some(kept) {
         player.last_heard.get(position) == kept
+      }
+    }
+
+    invariant every position: Position {
+      if player.accidentals.get(position) is some(kept) {
+        reading.printed_in_bar(page, position) == kept
       }
     }
 
@@ -110,6 +128,9 @@ pub fn engrave(music: [Symbol<Pitch>]) -> List<Symbol<Notehead>> {
       :key(signature) => :key(signature)
       :sign(sign) => :sign(sign)
     }
+
+    // Some players take a new key to cancel accidentals, so any that holds is printed again.
+    if symbol is :key(_) { player.accidentals.clear() }
 
     _ = player.play(printed)
     page.push(printed)

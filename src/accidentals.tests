@@ -12,8 +12,9 @@ test "an accidental lasts until the bar ends, in its own octave" {
   expect heard("G:major Fn4 F4 F##4 F4 || F4") == "F4 F4 F##4 F##4 F#4"
 }
 
-test "a new key cancels the accidentals before it" {
-  expect heard("C:major F#4 B4 F:major F4 B4") == "F#4 B4 F4 Bb4"
+test "an accidental lasts through new keys, which other notes follow at once" {
+  expect heard("C:major F#4 B4 F:major F4 B4 F5 | F4") == "F#4 B4 F#4 Bb4 F5 F4"
+  expect heard("C:major Fn4 G:major D:major F4 F5 Fb4 C:major F4") == "F4 F4 F#5 Fb4 Fb4"
 }
 
 test "a tie carries its pitch into the next bar, for the tied notes alone" {
@@ -45,7 +46,12 @@ test "a tied note has no accidental, but the next at its position does" {
 }
 
 test "a note that a new key changes in mid-bar has an accidental, but not after a barline" {
-  expect_engraved("C:major F#4 B4 F:major F4 B4 B4", "C:major F#4 B4 F:major Fn4 Bb4 B4")
+  expect_engraved("C:major F#4 B4 F:major Fn4 B4 B4", "C:major F#4 B4 F:major Fn4 Bb4 B4")
   expect_engraved("C:major F#4 G:major F4", "C:major F#4 G:major F4")
   expect_engraved("C:major F#4 B4 | F:major F4 B4", "C:major F#4 B4 | F:major F4 B4")
+}
+
+test "an accidental that outlasts a key is printed again, once" {
+  expect_engraved("C:major F#4 F:major F4 F4", "C:major F#4 F:major F#4 F4")
+  expect_engraved("C:major F#4~ F:major F4 F4", "C:major F#4~ F:major F4 F#4")
 }

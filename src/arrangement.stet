@@ -48,6 +48,7 @@ pub fn arrange(page: [Symbol<Notehead>], interval: Interval, allowed: Range) -> 
   claim if succeeds { reading.has_just_the_needed_accidentals(result.page) }
   claim reading.accidentals_last_the_bar(page)
   claim if succeeds { reading.accidentals_last_the_bar(result.page) }
+  claim if succeeds { reading.reads_the_same_if_keys_cancel(result.page) }
   claim if succeeds and result.octaves is not none { allowed.holds(played(result.page), 0) }
   claim every other: Int {
     if succeeds and allowed.holds(played(page), interval.semitones + 12 * other) {

@@ -10,15 +10,15 @@ pub spec fn key_after(page: [Symbol<Notehead>]) -> Key {
   if last is :key(signature) { signature } else { key_after(page[..page.size - 1]) }
 }
 
-// The bar's latest accidental at this position, or else what the key signature says.
-pub spec fn in_force_after(page: [Symbol<Notehead>], position: Position) -> Alteration {
-  last = page.last() else return key.c_major.alteration(position)
-  if last is :key(_) | :sign(:barline(_)) { return key_after(page).alteration(position) }
+// The latest accidental at this position since the last barline, whatever keys have come since.
+pub spec fn printed_in_bar(page: [Symbol<Notehead>], position: Position) -> Alteration? {
+  last = page.last() else return none
+  if last is :sign(:barline(_)) { return none }
   if last is :note(note) and note.pitch.position == position {
     if note.pitch.accidental is some(alteration) { return alteration }
   }
 
-  in_force_after(page[..page.size - 1], position)
+  printed_in_bar(page[..page.size - 1], position)
 }
 
 // The pitch that a tie is still holding. Barlines and keys don't end a tie.
@@ -31,12 +31,13 @@ pub spec fn tie_after(music: [Symbol<Pitch>]) -> Pitch? {
   }
 }
 
-// What a notehead means after this page: its own accidental, or the tie's, or the one in force.
+// What a notehead means after this page: its own accidental, the tie's, the bar's or the key's.
 pub spec fn pitch_after(page: [Symbol<Notehead>], tie: Pitch?, head: Notehead) -> Pitch {
   if head.accidental is some(alteration) { return Pitch { position: head.position, alteration } }
   if tie is some(held) and held.position == head.position { return held }
 
-  Pitch { position: head.position, alteration: in_force_after(page, head.position) }
+  alteration = printed_in_bar(page, head.position) else key_after(page).alteration(head.position)
+  Pitch { position: head.position, alteration }
 }
 
 // The page with each notehead replaced by the pitch that's played.
@@ -64,6 +65,40 @@ pub spec fn played(page: [Symbol<Notehead>]) -> [Symbol<Pitch>] {
   music + [symbol]
 }
 
+// The bar's latest accidental at this position, unless a key has come since.
+pub spec fn printed_since_key(page: [Symbol<Notehead>], position: Position) -> Alteration? {
+  last = page.last() else return none
+  if last is :key(_) | :sign(:barline(_)) { return none }
+  if last is :note(note) and note.pitch.position == position {
+    if note.pitch.accidental is some(alteration) { return alteration }
+  }
+
+  printed_since_key(page[..page.size - 1], position)
+}
+
+// What a notehead means to a player who takes a new key to cancel the bar's accidentals.
+spec fn pitch_if_keys_cancel(page: [Symbol<Notehead>], tie: Pitch?, head: Notehead) -> Pitch {
+  if head.accidental is some(alteration) { return Pitch { position: head.position, alteration } }
+  if tie is some(held) and held.position == head.position { return held }
+
+  alteration = printed_since_key(page, head.position) else key_after(page).alteration(head.position)
+  Pitch { position: head.position, alteration }
+}
+
+// That player plays the same notes as one who keeps to the rules above.
+pub spec fn reads_the_same_if_keys_cancel(page: [Symbol<Notehead>]) -> Bool {
+  last = page.last() else return true
+  before = page[..page.size - 1]
+  if last is :note(note) {
+    tie = tie_after(played(before))
+    if pitch_if_keys_cancel(before, tie, note.pitch) != pitch_after(before, tie, note.pitch) {
+      return false
+    }
+  }
+
+  reads_the_same_if_keys_cancel(before)
+}
+
 // How the bar's latest note at this position sounded.
 pub spec fn last_heard(music: [Symbol<Pitch>], position: Position) -> Alteration? {
   last = music.last() else return none
@@ -74,7 +109,8 @@ pub spec fn last_heard(music: [Symbol<Pitch>], position: Position) -> Alteration
 }
 
 // Whether a note that follows this page, whose pitches are `music`, must have an accidental. It
-// must if it would be misread without one, or if it differs from the last note at its position.
+// must if either player would misread it without one, or if it differs from the last note at its
+// position.
 pub spec fn needs_accidental(
   page: [Symbol<Notehead>],
   music: [Symbol<Pitch>],
@@ -82,6 +118,7 @@ pub spec fn needs_accidental(
 ) -> Bool {
   plain = Notehead { position: note.position, accidental: none }
   pitch_after(page, tie_after(music), plain) != note
+    or pitch_if_keys_cancel(page, tie_after(music), plain) != note
     or (last_heard(music, note.position) is some(heard) and heard != note.alteration)
 }
 
@@ -96,17 +133,6 @@ pub spec fn has_just_the_needed_accidentals(page: [Symbol<Notehead>]) -> Bool {
   }
 
   has_just_the_needed_accidentals(before)
-}
-
-// The latest accidental at this position since the last barline, whatever keys have come since.
-pub spec fn printed_in_bar(page: [Symbol<Notehead>], position: Position) -> Alteration? {
-  last = page.last() else return none
-  if last is :sign(:barline(_)) { return none }
-  if last is :note(note) and note.pitch.position == position {
-    if note.pitch.accidental is some(alteration) { return alteration }
-  }
-
-  printed_in_bar(page[..page.size - 1], position)
 }
 
 // Whatever the rules above say, a player who keeps each accidental until the barline plays no wrong
