@@ -1,20 +1,7 @@
 # Notes
 
 ## Open questions about the spec
-- **Where do the grades' ranges come from?** The spec gives none, and they differ by instrument. So
-  the user names a file of ranges for the target instrument, and none is built in.
-- **Should a flagged exercise still be printed?** It is, at the named interval and under a `flag`
-  line, so that the writer can mend it.
-- **Is the input written as it's printed?** It's taken to be: a plain `F4` in G major is F sharp. So
-  the output is in the same notation, and can be read again.
-- **Should bars be checked against the time signature?** They aren't, so a barline that's missing
-  lets an accidental run on with no warning. A check would have to allow for upbeats.
-- **Do writers add `flag` lines of their own?** All are taken for an earlier run's, and are dropped
-  with no message. Dropping only those that start `flag no octave of` would keep the others.
-- **Does a comment belong to the exercise above it?** It's taken to, so a remark just over a heading
-  is left out if the exercise before it has a mistake. It could go with the next one instead.
-- **Should a note outside octaves 0 to 9 be a mistake?** It's printed as it is, as in `C10/4` or
-  `B-1/4`, but can't be read in. It takes music or a range far beyond any instrument's.
+None.
 
 ## Rules that must always hold
 1. Every note of an exercise moves by the same number of semitones: the named interval, plus any
@@ -30,8 +17,19 @@
 8. An accidental lasts until its bar ends, in the input as in the output, whatever keys come
    between.
 9. The output reads the same whether or not a player takes a new key to cancel accidentals.
+10. No exercise is printed with a bar that's too long, and none is refused as too long when all its
+    bars fit.
 
 ## Other rules
+The owner has settled these six:
+- Ranges come from a file that the user names, and none is built in.
+- A flagged exercise is still printed, at the named interval.
+- Input is written as it's printed, so a plain `F4` in G major is F sharp.
+- Every `flag` line in the input is dropped, with no message. Writers' remarks go in comments.
+- A comment belongs to the exercise above it, and is left out if that is.
+- A note outside octaves 0 to 9 is printed as it is, as in `C10/4` or `B-1/4`, but can't be read in.
+
+The rest:
 - A key that's respelled takes its notes with it: G sharp major becomes A flat major. Each key of an
   exercise is judged by itself, and seven sharps or flats are kept. Of two equivalents it takes the
   nearer, so nineteen sharps become seven, and not five flats.
@@ -51,6 +49,8 @@
   U+2029.
 - Byte-order marks at the start of any line are dropped, so files that have them can be joined.
 - Only comments may come before the first exercise.
-- Only an exercise's first mistake is reported. The exit code is the highest that applies.
+- Only one of an exercise's mistakes is reported: the first in its text, or else a grade with no
+  range, or else whichever comes first of a broken tie and a note or rest that overfills its bar. If
+  one note is both, it's the bar that's reported. The exit code is the highest that applies.
 - A mistyped heading is a mistake in the exercise above it. Both are left out, with one message.
 - If the output's reader closes the pipe, the program ends quietly with 141.
