@@ -13,11 +13,6 @@ pub data Exercise {
 
 pub fn is_heading(line: [u8]) -> Bool { line.words().first() == "exercise".bytes }
 
-fn is_time_signature(word: Str) -> Bool {
-  (beats, some(unit)) = word.cut('/') else return false
-  [beats, unit].all(digits => digits.parse_digits(10) is some(number) and number > 0)
-}
-
 // The symbols of any line but a heading or a flag.
 fn parse_line(line: Str, line_number: Int) -> List<Symbol<Notehead>> {
   claim if succeeds { score.is_written(result) }
@@ -28,7 +23,9 @@ fn parse_line(line: Str, line_number: Int) -> List<Symbol<Notehead>> {
   match words {
     ["grade", _] => [:sign(:text(line))]
     ["grade", ..] => fail Mistake { line_number, message: "expected a grade such as 'grade 2'" }
-    ["time", meter] if is_time_signature(meter) => [:sign(:text(line))]
+    ["time", meter] if notation.parse_time(meter) is some(time) => [
+      :sign(:time(time, Frozen.of(line))),
+    ]
     ["time", ..] => fail Mistake { line_number, message: "expected a time such as 'time 3/4'" }
     ["key", tonic, mode] if notation.parse_key(tonic, mode) is some(key) => [:key(key)]
     ["key", ..] => fail Mistake { line_number, message: "expected a key such as 'key F# minor'" }

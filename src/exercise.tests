@@ -1,7 +1,7 @@
 import ./key { Key }
 import ./pitch { Alteration }
 import ./samples
-import ./score { Barline, Note, Rhythm }
+import ./score { Barline, Note, Rhythm, Time }
 
 fn parsed(text: Str) -> Exercise { parse(samples.lines(text), 10) }
 
@@ -82,7 +82,7 @@ fn Line.symbols(self) -> List<Symbol<Notehead>> {
   match self {
     :music(first, others) => [first.symbol()] + others.map(word => word.symbol())
     :key(signature) => [:key(signature)]
-    :time(beats, unit) => [:sign(:text("time {beats}/{unit}"))]
+    :time(beats, unit) => [:sign(:time(Time { beats, unit }, Frozen.of("time {beats}/{unit}")))]
     :comment(text) => [:sign(:text(" #{on_one_line(text)}"))]
     :blank => [:sign(:text(""))]
   }

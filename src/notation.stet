@@ -1,7 +1,7 @@
 // Reads and writes the words of the text notation. README.md describes it.
 import ./key { Key, Mode }
 import ./pitch { Alteration, Letter, Pitch }
-import ./score { Barline, Dots, Note, NoteValue, Notehead, Rhythm, Symbol }
+import ./score { Barline, Dots, Note, NoteValue, Notehead, Positive, Rhythm, Symbol, Time }
 
 table accidental_text(alteration: Alteration) -> Str {
   -2 => "bb"
@@ -41,6 +41,15 @@ pub fn parse_pitch(word: Str) -> Pitch? {
 pub fn parse_key(tonic: Str, mode: Str) -> Key? {
   (letter, accidental) = try parse_name(tonic)
   key.on_tonic(letter, accidental else 0, try Mode.from_name(mode))
+}
+
+// Reads a time signature such as "6/8".
+pub fn parse_time(word: Str) -> Time? {
+  (beats, some(unit)) = word.cut('/') else return none
+  Time {
+    beats: try Positive.of(try beats.parse_digits(10)),
+    unit: try Positive.of(try unit.parse_digits(10)),
+  }
 }
 
 fn parse_rhythm(word: Str) -> Rhythm? {
@@ -99,6 +108,7 @@ fn symbol_text(symbol: Symbol<Notehead>) -> Text {
     :key(signature) => "key {name_text(standing_alone(signature.tonic()))} {signature.mode.name}"
     :sign(:rest(rhythm)) => "r/{rhythm_text(rhythm)}"
     :sign(:barline(barline)) => barline.written
+    :sign(:time(_, line)) => line
     :sign(:text(text)) => text
     :sign(:line_end) => "\n"
   }

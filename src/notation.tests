@@ -86,6 +86,13 @@ test "a key is written as it was read" {
 
 expect parse_key("H", "major") is none and parse_key("C", "dorian") is none
 
+test "a time is any two numbers above zero" {
+  expect parse_time(each("6/8", "06/008")) == Time { beats: 6, unit: 8 }
+  expect parse_time("{Int.max_value()}/7") == Time { beats: Int.max_value(), unit: 7 }
+  expect parse_time(each("", "3", "3/", "0/4", "3/0", "-3/4", "3/4/4", "9223372036854775808/4"))
+    is none
+}
+
 test "symbols on a line are spaced" {
   bar: Symbol<Notehead> = :sign(:barline(:single))
   expect page_text([bar, bar, :sign(:line_end), :sign(:line_end), bar]) == "| |\n\n|"

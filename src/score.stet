@@ -33,11 +33,17 @@ pub table Barline | written: Str {
   double          | "||"
 }
 
+pub type Positive = Int where it > 0
+
+// A time signature. A bar has room for `beats / unit` of a semibreve.
+pub data Time { beats: Positive, unit: Positive }
+
 // The things that have no pitch, and so stay as they are.
 pub type Sign =
   | rest(Rhythm)
   | barline(Barline)
-  | text(Text)  // A line that's copied out, such as a comment or a time signature.
+  | time(Time, Frozen<Text>)  // With its line. A plain Text would make every Symbol larger.
+  | text(Text)                // Any other line that's copied out, such as a comment.
   | line_end
 
 pub type Symbol<P> = note(Note<P>) | key(Key) | sign(Sign)
