@@ -6,15 +6,15 @@ import ./pitch { Alteration, Position }
 // What it sounds like depends on the key, and on what came before it in the bar.
 pub data Notehead { position: Position, accidental: Alteration? }
 
-pub table NoteValue | written: Str {
-  breve             | "breve"
-  whole             | "1"
-  half              | "2"
-  quarter           | "4"
-  eighth            | "8"
-  sixteenth         | "16"
-  thirty_second     | "32"
-  sixty_fourth      | "64"
+pub table NoteValue | written: Str | sixty_fourths: u8 {
+  breve             | "breve"      | 128
+  whole             | "1"          | 64
+  half              | "2"          | 32
+  quarter           | "4"          | 16
+  eighth            | "8"          | 8
+  sixteenth         | "16"         | 4
+  thirty_second     | "32"         | 2
+  sixty_fourth      | "64"         | 1
 }
 
 pub type Dots = Int where 0 <= it <= 3
