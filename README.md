@@ -44,6 +44,23 @@ lasts in its own octave until a barline or another accidental on that line or sp
 doesn't cancel it, though other plain notes follow the new key at once. A tie carries its pitch over
 a barline, for the tied note alone.
 
+## Bars that are too long
+It's easy to forget the `|` at the end of a line, which would let an accidental run on. So a bar
+that holds more than its time signature allows is a mistake. The message says `too long`, names the
+time, and gives the line of the note or rest that first overfills the bar.
+
+- A bar runs from a barline, or the exercise's start, to the next barline, or the exercise's end.
+- `time 6/8` allows six eighths of a semibreve, and so on for any two numbers.
+- Lengths add up exactly. A breve is two semibreves. A dot adds half, and each further dot adds half
+  of what the one before added. `t` makes the whole length two thirds. Rests count, and so does each
+  note of a tie.
+- A bar is judged by the exercise's last `time` line before the bar's first note or rest. If there's
+  none, it isn't checked.
+- A short bar is fine anywhere, since upbeats and last bars are short.
+- A bar whose only note or rest is a plain `r/1` is a whole-bar rest, and fits any time.
+
+**A forgotten barline goes unnoticed** if there's no `time`, or if the joined bars still fit in one.
+
 ## What comes out
 If the named interval leaves a note out of range, the whole exercise moves by the fewest octaves
 that fit, and standard error says so.

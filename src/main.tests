@@ -209,3 +209,43 @@ test "so does a natural, while other notes follow the new key at once" with scen
     },
   )
 }
+
+test "a bar that's too long loses its own exercise, and the next has no time" with scenarios {
+  (music, line_number, time) = each(
+    ("key A minor\ntime 3/4\nA4/4 B4/4 G#4/4\nG#4/4 A4/2 ||", 6, "3/4"),
+    ("key C major\ntime 2/4\nC4/2 | C4/8t D4/8t\nE4/8t r/4\nG4/64t\nA4/64t", 7, "2/4"),
+    ("key C major\ntime 2/4\nC4/4 D4/4\ntime 4/4\nE4/2 ||", 7, "2/4"),
+    ("key C major\ntime 3/4\nr/1 |\nr/1\nC4/4 ||", 6, "3/4"),
+    ("key C major\ntime 3/4\nC4/1 ||", 5, "3/4"),
+  )
+  next = "exercise Next\ngrade 1\n"
+  expect_for_clarinet(
+    "up M2",
+    "exercise Slip\ngrade 1\n{music}\n{next}key C major\nC4/1 E4/1 ||\n",
+    CommandResult {
+      exit_code: 2,
+      stdout: "{next}key D major\nD4/1 F4/1 ||\n",
+      stderr: "transpose: line {line_number}: left out 'exercise Slip': "
+        + "the bar is too long for {time}\n",
+    },
+  )
+}
+
+test "bars that are short, exactly full or in no time are printed" with scenarios {
+  (in_c, in_d) = each(
+    (
+      "time 3/4\nG4/4 | C5/8t B4/8t A4/8t G4/4.. F#4/16 | r/1 |\n"
+        + "E4/4.t E4/4 r/8... D4/64~ | D4/4 C4/4 ||\n",
+      "time 3/4\nA4/4 | D5/8t C5/8t B4/8t A4/4.. G#4/16 | r/1 |\n"
+        + "F4/4.t F4/4 r/8... E4/64~ | E4/4 D4/4 ||\n",
+    ),
+    (
+      "C4/breve D4/1 |\ntime 2/4\nE4/2 |\ntime 4/2\nF4/1\ntime 3/8\nG4/1 | C4/4. ||\n",
+      "D4/breve E4/1 |\ntime 2/4\nF4/2 |\ntime 4/2\nG4/1\ntime 3/8\nA4/1 | D4/4. ||\n",
+    ),
+  )
+  top = "exercise A\ngrade 1\n"
+  expect_for_clarinet("up M2", "{top}key C major\n{in_c}", CommandResult {
+    stdout: "{top}key D major\n{in_d}",
+  })
+}

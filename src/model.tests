@@ -23,6 +23,40 @@ fn Length.text(self) -> Text {
   "{value}{".".repeat(@dots)}{if @is_triplet { "t" } else { "" }}"
 }
 
+// In 3072nds of a semibreve.
+fn Length.size(self) -> Int {
+  var part = 2 * 3072 / 2.pow(@value)
+  var total = part
+  for _ in 0..@dots {
+    part /= 2
+    total += part
+  }
+
+  if @is_triplet { total * 2 / 3 } else { total }
+}
+
+fn plain(value: Value) -> Length { Length { value, dots: 0, is_triplet: false } }
+
+type Count = Int where 1 <= it <= 16
+data Meter { beats: Int, unit: Int }
+
+// A note or a rest. `line` counts from the piece's first, and `meter` is the latest before it.
+data Beat { length: Length, is_rest: Bool, line: Int, meter: Meter? }
+
+// The line that first overfills the bar, and the meter that it's judged by.
+fn overfill(bar: [Beat]) -> (Int, Meter)? {
+  first = try bar.first()
+  meter = try first.meter
+  if bar.size == 1 and first.is_rest and first.length.text() == "1" { return none }
+
+  for at, beat in bar {
+    size = bar[..at + 1].sum(earlier => earlier.length.size())
+    if size * meter.unit > meter.beats * 3072 { return (beat.line, meter) }
+  }
+
+  none
+}
+
 // What's between a note and the one that it's tied to.
 type Gap = nothing | barline | line_break | key(Scale)
 data Tie { gap: Gap, length: Length }
@@ -34,13 +68,13 @@ type Step =
   | barline(Bool)  // It's true for a double one.
   | line_break
   | key(Scale)
+  | time(Count, Count)
   | remark(Remark)
 
 // The lines that hold no music. Each is copied, except for an earlier run's flag.
 table Remark | line: Str {
   comment    | "  # exercise  C4/4 é"
   blank      | ""
-  time       | "time  6/8"
   old_flag   | "flag too wide"
 }
 
@@ -142,10 +176,18 @@ fn respelled(fifths: Int, least: Int, most: Int) -> Int {
 type Source {
   shift: Tone,
   palette: Palette,
+  is_roomy: Bool,
   text: Text = "",
   events: List<Event> = [],
   sharps: Int = 0,
   bar: Map<Int, Int> = Map(),
+  meter: Meter? = none,
+  bars: List<List<Beat>> = [[]],
+}
+
+fn Source.count_beat(edit self, length: Length, is_rest: Bool = false) {
+  beat = Beat { length, is_rest, line: @text.count("\n"), meter: @meter }
+  @bars[@bars.size - 1].push(beat)
 }
 
 fn Source.new_sharps(self) -> Int { respelled(@sharps + @shift.fifths, -7, 7) }
@@ -164,6 +206,7 @@ fn Source.add_note(edit self, place: Place, accidental: Accidental?, length: Len
   printed = if accidental is none { "" } else { sign(sharps) }
   add_word(edit @text, "{name}{printed}{position / 7}/{length.text()}")
   @events.push(:note(tone, length, tie is not none))
+  @count_beat(length)
   held = tie else return
   @text.add("~")
   match held.gap {
@@ -175,21 +218,24 @@ fn Source.add_note(edit self, place: Place, accidental: Accidental?, length: Len
 
   add_word(edit @text, "{name}{position / 7}/{held.length.text()}")
   @events.push(:note(tone, held.length, false))
+  @count_beat(held.length)
 }
 
 fn Source.add(edit self, step: Step) {
-  if step is :barline(_) { @bar.clear() }
   match step {
     :note(place, accidental, length) => @add_note(place, accidental, length, none)
     :tie(place, accidental, length, tie) => @add_note(place, accidental, length, tie)
     :rest(length) => {
       add_word(edit @text, "r/{length.text()}")
       @events.push(:rest("r/{length.text()}"))
+      @count_beat(length, is_rest: true)
     }
     :barline(is_double) => {
       word = if is_double { "||" } else { "|" }
       add_word(edit @text, word)
       @events.push(:barline(word))
+      @bar.clear()
+      @bars.push([])
     }
     :line_break => {
       end_line(edit @text)
@@ -199,6 +245,13 @@ fn Source.add(edit self, step: Step) {
       @sharps = scale.sharps
       add_line(edit @text, scale.line())
       @events.push(:key(Scale { ..scale, sharps: @new_sharps() }))
+    }
+    :time(count, unit) => {
+      beats = if @is_roomy { 1000 * count } else { count }
+      @meter = Meter { beats, unit }
+      line = "time  {beats}/{unit}"
+      add_line(edit @text, line)
+      @events.push(:copied(line))
     }
     :remark(remark) => {
       add_line(edit @text, remark.line)
@@ -284,10 +337,11 @@ table Fault      | lines: Str        | message: Str {
   tie_to_nothing | "C4/4~ |"         | broken_tie
 }
 
-data Piece { limits: Limits, palette: Palette, first_key: Scale, steps: List<Step> }
+// Few drawn bars fit their time, so a roomy piece has far more beats in each, and gets rewritten.
+data Piece { limits: Limits, palette: Palette, is_roomy: Bool, first_key: Scale, steps: List<Step> }
 
 fn Piece.source(self, shift: Shift) -> Source {
-  var source = Source { shift: shift.tone(), palette: @palette }
+  var source = Source { shift: shift.tone(), palette: @palette, is_roomy: @is_roomy }
   source.add(:key(@first_key))
   for step in @steps { source.add(step) }
   source.add(:line_break)
@@ -304,10 +358,26 @@ fn Book.add_message(edit self, exit_code: Int, line_number: Int, message: Str) {
 
 fn Book.next_line_number(self) -> Int { @input.count("\n") + 1 }
 
+// Adds the message for the first bar that's too long, and says whether there was one.
+fn Book.refuse_long_bar(edit self, source: Source, heading_line: Int) -> Bool {
+  (line, meter) = source.bars.filter_map(bar => overfill(bar)).first() else return false
+  problem = "the bar is too long for {meter.beats}/{meter.unit}"
+  @add_message(2, heading_line + 2 + line, "left out 'exercise {heading_line}': {problem}")
+  true
+}
+
 fn Book.add_faulty(edit self, piece: Piece, fault: Fault) {
-  heading = "exercise {@next_line_number()}"
-  @input.add("{heading}\ngrade {piece.limits.name}\n{piece.source(@shift).text}")
-  @add_message(2, @next_line_number(), "left out '{heading}': {fault.message}")
+  var source = piece.source(@shift)
+  line_number = @next_line_number()
+  heading = "exercise {line_number}"
+  @input.add("{heading}\ngrade {piece.limits.name}\n{source.text}")
+
+  // A broken tie starts on a crotchet, and gives way to a bar that's overfilled by then.
+  source.count_beat(plain(3))
+  if not (fault.message == broken_tie and @refuse_long_bar(source, line_number)) {
+    @add_message(2, @next_line_number(), "left out '{heading}': {fault.message}")
+  }
+
   @input.add("{fault.lines}\n")
 }
 
@@ -326,6 +396,7 @@ fn Book.add(edit self, piece: Piece) {
   heading = "exercise {line_number}"
   grade = "grade {piece.limits.name}"
   @input.add("{heading}\n{grade}\n{source.text}")
+  if @refuse_long_bar(source, line_number) { return }
 
   notes = tones(source.events)
   fitting = fitting_octaves(notes, piece.limits)
@@ -370,6 +441,34 @@ test "a book of exercises matches the model" (shift: Shift, has_title: Bool, ent
       :sound(piece) => book.add(piece)
       :faulty(piece, fault) => book.add_faulty(piece, fault)
       :ungraded(piece) => book.add_ungraded(piece)
+    }
+  }
+
+  book.check()
+}
+
+// Drawn bars are seldom exactly full or a lone rest, so this tries every four of these steps.
+test "short runs of notes, rests, barlines and times match the model" with scenarios {
+  choices: List<Step> = [
+    :rest(plain(1)),
+    :note(0, none, plain(1)),
+    :note(0, 1, plain(2)),
+    :barline(false),
+    :time(2, 4),
+    :time(4, 4),
+    :key(Scale { sharps: -1, is_minor: false }),
+  ]
+  (first, second) = (each(choices), each(choices))
+  var book = Book { shift: Shift { is_up: true, quality: :major, number: 2 } }
+  for third in choices {
+    for fourth in choices {
+      book.add(Piece {
+        limits: :wide,
+        palette: Palette { bottom: 31, heights: [0; 4] },
+        is_roomy: false,
+        first_key: Scale { sharps: 0, is_minor: false },
+        steps: [:time(3, 4), first, second, :line_break, third, :line_break, fourth],
+      })
     }
   }
 

@@ -1,7 +1,8 @@
 // Turns the lines of one exercise into what's printed for it.
 import ./accidentals
 import ./arrangement
-import ./exercise
+import ./bars { Overfill }
+import ./exercise { Exercise }
 import ./grades { Grades }
 import ./interval { Interval }
 import ./mistake { Mistake }
@@ -26,6 +27,13 @@ fn flag_reason(page: [Symbol<Notehead>], grade: Str, allowed: Range) -> Text {
   "no octave of {range_text(ends)} fits grade {grade}'s range of {range_text(allowed)}"
 }
 
+fn too_long(source: Exercise, overfill: Overfill) -> Mistake {
+  Mistake {
+    line_number: source.line_numbers[overfill.at],
+    message: "the bar is too long for {overfill.time.beats}/{overfill.time.unit}",
+  }
+}
+
 fn rewrite_exercise(
   lines: [List<u8>],
   line_number: Int,
@@ -40,12 +48,17 @@ fn rewrite_exercise(
     message: "the ranges file has no grade {source.grade}",
   }
 
+  overfill = bars.find_overfill(source.page)
   arranged = arrangement.arrange(source.page, by, allowed) catch broken {
+    // The earlier is reported, since a missing barline can be what broke the tie.
+    if overfill is some(found) and found.at <= broken.at { fail too_long(source, found) }
     fail Mistake {
       line_number: source.line_numbers[broken.at],
       message: "a tie doesn't lead to a note of the same pitch",
     }
   }
+
+  if overfill is some(found) { fail too_long(source, found) }
 
   body = notation.page_text(arranged.page)
   name = source.heading.trim()

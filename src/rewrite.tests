@@ -42,6 +42,22 @@ test "an exercise with a mistake is left out" {
   expect up_a_tone(text) == Rewritten { text: "", outcome: :left_out, message }
 }
 
+test "of a broken tie and a bar that's too long, the earlier is reported" {
+  (music, message) = each(
+    (
+      "F4/2~ |\nG4/1",
+      "line 9: left out 'exercise A': a tie doesn't lead to a note of the same pitch",
+    ),
+    ("F4/1 |\nF4/2~ | G4/2", "line 9: left out 'exercise A': the bar is too long for 2/4"),
+    ("F#4/2\nF4/2~ | Fn4/2", "line 10: left out 'exercise A': the bar is too long for 2/4"),
+  )
+  expect up_a_tone("{top}time 2/4\n{music}") == Rewritten { text: "", outcome: :left_out, message }
+}
+
+test "an exercise with a bar that's too long is left out, even if it would be flagged" {
+  expect up_a_tone("{top}time 2/4\nC2/2 C7/2").outcome == :left_out
+}
+
 test "only comments may come before the first exercise" {
   expect up_a_tone("") == Rewritten { text: "" }
   expect up_a_tone("# Book 1\n\n") == Rewritten { text: "# Book 1\n\n" }
