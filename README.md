@@ -98,13 +98,21 @@ src/arrangement.stet, and src/reading.stet has the rules by which they read a pa
 - The letters have the keyboard's semitones, and signatures have their sharps and flats in the
   usual order.
 
+**Bars.** These are proved of an exercise's symbols. The claims are on `find_overfill`, in
+src/bars.stet, and on `section`, and src/timing.stet has their rules.
+
+- Lengths add up exactly, and nothing overflows in any time.
+- A bar is found to be too long just when the rules above say so. What's found is the note or rest
+  that first overfills the first such bar, and the time that judges it.
+- An exercise that's printed has no bar that's too long.
+
 **Each exercise.** These claims are on `section`, in src/rewrite.stet, and on `parse` in
 src/exercise.stet and src/grades.stet.
 
 - It's judged by the range that the ranges file gives for the grade on its own `grade` line.
 - A `flag` line is put under its heading just when no octave fits that range.
-- It's left out just when its text is refused, its grade has no range, or a tie leads to another
-  sound, to a rest or to nothing. Which text is refused is only tested.
+- It's left out just when its text is refused, its grade has no range, a bar is too long, or a tie
+  leads to another sound, to a rest or to nothing. Which text is refused is only tested.
 - If it's flagged or left out, there's a message. If it's left out, none of it is printed.
 - No text can crash or hang its rewriting, short of running out of memory.
 
@@ -122,9 +130,9 @@ whole command with a separate model on generated books of exercises:
 
 - turning text into symbols and back, which lines are headings, and that sound text is accepted. So
   it's only tested that each note in an exercise's text is read, and that each is written out.
-- what the names of intervals, keys and a range's notes mean
-- the words and line numbers of messages and flags, that a change of octave gets a message, and
-  that messages reach standard error
+- what the names of intervals, keys, lengths, times and a range's notes mean
+- the words and line numbers of messages and flags, which mistake a message names, that a change of
+  octave gets a message, and that messages reach standard error
 - that a sound command line is accepted, and that the right files are read as lines
 - that each exercise is printed before the next is read to its end
 - that nothing outside the rewriting of an exercise crashes. There, arithmetic and indexes that

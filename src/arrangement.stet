@@ -6,6 +6,7 @@ import ./reading { played }
 import ./score { Notehead, Symbol }
 import ./spelling
 import ./ties
+import ./timing
 import ./transposition
 
 pub data Arrangement {
@@ -49,6 +50,10 @@ pub fn arrange(page: [Symbol<Notehead>], interval: Interval, allowed: Range) -> 
   claim reading.accidentals_last_the_bar(page)
   claim if succeeds { reading.accidentals_last_the_bar(result.page) }
   claim if succeeds { reading.reads_the_same_if_keys_cancel(result.page) }
+  claim if succeeds {
+    timing.all_bars_fit(result.page) == timing.all_bars_fit(page)
+  }
+
   claim if succeeds and result.octaves is not none { allowed.holds(played(result.page), 0) }
   claim every other: Int {
     if succeeds and allowed.holds(played(page), interval.semitones + 12 * other) {
@@ -61,5 +66,7 @@ pub fn arrange(page: [Symbol<Notehead>], interval: Interval, allowed: Range) -> 
 
   octaves = allowed.pick_octaves(music, interval.semitones)
   moved = transposition.move(music, interval.plus_octaves(octaves else 0))
-  Arrangement { page: accidentals.engrave(moved), octaves }
+  engraved = accidentals.engrave(moved)
+  proof timing.same_bars_fit(page, engraved)
+  Arrangement { page: engraved, octaves }
 }

@@ -44,8 +44,12 @@ pub spec fn pitch_after(page: [Symbol<Notehead>], tie: Pitch?, head: Notehead) -
 pub spec fn played(page: [Symbol<Notehead>]) -> [Symbol<Pitch>] {
   claim result.size == page.size
   claim every at, symbol in result {
-    if symbol is :note(note) {
-      page[at] is :note(head) and head.pitch.position == note.pitch.position
+    match symbol {
+      :note(note) => page[at] is :note(head)
+        and head.pitch.position == note.pitch.position
+        and head.rhythm == note.rhythm
+      :key(_) => page[at] is :key(_)
+      :sign(sign) => page[at] == :sign(sign)
     }
   }
 

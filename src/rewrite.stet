@@ -11,6 +11,7 @@ import ./range { Range }
 import ./reading { played }
 import ./score { Notehead, Symbol }
 import ./ties
+import ./timing
 
 // In rising order of how much it needs the writer's attention.
 pub type Outcome = done | flagged | left_out
@@ -112,14 +113,17 @@ pub fn section(lines: [List<u8>], line_number: Int, by: Interval, grades: Grades
   claim never panics
   claim terminates
 
-  // An exercise is left out just if it can't be read, its grade has no range or a tie is broken.
+  // An exercise is left out just if it can't be read, its grade has no range, a tie is broken or a
+  // bar is too long.
   claim if is_exercise and exercise.parse(lines, line_number) fails _ {
     result.outcome == :left_out
   }
 
   claim if is_exercise and exercise.parse(lines, line_number) returns source {
     (result.outcome == :left_out)
-      == (grades.range_for(source.grade) is none or not ties.none_is_broken(played(source.page)))
+      == (grades.range_for(source.grade) is none
+        or not ties.none_is_broken(played(source.page))
+        or not timing.all_bars_fit(source.page))
   }
 
   // Any other is arranged for its own grade's range. It's printed under its heading, with a flag
@@ -127,6 +131,7 @@ pub fn section(lines: [List<u8>], line_number: Int, by: Interval, grades: Grades
   claim if is_exercise
       and exercise.parse(lines, line_number) returns source
       and grades.range_for(source.grade) is some(allowed)
+      and timing.all_bars_fit(source.page)
       and arrangement.arrange(source.page, by, allowed) returns arranged {
     body = notation.page_text(arranged.page)
     if any octaves: Int {
@@ -139,6 +144,15 @@ pub fn section(lines: [List<u8>], line_number: Int, by: Interval, grades: Grades
       reason = flag_reason(arranged.page, source.grade, allowed)
       result.outcome == :flagged and result.text == "{source.heading}\nflag {reason}\n{body}"
     }
+  }
+
+  // No page is printed with a bar that's too long.
+  claim if is_exercise
+      and result.outcome != :left_out
+      and exercise.parse(lines, line_number) returns source
+      and grades.range_for(source.grade) is some(allowed)
+      and arrangement.arrange(source.page, by, allowed) returns arranged {
+    timing.all_bars_fit(arranged.page)
   }
 
   // Nothing is flagged or left out in silence, and nothing is printed in part.
