@@ -69,7 +69,7 @@ test "only comments may come before the first exercise" {
 }
 
 test "damaged input is rewritten or left out with a message" (position: u16, new_byte: u8?) {
-  var input = copy "{top}time 3/4\n# x\nF#4/4.~ | F4/8t r/2 ||\nkey C# minor\nBbb4/breve".bytes
+  var input = copy "{top}time 4/2\n# x\nF#4/4.~ | F4/8t r/2 ||\nkey C# minor\nBbb4/breve".bytes
   index = Int(position) % input.size
   if new_byte is some(byte) { input[index] = byte } else { input.truncate(index) }
 

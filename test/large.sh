@@ -1,5 +1,5 @@
 #!/bin/sh
-# Runs a long stream, one very long exercise and a stream of mistakes through the built program.
+# Runs a long stream, a very long exercise and bar, and many mistakes through the built program.
 set -eu
 
 echo 'grade 1 C4 C6' > ranges
@@ -10,7 +10,7 @@ in_g='G4/4 C#5/4 C5/4 Fn5/4~ | F5/4 F#5/4 r/2 |'
 exercises() {
   awk -v count="$1" -v lines="$2" -v key="$3" -v bars="$4" 'BEGIN {
     for (i = 1; i <= count; i++) {
-      printf "exercise %d\ngrade 1\nkey %s major\n", i, key
+      printf "exercise %d\ngrade 1\nkey %s major\ntime 4/4\n", i, key
       for (j = 1; j <= lines; j++) print bars
     }
   }'
@@ -23,6 +23,18 @@ check() {
 
 check 50000 4
 check 1 100000
+
+# One bar of 300,000 triplets fills its time exactly, and the shortest note then overfills it.
+long_bar() {
+  printf 'exercise 1\ngrade 1\nkey C major\ntime 25000/1\n'
+  awk 'BEGIN { for (i = 1; i <= 100000; i++) print "C4/8t r/8t E4/8t" }'
+}
+
+long_bar | "$PROGRAM" up P1 --ranges ranges > out
+long_bar | cmp - out
+{ long_bar; echo 'C4/64t'; } | { "$PROGRAM" up P1 --ranges ranges 2>&1 || echo "exit $?"; } > err
+printf '%s\n' "transpose: line 100005: left out 'exercise 1': the bar is too long for 25000/1" \
+  'exit 2' | cmp - err
 
 # However many exercises are left out, each has its message, even if those are read late.
 exercises 50000 1 F 'F4/4~ r/4' > faulty
