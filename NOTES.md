@@ -5,25 +5,27 @@ None.
 
 ## Rules that must always hold
 1. Every note of an exercise moves by the same number of semitones: the named interval, plus any
-   whole octaves.
+   whole octaves, and at most `--nearby`'s number more or fewer.
 2. Rhythms, rests, ties and barlines never change.
 3. A player who follows the key signature and the printed accidentals, each lasting until its bar
    ends, plays the right notes.
 4. Tied notes keep one pitch, even across a barline or a change of key.
 5. No key comes out with more than seven sharps or flats.
-6. An exercise comes out inside its grade's range, or it's flagged. It's never flagged as out of
-   range if some octave would fit.
+6. An exercise comes out inside its grade's range and in its grade's keys, or it's flagged. It's
+   never flagged if a permitted spelling, octave or nearby key would fit, and never flagged as out
+   of range if some octave would fit.
 7. No exercise goes missing without a message and a failing exit code.
 8. An accidental lasts until its bar ends, in the input as in the output, whatever keys come
    between.
 9. The output reads the same whether or not a player takes a new key to cancel accidentals.
 10. No exercise is printed with a bar that's too long, and none is refused as too long when all its
     bars fit.
+11. An exercise that isn't flagged without `--nearby` comes out exactly the same with it.
 
 ## Other rules
 The owner has settled these six:
 - Ranges come from a file that the user names, and none is built in.
-- A flagged exercise is still printed, at the named interval.
+- A flagged exercise is still printed, at the named interval, plus any octaves that fit its range.
 - Input is written as it's printed, so a plain `F4` in G major is F sharp.
 - Every `flag` line in the input is dropped, with no message. Writers' remarks go in comments.
 - A comment belongs to the exercise above it, and is left out if that is.
@@ -32,7 +34,12 @@ The owner has settled these six:
 The rest:
 - A key that's respelled takes its notes with it: G sharp major becomes A flat major. Each key of an
   exercise is judged by itself, and seven sharps or flats are kept. Of two equivalents it takes the
-  nearer, so nineteen sharps become seven, and not five flats.
+  nearer, so nineteen sharps become seven, and not five flats. A grade's list of keys or a nearby
+  key can then give it the other spelling.
+- An exercise that's flagged for a key and moved by octaves gets both messages, the octaves' first.
+  One with two flags gets a message for each.
+- A `key` line counts against the grade's list even if no note follows it.
+- A list's key note may have a natural, as on a `key` line, so `Bnm` is B minor.
 - A key with up to fourteen, such as G sharp major, is accepted as input.
 - A diminished unison is a semitone less than nothing, so `up d1` goes down.
 - A note that would need a triple sharp or flat goes to the nearest letter that doesn't.
