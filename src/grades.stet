@@ -1,24 +1,50 @@
 // The file of ranges for one instrument, which has a line such as "grade 1 E3 C5" for each grade.
+// A line may end with the grade's keys, as in "keys C G Am".
+import ./key { Key }
+import ./key_list { KeyList }
 import ./mistake { Mistake }
 import ./notation
 import ./range { Range }
 
-pub type Grades { ranges: Map<Text, Range> }
-  claim every _, allowed in @ranges { allowed.is_written() }
+pub data Grade { range: Range, keys: KeyList = :unlimited }
 
-fn parse_line(line: Str) -> (Text, Range)? {
-  ["grade", grade, lowest, highest] = line.words().list() else return none
+pub type Grades { by_name: Map<Text, Grade> }
+  claim every _, grade in @by_name { grade.range.is_written() }
+
+fn parse_range(words: [Str]) -> (Text, Range)? {
+  ["grade", grade, lowest, highest, ..] = words else return none
+  if words.size > 4 and words[4] != "keys" { return none }
+
   (
     grade,
     Range { lowest: try notation.parse_pitch(lowest), highest: try notation.parse_pitch(highest) },
   )
 }
 
-// The line reads "grade", this grade, the range's lowest note and its highest.
+fn parse_keys(words: [Str], line_number: Int) -> KeyList {
+  if words.is_empty() {
+    fail Mistake { line_number, message: "expected keys such as 'keys C G Am'" }
+  }
+
+  var listed = Set<Key>()
+  for word in words {
+    signature = notation.parse_listed_key(word)
+      else fail Mistake { line_number, message: "'{word}' isn't a key such as Bb or F#m" }
+    if not signature.is_usual() {
+      fail Mistake { line_number, message: "'{word}' has more than seven sharps or flats" }
+    }
+
+    listed.add(signature)
+  }
+
+  :only(listed)
+}
+
+// The line starts with "grade", this grade, the range's lowest note and its highest.
 spec fn gives(line: [u8], grade: Str, allowed: Range) -> Bool {
   line.utf8() is some(text)
     and not notation.is_comment_or_blank(text)
-    and text.words().list() is ["grade", name, lowest, highest]
+    and text.words().list() is ["grade", name, lowest, highest, ..]
     and name == grade
     and notation.parse_pitch(lowest) == allowed.lowest
     and notation.parse_pitch(highest) == allowed.highest
@@ -29,31 +55,33 @@ pub fn parse(lines: [List<u8>]) -> Grades {
   claim if succeeds {
     every grade: Text {
       every allowed: Range {
-        (result.range_for(grade) == allowed) == any line in lines { gives(line, grade, allowed) }
+        (result.get(grade)?.range == allowed) == any line in lines { gives(line, grade, allowed) }
       }
     }
   }
 
-  var ranges = Map<Text, Range>()
+  var by_name = Map<Text, Grade>()
   for index, bytes in lines {
     line_number = index + 1
     line = mistake.line_text(bytes, line_number)
     if notation.is_comment_or_blank(line) { continue }
 
-    (grade, allowed) = parse_line(line)
+    words = line.words().list()
+    (grade, allowed) = parse_range(words)
       else fail Mistake { line_number, message: "expected a range such as 'grade 1 E3 C5'" }
     if allowed.lowest.semitone() > allowed.highest.semitone() {
       fail Mistake { line_number, message: "the lowest note has to come first" }
     }
 
-    if ranges.has(grade) {
+    if by_name.has(grade) {
       fail Mistake { line_number, message: "grade {grade} already has a range" }
     }
 
-    ranges[grade] = allowed
+    keys: KeyList = if words.size > 4 { parse_keys(words[5..], line_number) } else { :unlimited }
+    by_name[grade] = Grade { range: allowed, keys }
   }
 
-  Grades { ranges }
+  Grades { by_name }
 }
 
-pub fn Grades.range_for(self, grade: Str) -> Range? { @ranges.get(grade) }
+pub fn Grades.get(self, name: Str) -> read Grade? { @by_name.get(name) }

@@ -15,6 +15,9 @@ pub type Sharps = Int where -14 <= it <= 14
 
 pub data Key { sharps: Sharps, mode: Mode }
 
+// The keys that may be printed.
+pub fn Key.is_usual(self) -> Bool { -7 <= @sharps <= 7 }
+
 pub const c_major = Key { sharps: 0, mode: :major }
 
 // Returns none if even double sharps or flats can't make its signature.

@@ -43,6 +43,12 @@ pub fn parse_key(tonic: Str, mode: Str) -> Key? {
   key.on_tonic(letter, accidental else 0, try Mode.from_name(mode))
 }
 
+// Reads a key of a grade's list, such as "Bb" or "F#m".
+pub fn parse_listed_key(word: Str) -> Key? {
+  if word.strip_suffix("m") is some(tonic) { return parse_key(tonic, "minor") }
+  parse_key(word, "major")
+}
+
 // Reads a time signature such as "6/8".
 pub fn parse_time(word: Str) -> Time? {
   (beats, some(unit)) = word.cut('/') else return none

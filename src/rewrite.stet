@@ -44,7 +44,7 @@ fn rewrite_exercise(
   proved require by.is_in_bounds()
 
   source = exercise.parse(lines, line_number)
-  allowed = grades.range_for(source.grade) else fail Mistake {
+  allowed = grades.get(source.grade)?.range else fail Mistake {
     line_number: source.grade_line_number,
     message: "the ranges file has no grade {source.grade}",
   }
@@ -121,7 +121,7 @@ pub fn section(lines: [List<u8>], line_number: Int, by: Interval, grades: Grades
 
   claim if is_exercise and exercise.parse(lines, line_number) returns source {
     (result.outcome == :left_out)
-      == (grades.range_for(source.grade) is none
+      == (grades.get(source.grade)?.range is none
         or not ties.none_is_broken(played(source.page))
         or not timing.all_bars_fit(source.page))
   }
@@ -130,7 +130,7 @@ pub fn section(lines: [List<u8>], line_number: Int, by: Interval, grades: Grades
   // between them just if no octave fits.
   claim if is_exercise
       and exercise.parse(lines, line_number) returns source
-      and grades.range_for(source.grade) is some(allowed)
+      and grades.get(source.grade)?.range is some(allowed)
       and timing.all_bars_fit(source.page)
       and arrangement.arrange(source.page, by, allowed) returns arranged {
     body = notation.page_text(arranged.page)
@@ -150,7 +150,7 @@ pub fn section(lines: [List<u8>], line_number: Int, by: Interval, grades: Grades
   claim if is_exercise
       and result.outcome != :left_out
       and exercise.parse(lines, line_number) returns source
-      and grades.range_for(source.grade) is some(allowed)
+      and grades.get(source.grade)?.range is some(allowed)
       and arrangement.arrange(source.page, by, allowed) returns arranged {
     timing.all_bars_fit(arranged.page)
   }
