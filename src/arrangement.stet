@@ -1,7 +1,7 @@
 // Rewrites one printed page for another instrument. The claims here are the program's main rules.
 import ./accidentals
+import ./grades { Grade }
 import ./interval { Interval }
-import ./range { Range }
 import ./reading { played }
 import ./score { Notehead, Symbol }
 import ./spelling
@@ -17,8 +17,8 @@ pub data Arrangement {
 // `at` is the index of the note that the tie starts on.
 pub data BrokenTie { at: Int }
 
-pub fn arrange(page: [Symbol<Notehead>], interval: Interval, allowed: Range) -> Arrangement {
-  proved require score.is_written(page) and interval.is_in_bounds() and allowed.is_written()
+pub fn arrange(page: [Symbol<Notehead>], interval: Interval, grade: Grade) -> Arrangement {
+  proved require score.is_written(page) and interval.is_in_bounds() and grade.range.is_written()
 
   claim never panics
 
@@ -41,6 +41,7 @@ pub fn arrange(page: [Symbol<Notehead>], interval: Interval, allowed: Range) -> 
       played(result.page),
       interval.steps + 7 * octaves,
       interval.semitones + 12 * octaves,
+      grade.keys,
     )
   }
 
@@ -54,9 +55,9 @@ pub fn arrange(page: [Symbol<Notehead>], interval: Interval, allowed: Range) -> 
     timing.all_bars_fit(result.page) == timing.all_bars_fit(page)
   }
 
-  claim if succeeds and result.octaves is not none { allowed.holds(played(result.page), 0) }
+  claim if succeeds and result.octaves is not none { grade.range.holds(played(result.page), 0) }
   claim every other: Int {
-    if succeeds and allowed.holds(played(page), interval.semitones + 12 * other) {
+    if succeeds and grade.range.holds(played(page), interval.semitones + 12 * other) {
       result.octaves is some(octaves) and octaves.abs() <= other.abs()
     }
   }
@@ -64,8 +65,8 @@ pub fn arrange(page: [Symbol<Notehead>], interval: Interval, allowed: Range) -> 
   music = accidentals.play(page)
   if ties.find_broken(music) is some(at) { fail BrokenTie { at } }
 
-  octaves = allowed.pick_octaves(music, interval.semitones)
-  moved = transposition.move(music, interval.plus_octaves(octaves else 0))
+  octaves = grade.range.pick_octaves(music, interval.semitones)
+  moved = transposition.move(music, interval.plus_octaves(octaves else 0), grade.keys)
   engraved = accidentals.engrave(moved)
   proof timing.same_bars_fit(page, engraved)
   Arrangement { page: engraved, octaves }

@@ -15,7 +15,7 @@ pub type Sharps = Int where -14 <= it <= 14
 
 pub data Key { sharps: Sharps, mode: Mode }
 
-// The keys that may be printed.
+// It has at most seven sharps or flats, and so may be printed.
 pub fn Key.is_usual(self) -> Bool { -7 <= @sharps <= 7 }
 
 pub const c_major = Key { sharps: 0, mode: :major }
@@ -56,46 +56,43 @@ pub fn Key.tonic(self) -> Pitch {
 // How many sharps a signature gains when it's moved by the interval.
 fn added_sharps(interval: Interval) -> Int { 7 * interval.semitones - 12 * interval.steps }
 
-// The interval by which this key and its notes are written to move. That's the one that was asked
-// for, unless the new key would need more than seven sharps or flats. Then it's an equivalent, such
-// as a diminished third for a major second.
-pub fn Key.spelling(self, interval: Interval) -> Interval {
-  claim result.semitones == interval.semitones
-  claim result.steps == spelling.note_steps(self, interval.steps, interval.semitones)
-  claim -7 <= spelling.exact_sharps(self, result.steps, result.semitones) <= 7
-  claim if -7 <= spelling.exact_sharps(self, interval.steps, interval.semitones) <= 7 {
-    result == interval
-  }
-
-  // Writing everything one step higher trades twelve sharps for flats.
-  sharps = @sharps + added_sharps(interval)
-  extra_steps = sharps.sign() * max(sharps.abs() - 7, 0).ceil_div(12)
-  Interval { ..interval, steps: interval.steps + extra_steps }
-}
-
+// The key that's the interval away. If that would need more than seven sharps or flats, it's the
+// nearest equivalent that doesn't.
 pub fn Key.moved(self, interval: Interval) -> Key {
   claim -7 <= result.sharps <= 7
   claim result.sharps == spelling.new_sharps(self, interval.steps, interval.semitones)
   claim result.mode == @mode
   claim (result.tonic().semitone() - @tonic().semitone() - interval.semitones).floor_mod(12) == 0
+  claim if -7 <= spelling.exact_sharps(self, interval.steps, interval.semitones) <= 7 {
+    result.sharps == spelling.exact_sharps(self, interval.steps, interval.semitones)
+  }
 
-  Key { sharps: @sharps + added_sharps(@spelling(interval)), mode: @mode }
+  // Writing everything one step higher trades twelve sharps for flats.
+  sharps = @sharps + added_sharps(interval)
+  extra_steps = sharps.sign() * max(sharps.abs() - 7, 0).ceil_div(12)
+  Key { sharps: sharps - 12 * extra_steps, mode: @mode }
 }
 
-// Moves a note that's in music of this key.
-pub fn Key.move_note(self, note: Pitch, interval: Interval) -> Pitch {
-  claim result.semitone() == note.semitone() + interval.semitones
-  claim result.is_nearest_to(
-    note.position + spelling.note_steps(self, interval.steps, interval.semitones)
-  )
+// The key that sounds the same on the next letter, as D flat major does for C sharp major. It may
+// have more than seven sharps or flats.
+pub fn Key.other_spelling(self) -> Key {
+  Key { sharps: if @sharps > 0 { @sharps - 12 } else { @sharps + 12 }, mode: @mode }
+}
+
+// Moves a note that's in music of this key, which has become `now` by moving that many semitones.
+pub fn Key.move_note(self, note: Pitch, now: Key, semitones: Int) -> Pitch {
+  proved require (@sharps + 7 * semitones - now.sharps).floor_mod(12) == 0
+
+  claim result.semitone() == note.semitone() + semitones
+  claim result.is_nearest_to(note.position + spelling.note_steps(self, now.sharps, semitones))
 
   // A note of the scale never comes out looking foreign to the key, even if that's respelled.
   claim if note.alteration == @alteration(note.position) {
-    result.alteration == @moved(interval).alteration(result.position)
+    result.alteration == now.alteration(result.position)
   }
 
-  steps = @spelling(interval).steps
-  moved = note.moved(steps, interval.semitones)
+  steps = (@sharps + 7 * semitones - now.sharps) / 12
+  moved = note.moved(steps, semitones)
   proof pitch.fifths_follow_semitones(note.position)
   proof pitch.fifths_follow_semitones(note.position + steps)
   moved

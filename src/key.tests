@@ -36,6 +36,6 @@ test "seven sharps or flats are kept, and eight are respelled" {
 
 test "notes are respelled with their key" {
   f_sharp = Pitch { position: 31, alteration: 1 }
-  expect major(5).move_note(f_sharp, up("M2")) == Pitch { position: 32, alteration: 1 }
-  expect major(6).move_note(f_sharp, up("M2")) == Pitch { position: 33, alteration: -1 }
+  expect major(5).move_note(f_sharp, major(7), 2) == Pitch { position: 32, alteration: 1 }
+  expect major(6).move_note(f_sharp, major(-4), 2) == Pitch { position: 33, alteration: -1 }
 }

@@ -1,12 +1,24 @@
-// The keys that a grade allows.
+// The keys that a grade allows, and how they decide the spelling of a key that's moved.
+import ./interval { Interval }
 import ./key { Key }
+import ./spelling
 
 pub type KeyList = unlimited | only(Set<Key>)
 
 // The spelling counts, and so does the mode.
 pub fn KeyList.allows(self, signature: Key) -> Bool {
-  match self {
+  signature.is_usual() and match self {
     :unlimited => true
     :only(listed) => listed.has(signature)
   }
+}
+
+// The moved key as it's printed. If neither spelling is allowed, it has the usual one.
+pub fn KeyList.move_key(self, was: Key, interval: Interval) -> Key {
+  claim result.sharps == spelling.printed_sharps(was, interval.steps, interval.semitones, self)
+  claim result.mode == was.mode
+
+  usual = was.moved(interval)
+  other = usual.other_spelling()
+  if @allows(usual) or not @allows(other) { usual } else { other }
 }

@@ -44,7 +44,7 @@ fn rewrite_exercise(
   proved require by.is_in_bounds()
 
   source = exercise.parse(lines, line_number)
-  allowed = grades.get(source.grade)?.range else fail Mistake {
+  allowed = grades.get(source.grade) else fail Mistake {
     line_number: source.grade_line_number,
     message: "the ranges file has no grade {source.grade}",
   }
@@ -64,7 +64,7 @@ fn rewrite_exercise(
   body = notation.page_text(arranged.page)
   name = source.heading.trim()
   octaves = arranged.octaves else {
-    reason = flag_reason(arranged.page, source.grade, allowed)
+    reason = flag_reason(arranged.page, source.grade, allowed.range)
     return Rewritten {
       text: "{source.heading}\nflag {reason}\n{body}",
       outcome: :flagged,
@@ -121,7 +121,7 @@ pub fn section(lines: [List<u8>], line_number: Int, by: Interval, grades: Grades
 
   claim if is_exercise and exercise.parse(lines, line_number) returns source {
     (result.outcome == :left_out)
-      == (grades.get(source.grade)?.range is none
+      == (grades.get(source.grade) is none
         or not ties.none_is_broken(played(source.page))
         or not timing.all_bars_fit(source.page))
   }
@@ -130,18 +130,18 @@ pub fn section(lines: [List<u8>], line_number: Int, by: Interval, grades: Grades
   // between them just if no octave fits.
   claim if is_exercise
       and exercise.parse(lines, line_number) returns source
-      and grades.get(source.grade)?.range is some(allowed)
+      and grades.get(source.grade) is some(allowed)
       and timing.all_bars_fit(source.page)
       and arrangement.arrange(source.page, by, allowed) returns arranged {
     body = notation.page_text(arranged.page)
     if any octaves: Int {
-      allowed.holds(played(source.page), by.semitones + 12 * octaves)
+      allowed.range.holds(played(source.page), by.semitones + 12 * octaves)
     } {
       result.outcome == :done
         and result.text == "{source.heading}\n{body}"
-        and allowed.holds(played(arranged.page), 0)
+        and allowed.range.holds(played(arranged.page), 0)
     } else {
-      reason = flag_reason(arranged.page, source.grade, allowed)
+      reason = flag_reason(arranged.page, source.grade, allowed.range)
       result.outcome == :flagged and result.text == "{source.heading}\nflag {reason}\n{body}"
     }
   }
@@ -150,7 +150,7 @@ pub fn section(lines: [List<u8>], line_number: Int, by: Interval, grades: Grades
   claim if is_exercise
       and result.outcome != :left_out
       and exercise.parse(lines, line_number) returns source
-      and grades.get(source.grade)?.range is some(allowed)
+      and grades.get(source.grade) is some(allowed)
       and arrangement.arrange(source.page, by, allowed) returns arranged {
     timing.all_bars_fit(arranged.page)
   }

@@ -1,5 +1,6 @@
 // Helpers that let tests give music as text.
 import ./accidentals
+import ./key_list { KeyList }
 import ./notation
 import ./pitch { Pitch }
 import ./range { Range }
@@ -35,6 +36,11 @@ pub fn range_of(lowest: Str, highest: Str) -> Range {
     lowest: notation.parse_pitch(lowest) else panic("not a pitch"),
     highest: notation.parse_pitch(highest) else panic("not a pitch"),
   }
+}
+
+// Reads words such as "C G Am".
+pub fn keys(words: Str) -> KeyList {
+  :only(Set.of(words.words().map(word => notation.parse_listed_key(word) else panic("not a key"))))
 }
 
 pub fn lines(text: Str) -> List<List<u8>> { text.lines().map(line => copy line.bytes) }

@@ -1,6 +1,7 @@
 // The rules for how moved music is spelled, which its sound leaves open. Only claims use them, so
 // don't merge them with the code. An interval is given here as its steps and its semitones.
-import ./key { Key }
+import ./key { Key, Mode }
+import ./key_list { KeyList }
 import ./pitch { Pitch }
 import ./reading
 import ./score { Symbol }
@@ -18,10 +19,22 @@ pub spec fn new_sharps(was: Key, steps: Int, semitones: Int) -> Int {
   if exact < -7 { (exact + 7).floor_mod(12) - 7 } else { exact }
 }
 
-// How many lines and spaces the notes of a key move. That's the interval's steps, and one more for
-// each twelve sharps that the key loses in being respelled.
-pub spec fn note_steps(was: Key, steps: Int, semitones: Int) -> Int {
-  steps + (exact_sharps(was, steps, semitones) - new_sharps(was, steps, semitones)).floor_div(12)
+pub spec fn is_allowed(keys: KeyList, sharps: Int, mode: Mode) -> Bool {
+  -7 <= sharps <= 7 and if keys is :only(listed) { listed.has(Key { sharps, mode }) }
+}
+
+// The signature that's printed. A key that isn't allowed takes its other spelling, if that is.
+pub spec fn printed_sharps(was: Key, steps: Int, semitones: Int, keys: KeyList) -> Int {
+  usual = new_sharps(was, steps, semitones)
+  if is_allowed(keys, usual, was.mode) { return usual }
+  if is_allowed(keys, usual - 12, was.mode) { return usual - 12 }
+  if is_allowed(keys, usual + 12, was.mode) { usual + 12 } else { usual }
+}
+
+// How many lines and spaces a key and its notes move, if it comes out with that many sharps. That's
+// one for each twelve sharps that it has fewer than if it had stayed on its letter.
+pub spec fn note_steps(was: Key, sharps: Int, semitones: Int) -> Int {
+  (exact_sharps(was, 0, semitones) - sharps).floor_div(12)
 }
 
 // The latest key signature, if there's been one.
@@ -37,12 +50,15 @@ pub spec fn follows_the_interval(
   to: [Symbol<Pitch>],
   steps: Int,
   semitones: Int,
+  keys: KeyList,
 ) -> Bool {
   to.size == from.size and every at in 0..from.size {
     match from[at] {
-      :key(was) => to[at] is :key(now) and now.sharps == new_sharps(was, steps, semitones)
+      :key(was) => to[at] is :key(now) and now.sharps == printed_sharps(was, steps, semitones, keys)
       :note(was) => if reading.tie_after(from[..at]) is none {
-        letters = note_steps(key_after(from[..at]) else key.c_major, steps, semitones)
+        signature = key_after(from[..at]) else key.c_major
+        letters =
+          note_steps(signature, printed_sharps(signature, steps, semitones, keys), semitones)
         to[at] is :note(now) and now.pitch.is_nearest_to(was.pitch.position + letters)
       }
       :sign(_) => true

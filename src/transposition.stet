@@ -1,6 +1,7 @@
 // Moves the notes and keys of a piece of music by an interval.
 import ./interval { Interval }
 import ./key
+import ./key_list { KeyList }
 import ./pitch { Pitch }
 import ./reading
 import ./score { Symbol }
@@ -27,7 +28,7 @@ pub spec fn is_moved(from: [Symbol<Pitch>], to: [Symbol<Pitch>], semitones: Int)
   to.size == from.size and every at in 0..from.size { is_symbol_moved(from[at], to[at], semitones) }
 }
 
-pub fn move(music: [Symbol<Pitch>], interval: Interval) -> List<Symbol<Pitch>> {
+pub fn move(music: [Symbol<Pitch>], interval: Interval, keys: KeyList) -> List<Symbol<Pitch>> {
   proved require ties.keep_their_sound(music)
 
   // These keep each note within Position, however it's spelled.
@@ -40,10 +41,11 @@ pub fn move(music: [Symbol<Pitch>], interval: Interval) -> List<Symbol<Pitch>> {
   claim never panics
   claim is_moved(music, result, interval.semitones)
   claim ties.keep_their_spelling(result)
-  claim spelling.follows_the_interval(music, result, interval.steps, interval.semitones)
+  claim spelling.follows_the_interval(music, result, interval.steps, interval.semitones, keys)
   claim spelling.keeps_the_scale(music, result)
 
-  var moved = List<Symbol<Pitch>>(), written_key = key.c_major, tie: Pitch? = none
+  var moved = List<Symbol<Pitch>>(), tie: Pitch? = none
+  var written_key = key.c_major, printed_key = keys.move_key(key.c_major, interval)
   for at, symbol in music {
     invariant is_moved(music[..at], moved, interval.semitones)
     invariant tie == reading.tie_after(moved)
@@ -53,23 +55,31 @@ pub fn move(music: [Symbol<Pitch>], interval: Interval) -> List<Symbol<Pitch>> {
     }
 
     invariant match spelling.key_after(music[..at]) {
-      some(was) => written_key == was and spelling.key_after(moved) == was.moved(interval)
+      some(was) => written_key == was and spelling.key_after(moved) == printed_key
       none => written_key == key.c_major
     }
 
-    invariant spelling.follows_the_interval(music[..at], moved, interval.steps, interval.semitones)
+    invariant printed_key == keys.move_key(written_key, interval)
+    invariant spelling.follows_the_interval(
+      music[..at],
+      moved,
+      interval.steps,
+      interval.semitones,
+      keys,
+    )
     invariant spelling.keeps_the_scale(music[..at], moved)
 
     match symbol {
       :note(note) => {
         // A tie may cross into a key that's respelled, and its note mustn't be.
-        sound = tie else written_key.move_note(note.pitch, interval)
+        sound = tie else written_key.move_note(note.pitch, printed_key, interval.semitones)
         tie = if note.is_tied { sound } else { none }
         moved.push(:note(note.with_pitch(sound)))
       }
       :key(signature) => {
         written_key = signature
-        moved.push(:key(signature.moved(interval)))
+        printed_key = keys.move_key(signature, interval)
+        moved.push(:key(printed_key))
       }
       :sign(sign) => {
         if sign is :rest(_) { tie = none }

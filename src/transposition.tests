@@ -1,9 +1,9 @@
 import ./samples
 
-fn up(name: Str, words: Str) -> List<Symbol<Pitch>> {
+fn up(name: Str, words: Str, keys: KeyList = :unlimited) -> List<Symbol<Pitch>> {
   music = samples.music(words)
   if ties.find_broken(music) is not none { panic("a broken tie") }
-  move(music, interval.parse(name) else panic("not an interval"))
+  move(music, interval.parse(name) else panic("not an interval"), keys)
 }
 
 test "notes keep their place in the scale" {
@@ -26,4 +26,18 @@ test "a tie between two spellings comes out with one" {
 
 test "a note that would be a triple sharp is respelled by itself" {
   expect samples.pitch_names(up("A1", "C:major F##4 G4")) == "G#4 G#4"
+}
+
+test "a key takes its other spelling if only that is listed, and its notes go with it" {
+  words = "E:major E4 A#4"
+  expect up("M6", words, samples.keys("Db")) == samples.music("Db:major D5 Gn5")
+  expect up("M6", words, samples.keys(each("Db C#", "C#", "C", "Bbm")))
+    == samples.music("C#:major C5 F##5")
+  expect up("m2", "D:minor D4 C#4", samples.keys("D#m")) == samples.music("D#:minor D4 C##4")
+  expect up("P1", "B:major C4", samples.keys("Cb")) == samples.music("Cb:major D4")
+}
+
+test "each key is judged against the list by itself, and a tie keeps its spelling" {
+  expect up("M2", "B:major F4 | E:major F4~ | A:major F4 F4", samples.keys("Db F# Cb"))
+    == samples.music("Db:major A4 | F#:major G4~ | Cb:major G#4 Ab4")
 }
