@@ -2,6 +2,7 @@
 import ./accidentals
 import ./grades { Grade }
 import ./interval { Interval }
+import ./key { Key }
 import ./reading { played }
 import ./score { Notehead, Symbol }
 import ./spelling
@@ -12,6 +13,7 @@ import ./transposition
 pub data Arrangement {
   page: List<Symbol<Notehead>>,
   octaves: Int?,  // Added to the interval. If no octave fits, it's none, and none are added.
+  unlisted: Key? = none,  // The page's first key that the grade doesn't allow.
 }
 
 // `at` is the index of the note that the tie starts on.
@@ -69,5 +71,5 @@ pub fn arrange(page: [Symbol<Notehead>], interval: Interval, grade: Grade) -> Ar
   moved = transposition.move(music, interval.plus_octaves(octaves else 0), grade.keys)
   engraved = accidentals.engrave(moved)
   proof timing.same_bars_fit(page, engraved)
-  Arrangement { page: engraved, octaves }
+  Arrangement { page: engraved, octaves, unlisted: grade.keys.first_unlisted(moved) }
 }

@@ -1,6 +1,8 @@
 // The keys that a grade allows, and how they decide the spelling of a key that's moved.
 import ./interval { Interval }
 import ./key { Key }
+import ./pitch { Pitch }
+import ./score { Symbol }
 import ./spelling
 
 pub type KeyList = unlimited | only(Set<Key>)
@@ -21,4 +23,12 @@ pub fn KeyList.move_key(self, was: Key, interval: Interval) -> Key {
   usual = was.moved(interval)
   other = usual.other_spelling()
   if @allows(usual) or not @allows(other) { usual } else { other }
+}
+
+pub fn KeyList.first_unlisted(self, music: [Symbol<Pitch>]) -> Key? {
+  for symbol in music {
+    if symbol is :key(signature) and not @allows(signature) { return signature }
+  }
+
+  none
 }

@@ -65,7 +65,10 @@ fn print_section(lines: [List<u8>], line_number: Int, by: Interval, ranges: Grad
   proved require by.is_in_bounds()
   spec wanted = rewrite.section(lines, line_number, by, ranges)
   claim if succeeds { io.printed() == wanted.text.bytes }
-  claim if succeeds and wanted.message is some(message) { report(message: message) called }
+  claim if succeeds {
+    every message in wanted.messages { report(message: message) called }
+  }
+
   claim if succeeds {
     result == match wanted.outcome {
       :done => 0
@@ -78,7 +81,8 @@ fn print_section(lines: [List<u8>], line_number: Int, by: Interval, ranges: Grad
   io.write_stdout(rewritten.text) catch cause { fail OutputLost { cause } }
 
   code = exit_code(rewritten.outcome)
-  if rewritten.message is some(message) { report(code, message) } else { code }
+  for message in rewritten.messages { _ = report(code, message) }
+  code
 }
 
 // All the lines that have been read so far.

@@ -249,3 +249,67 @@ test "bars that are short, exactly full or in no time are printed" with scenario
     stdout: "{top}key D major\n{in_d}",
   })
 }
+
+const keyed_ranges = """
+  grade 1 G3 A4 keys C G F Am
+  grade 2 F3 G5 keys C G F D Bb Am Em Dm
+  grade 3 E3 C6
+  grade 6 E3 G6 keys E Ab Db B F#m Bbm
+  """
+
+// Runs the command, and expects it to print `stdout` and these messages.
+fn expect_with_keys(
+  arguments: Str,
+  input: Str,
+  stdout: Str,
+  messages: [Str] = [],
+  exit_code: Int = 0,
+  ranges: Str = keyed_ranges,
+) {
+  stderr = messages.map(message => "transpose: {message}\n").join("")
+  with_tool(() => {
+    write_file("ranges", ranges)
+    expect run_command("{arguments} --ranges ranges", input: input)
+      == CommandResult { exit_code, stdout, stderr }
+  })
+}
+
+test "a key takes its listed spelling, and a grade with no list allows any" with scenarios {
+  expect_with_keys(
+    "up M6",
+    "exercise Sarabande\ngrade 6\nkey E major\ntime 3/4\n"
+      + "E4/4 G4/4 A#4/4~ | A4/4 B4/4 An4/4 | G4/2. ||\n"
+      + "exercise No list\ngrade 3\nkey E major\nE4/4 A#4/4 B4/4 ||\n",
+    "exercise Sarabande\ngrade 6\nkey Db major\ntime 3/4\n"
+      + "D5/4 F5/4 Gn5/4~ | G5/4 A5/4 Gb5/4 | F5/2. ||\n"
+      + "exercise No list\ngrade 3\nkey C# major\nC5/4 F##5/4 G5/4 ||\n",
+  )
+}
+
+const glad = "exercise Glad\ngrade 1\nkey F major\nF3/4 A3/4 C4/2 ||\n"
+
+test "a key in the wrong mode is flagged, and its octave is still chosen" with scenarios {
+  reason = "E minor is not among grade 1's keys"
+  expect_with_keys(
+    "up M2",
+    "exercise Sad\ngrade 1\nkey D minor\ntime 3/4\nD5/4 E5/4 F5/4 | C#5/4 D5/2 ||\n{glad}",
+    "exercise Sad\nflag {reason}\ngrade 1\nkey E minor\ntime 3/4\nE4/4 F4/4 G4/4 | D#4/4 E4/2 ||\n"
+      + "exercise Glad\ngrade 1\nkey G major\nG3/4 B3/4 D4/2 ||\n",
+    [
+      "line 1: put 'exercise Sad' down 1 octave to fit grade 1",
+      "line 1: flagged 'exercise Sad': {reason}",
+    ],
+    exit_code: 1,
+  )
+}
+
+test "a mistake in a list of keys stops the run" with scenarios {
+  expect_with_keys(
+    "up M2",
+    glad,
+    "",
+    ["the ranges file, line 2: 'G#' has more than seven sharps or flats"],
+    exit_code: 2,
+    ranges: "grade 1 G3 A4 keys C G F Am\ngrade 2 F3 G5 keys C G#m G#\n",
+  )
+}

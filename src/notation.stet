@@ -100,6 +100,10 @@ fn standing_alone(note: Pitch) -> Notehead {
 
 pub fn pitch_text(note: Pitch) -> Text { notehead_text(standing_alone(note)) }
 
+pub fn key_text(signature: Key) -> Text {
+  "{name_text(standing_alone(signature.tonic()))} {signature.mode.name}"
+}
+
 fn rhythm_text(rhythm: Rhythm) -> Text {
   triplet = if rhythm.is_triplet { "t" } else { "" }
   "{rhythm.value.written}{".".repeat(rhythm.dots)}{triplet}"
@@ -111,7 +115,7 @@ fn symbol_text(symbol: Symbol<Notehead>) -> Text {
       tie = if note.is_tied { "~" } else { "" }
       "{notehead_text(note.pitch)}/{rhythm_text(note.rhythm)}{tie}"
     }
-    :key(signature) => "key {name_text(standing_alone(signature.tonic()))} {signature.mode.name}"
+    :key(signature) => "key {key_text(signature)}"
     :sign(:rest(rhythm)) => "r/{rhythm_text(rhythm)}"
     :sign(:barline(barline)) => barline.written
     :sign(:time(_, line)) => line

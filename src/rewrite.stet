@@ -5,6 +5,7 @@ import ./bars { Overfill }
 import ./exercise { Exercise }
 import ./grades { Grades }
 import ./interval { Interval }
+import ./key { Key }
 import ./mistake { Mistake }
 import ./notation
 import ./range { Range }
@@ -16,16 +17,26 @@ import ./timing
 // In rising order of how much it needs the writer's attention.
 pub type Outcome = done | flagged | left_out
 
-// `message` is for standard error.
-pub data Rewritten { text: Text, outcome: Outcome = :done, message: Text? = none }
+// `messages` are for standard error.
+pub data Rewritten { text: Text, outcome: Outcome = :done, messages: List<Text> = [] }
+
+fn Rewritten.flag(edit self, line_number: Int, name: Str, reason: Str) {
+  @text.add("flag {reason}\n")
+  @outcome = :flagged
+  @messages.push("line {line_number}: flagged '{name}': {reason}")
+}
 
 fn range_text(ends: Range) -> Text {
   "{notation.pitch_text(ends.lowest)} to {notation.pitch_text(ends.highest)}"
 }
 
-fn flag_reason(page: [Symbol<Notehead>], grade: Str, allowed: Range) -> Text {
+fn range_reason(page: [Symbol<Notehead>], grade: Str, allowed: Range) -> Text {
   ends = range.span(accidentals.play(page)) else panic("rests fit any range")
   "no octave of {range_text(ends)} fits grade {grade}'s range of {range_text(allowed)}"
+}
+
+fn key_reason(unlisted: Key, grade: Str) -> Text {
+  "{notation.key_text(unlisted)} is not among grade {grade}'s keys"
 }
 
 fn too_long(source: Exercise, overfill: Overfill) -> Mistake {
@@ -61,25 +72,24 @@ fn rewrite_exercise(
 
   if overfill is some(found) { fail too_long(source, found) }
 
-  body = notation.page_text(arranged.page)
   name = source.heading.trim()
-  octaves = arranged.octaves else {
-    reason = flag_reason(arranged.page, source.grade, allowed.range)
-    return Rewritten {
-      text: "{source.heading}\nflag {reason}\n{body}",
-      outcome: :flagged,
-      message: "line {line_number}: flagged '{name}': {reason}",
-    }
+  var rewritten = Rewritten { text: "{source.heading}\n" }
+  if arranged.octaves is some(octaves) and octaves != 0 {
+    shift =
+      "{if octaves > 0 { "up" } else { "down" }} {octaves.abs().with_noun("octave", "octaves")}"
+    rewritten.messages.push("line {line_number}: put '{name}' {shift} to fit grade {source.grade}")
   }
 
-  text = "{source.heading}\n{body}"
-  if octaves == 0 { return Rewritten { text } }
-
-  shift = "{if octaves > 0 { "up" } else { "down" }} {octaves.abs().with_noun("octave", "octaves")}"
-  Rewritten {
-    text,
-    message: "line {line_number}: put '{name}' {shift} to fit grade {source.grade}",
+  if arranged.octaves is none {
+    rewritten.flag(line_number, name, range_reason(arranged.page, source.grade, allowed.range))
   }
+
+  if arranged.unlisted is some(unlisted) {
+    rewritten.flag(line_number, name, key_reason(unlisted, source.grade))
+  }
+
+  rewritten.text.add(notation.page_text(arranged.page))
+  rewritten
 }
 
 // Only comments may come before the first exercise.
@@ -100,7 +110,7 @@ fn copy_preamble(lines: [List<u8>], first_line_number: Int) -> Rewritten {
 
 fn left_out(name: Str, wrong: Mistake) -> Rewritten {
   message = "line {wrong.line_number}: left out {name}: {wrong.message}"
-  Rewritten { text: "", outcome: :left_out, message }
+  Rewritten { text: "", outcome: :left_out, messages: [message] }
 }
 
 // Takes one exercise, or what comes before the first. `line_number` is that of its first line.
@@ -126,24 +136,32 @@ pub fn section(lines: [List<u8>], line_number: Int, by: Interval, grades: Grades
         or not timing.all_bars_fit(source.page))
   }
 
-  // Any other is arranged for its own grade's range. It's printed under its heading, with a flag
-  // between them just if no octave fits.
+  // Any other is arranged for its own grade, and printed under its heading. Between them come a
+  // flag just if no octave fits, and then another just if a key isn't allowed.
   claim if is_exercise
       and exercise.parse(lines, line_number) returns source
       and grades.get(source.grade) is some(allowed)
       and timing.all_bars_fit(source.page)
       and arrangement.arrange(source.page, by, allowed) returns arranged {
-    body = notation.page_text(arranged.page)
-    if any octaves: Int {
+    is_in_range = any octaves: Int {
       allowed.range.holds(played(source.page), by.semitones + 12 * octaves)
-    } {
-      result.outcome == :done
-        and result.text == "{source.heading}\n{body}"
-        and allowed.range.holds(played(arranged.page), 0)
-    } else {
-      reason = flag_reason(arranged.page, source.grade, allowed.range)
-      result.outcome == :flagged and result.text == "{source.heading}\nflag {reason}\n{body}"
     }
+
+    range_flag = if is_in_range {
+      ""
+    } else {
+      "flag {range_reason(arranged.page, source.grade, allowed.range)}\n"
+    }
+
+    key_flag = match arranged.unlisted {
+      some(unlisted) => "flag {key_reason(unlisted, source.grade)}\n"
+      none => ""
+    }
+
+    result.text == "{source.heading}\n{range_flag}{key_flag}{notation.page_text(arranged.page)}"
+      and result.outcome
+        == (if is_in_range and arranged.unlisted is none { :done } else { :flagged })
+      and if is_in_range { allowed.range.holds(played(arranged.page), 0) }
   }
 
   // No page is printed with a bar that's too long.
@@ -156,7 +174,10 @@ pub fn section(lines: [List<u8>], line_number: Int, by: Interval, grades: Grades
   }
 
   // Nothing is flagged or left out in silence, and nothing is printed in part.
-  claim if result.outcome != :done { result.message is some(message) and message.size > 0 }
+  claim if result.outcome != :done {
+    result.messages.first() is some(message) and message.size > 0
+  }
+
   claim if result.outcome == :left_out { result.text == "" }
 
   // What's before the first exercise is all copied, unless it's left out.

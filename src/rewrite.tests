@@ -1,7 +1,7 @@
 import ./samples
 
-fn up_a_tone(text: Str) -> Rewritten {
-  ranges = grades.parse(samples.lines("grade 1 C4 G5"))
+fn up_a_tone(text: Str, keys: Str = "") -> Rewritten {
+  ranges = grades.parse(samples.lines("grade 1 C4 G5 {keys}"))
   section(samples.lines(text), 5, Interval { steps: 1, semitones: 2 }, ranges)
 }
 
@@ -15,10 +15,11 @@ test "an exercise in range is rewritten with no message" {
 test "a change of octave is mentioned" {
   expect up_a_tone("{top}F2/1") == Rewritten {
     text: "exercise A\ngrade 1\nkey G major\nG4/1\n",
-    message: "line 5: put 'exercise A' up 2 octaves to fit grade 1",
+    messages: ["line 5: put 'exercise A' up 2 octaves to fit grade 1"],
   }
 
-  expect up_a_tone("{top}G5/1").message == "line 5: put 'exercise A' down 1 octave to fit grade 1"
+  expect up_a_tone("{top}G5/1").messages
+    == ["line 5: put 'exercise A' down 1 octave to fit grade 1"]
 }
 
 test "an exercise that can't fit is printed under a flag" {
@@ -26,8 +27,34 @@ test "an exercise that can't fit is printed under a flag" {
   expect up_a_tone("{top}G5/2 E4/2") == Rewritten {
     text: "exercise A\nflag {reason}\ngrade 1\nkey G major\nA5/2 F4/2\n",
     outcome: :flagged,
-    message: "line 5: flagged 'exercise A': {reason}",
+    messages: ["line 5: flagged 'exercise A': {reason}"],
   }
+}
+
+test "the first key that isn't listed is flagged, even if no note is in it" {
+  reason = "Ab major is not among grade 1's keys"
+  expect up_a_tone("{top}F4/1\nkey F# major\nkey B major\nC5/1\nkey C major", "keys G Db G#m")
+    == Rewritten {
+      text: "exercise A\nflag {reason}\ngrade 1\nkey G major\nG4/1\n"
+        + "key Ab major\nkey Db major\nE5/1\nkey D major\n",
+      outcome: :flagged,
+      messages: ["line 5: flagged 'exercise A': {reason}"],
+    }
+}
+
+test "the range's flag comes before the key's, and each has a message" {
+  wide = "no octave of F#4 to A5 fits grade 1's range of C4 to G5"
+  unlisted = "G major is not among grade 1's keys"
+  expect up_a_tone("{top}G5/2 E4/2", "keys Em Gm") == Rewritten {
+    text: "exercise A\nflag {wide}\nflag {unlisted}\ngrade 1\nkey G major\nA5/2 F4/2\n",
+    outcome: :flagged,
+    messages: ["line 5: flagged 'exercise A': {wide}", "line 5: flagged 'exercise A': {unlisted}"],
+  }
+}
+
+test "an exercise with no key needs none of the list's" {
+  text = "exercise A\ngrade 1\nr/1\n"
+  expect up_a_tone(text, "keys F#") == Rewritten { text }
 }
 
 test "an exercise with a mistake is left out" {
@@ -39,7 +66,7 @@ test "an exercise with a mistake is left out" {
     ("exercise B\n\ngrade 2", "line 7: left out 'exercise B': the ranges file has no grade 2"),
     ("exercise C", "line 5: left out 'exercise C': there's no grade"),
   )
-  expect up_a_tone(text) == Rewritten { text: "", outcome: :left_out, message }
+  expect up_a_tone(text) == Rewritten { text: "", outcome: :left_out, messages: [message] }
 }
 
 test "of a broken tie and a bar that's too long, the earlier is reported" {
@@ -51,7 +78,8 @@ test "of a broken tie and a bar that's too long, the earlier is reported" {
     ("F4/1 |\nF4/2~ | G4/2", "line 9: left out 'exercise A': the bar is too long for 2/4"),
     ("F#4/2\nF4/2~ | Fn4/2", "line 10: left out 'exercise A': the bar is too long for 2/4"),
   )
-  expect up_a_tone("{top}time 2/4\n{music}") == Rewritten { text: "", outcome: :left_out, message }
+  expect up_a_tone("{top}time 2/4\n{music}")
+    == Rewritten { text: "", outcome: :left_out, messages: [message] }
 }
 
 test "an exercise with a bar that's too long is left out, even if it would be flagged" {
@@ -64,7 +92,9 @@ test "only comments may come before the first exercise" {
   expect up_a_tone("# Book 1\nC4/4") == Rewritten {
     text: "",
     outcome: :left_out,
-    message: "line 6: left out all before the first exercise: expected a line such as 'exercise Minuet'",
+    messages: [
+      "line 6: left out all before the first exercise: expected a line such as 'exercise Minuet'",
+    ],
   }
 }
 
@@ -77,7 +107,7 @@ test "damaged input is rewritten or left out with a message" (position: u16, new
   lines = input.split('\n').map(line => copy line)
   rewritten = section(lines, 1, Interval { steps: 1, semitones: 2 }, ranges)
   if rewritten.outcome == :left_out {
-    expect rewritten.text == "" and rewritten.message is not none
+    expect rewritten.text == "" and rewritten.messages.size == 1
   } else if not input.is_empty() {
     expect rewritten.text != ""
   }
@@ -102,7 +132,7 @@ test "no kind of line hides the next behind a break that isn't LF" {
   separator = each(samples.other_line_breaks)
   rewritten = up_a_tone("{lines[..at].join("\n")}{separator}{lines[at..].join("\n")}")
   expect rewritten.outcome == :left_out
-  expect rewritten.message is some(message)
+  expect rewritten.messages is [message]
     and message.starts_with("line {4 + at}: ")
     and message.contains("a line has to end with LF or CR LF")
 }
