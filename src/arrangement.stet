@@ -43,6 +43,7 @@ pub fn arrange(page: [Symbol<Notehead>], interval: Interval, grade: Grade) -> Ar
       played(result.page),
       interval.steps + 7 * octaves,
       interval.semitones + 12 * octaves,
+      0,
       grade.keys,
     )
   }
@@ -68,7 +69,7 @@ pub fn arrange(page: [Symbol<Notehead>], interval: Interval, grade: Grade) -> Ar
   if ties.find_broken(music) is some(at) { fail BrokenTie { at } }
 
   octaves = grade.range.pick_octaves(music, interval.semitones)
-  moved = transposition.move(music, interval.plus_octaves(octaves else 0), grade.keys)
+  moved = transposition.move(music, interval.plus_octaves(octaves else 0), 0, grade.keys)
   engraved = accidentals.engrave(moved)
   proof timing.same_bars_fit(page, engraved)
   Arrangement { page: engraved, octaves, unlisted: grade.keys.first_unlisted(moved) }

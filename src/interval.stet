@@ -7,6 +7,10 @@ const max_number = 70
 // Both are negative for an interval that goes down. A major second up is 1 step and 2 semitones.
 pub data Interval { steps: Int, semitones: Int }
 
+// Semitones that are added to the named interval to reach a nearby key. They have no steps of their
+// own, since each key is then spelled by itself.
+pub type Nudge = Int where -6 <= it <= 6
+
 // It's no wider than the widest that has a name, and no more sharpened or flattened than an
 // augmented seventh or a diminished second.
 pub spec fn Interval.is_in_bounds(self) -> Bool {

@@ -73,6 +73,11 @@ pub fn Key.moved(self, interval: Interval) -> Key {
   Key { sharps: sharps - 12 * extra_steps, mode: @mode }
 }
 
+// The key that's that many semitones away, with the fewest sharps or flats. Six are flats.
+pub fn Key.plainest(self, semitones: Int) -> Key {
+  Key { sharps: (@sharps + 7 * semitones + 6).floor_mod(12) - 6, mode: @mode }
+}
+
 // The key that sounds the same on the next letter, as D flat major does for C sharp major. It may
 // have more than seven sharps or flats.
 pub fn Key.other_spelling(self) -> Key {

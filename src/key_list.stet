@@ -1,5 +1,5 @@
 // The keys that a grade allows, and how they decide the spelling of a key that's moved.
-import ./interval { Interval }
+import ./interval { Interval, Nudge }
 import ./key { Key }
 import ./pitch { Pitch }
 import ./score { Symbol }
@@ -16,11 +16,12 @@ pub fn KeyList.allows(self, signature: Key) -> Bool {
 }
 
 // The moved key as it's printed. If neither spelling is allowed, it has the usual one.
-pub fn KeyList.move_key(self, was: Key, interval: Interval) -> Key {
-  claim result.sharps == spelling.printed_sharps(was, interval.steps, interval.semitones, self)
+pub fn KeyList.move_key(self, was: Key, interval: Interval, nudge: Nudge) -> Key {
+  claim result.sharps
+    == spelling.printed_sharps(was, interval.steps, interval.semitones, nudge, self)
   claim result.mode == was.mode
 
-  usual = was.moved(interval)
+  usual = if nudge == 0 { was.moved(interval) } else { was.plainest(interval.semitones + nudge) }
   other = usual.other_spelling()
   if @allows(usual) or not @allows(other) { usual } else { other }
 }

@@ -23,9 +23,22 @@ pub spec fn is_allowed(keys: KeyList, sharps: Int, mode: Mode) -> Bool {
   -7 <= sharps <= 7 and if keys is :only(listed) { listed.has(Key { sharps, mode }) }
 }
 
-// The signature that's printed. A key that isn't allowed takes its other spelling, if that is.
-pub spec fn printed_sharps(was: Key, steps: Int, semitones: Int, keys: KeyList) -> Int {
-  usual = new_sharps(was, steps, semitones)
+// Of a key's two spellings, the one with fewer sharps or flats, and six flats before six sharps.
+spec fn plainest_sharps(was: Key, semitones: Int) -> Int {
+  sharps = exact_sharps(was, 0, semitones).floor_mod(12)
+  flats = 12 - sharps
+  if sharps < flats { sharps } else { -flats }
+}
+
+// The signature that's printed, if `nudge` semitones are added to the interval. A key that isn't
+// allowed takes its other spelling, if that is.
+pub spec fn printed_sharps(was: Key, steps: Int, semitones: Int, nudge: Int, keys: KeyList) -> Int {
+  usual = if nudge == 0 {
+    new_sharps(was, steps, semitones)
+  } else {
+    plainest_sharps(was, semitones + nudge)
+  }
+
   if is_allowed(keys, usual, was.mode) { return usual }
   if is_allowed(keys, usual - 12, was.mode) { return usual - 12 }
   if is_allowed(keys, usual + 12, was.mode) { usual + 12 } else { usual }
@@ -50,15 +63,17 @@ pub spec fn follows_the_interval(
   to: [Symbol<Pitch>],
   steps: Int,
   semitones: Int,
+  nudge: Int,
   keys: KeyList,
 ) -> Bool {
   to.size == from.size and every at in 0..from.size {
     match from[at] {
-      :key(was) => to[at] is :key(now) and now.sharps == printed_sharps(was, steps, semitones, keys)
+      :key(was) =>
+        to[at] is :key(now) and now.sharps == printed_sharps(was, steps, semitones, nudge, keys)
       :note(was) => if reading.tie_after(from[..at]) is none {
         signature = key_after(from[..at]) else key.c_major
-        letters =
-          note_steps(signature, printed_sharps(signature, steps, semitones, keys), semitones)
+        sharps = printed_sharps(signature, steps, semitones, nudge, keys)
+        letters = note_steps(signature, sharps, semitones + nudge)
         to[at] is :note(now) and now.pitch.is_nearest_to(was.pitch.position + letters)
       }
       :sign(_) => true

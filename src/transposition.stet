@@ -1,5 +1,5 @@
 // Moves the notes and keys of a piece of music by an interval.
-import ./interval { Interval }
+import ./interval { Interval, Nudge }
 import ./key
 import ./key_list { KeyList }
 import ./pitch { Pitch }
@@ -28,29 +28,39 @@ pub spec fn is_moved(from: [Symbol<Pitch>], to: [Symbol<Pitch>], semitones: Int)
   to.size == from.size and every at in 0..from.size { is_symbol_moved(from[at], to[at], semitones) }
 }
 
-pub fn move(music: [Symbol<Pitch>], interval: Interval, keys: KeyList) -> List<Symbol<Pitch>> {
+pub fn move(
+  music: [Symbol<Pitch>],
+  interval: Interval,
+  nudge: Nudge,
+  keys: KeyList,
+) -> List<Symbol<Pitch>> {
   proved require ties.keep_their_sound(music)
 
   // These keep each note within Position, however it's spelled.
   proved require -200 <= interval.steps <= 200
   proved require -12 <= 7 * interval.semitones - 12 * interval.steps <= 12
   proved require every symbol in music {
-    if symbol is :note(note) { -200 <= note.pitch.semitone() + interval.semitones <= 300 }
+    if symbol is :note(note) {
+      -200 <= note.pitch.semitone() + interval.semitones + nudge <= 300
+    }
   }
 
   claim never panics
-  claim is_moved(music, result, interval.semitones)
+  claim is_moved(music, result, interval.semitones + nudge)
   claim ties.keep_their_spelling(result)
-  claim spelling.follows_the_interval(music, result, interval.steps, interval.semitones, keys)
+  claim spelling.follows_the_interval(
+    music, result, interval.steps, interval.semitones, nudge, keys,
+  )
   claim spelling.keeps_the_scale(music, result)
 
+  semitones = interval.semitones + nudge
   var moved = List<Symbol<Pitch>>(), tie: Pitch? = none
-  var written_key = key.c_major, printed_key = keys.move_key(key.c_major, interval)
+  var written_key = key.c_major, printed_key = keys.move_key(key.c_major, interval, nudge)
   for at, symbol in music {
-    invariant is_moved(music[..at], moved, interval.semitones)
+    invariant is_moved(music[..at], moved, semitones)
     invariant tie == reading.tie_after(moved)
     invariant match reading.tie_after(music[..at]) {
-      some(held) => tie is some(now) and now.semitone() == held.semitone() + interval.semitones
+      some(held) => tie is some(now) and now.semitone() == held.semitone() + semitones
       none => tie is none
     }
 
@@ -59,12 +69,13 @@ pub fn move(music: [Symbol<Pitch>], interval: Interval, keys: KeyList) -> List<S
       none => written_key == key.c_major
     }
 
-    invariant printed_key == keys.move_key(written_key, interval)
+    invariant printed_key == keys.move_key(written_key, interval, nudge)
     invariant spelling.follows_the_interval(
       music[..at],
       moved,
       interval.steps,
       interval.semitones,
+      nudge,
       keys,
     )
     invariant spelling.keeps_the_scale(music[..at], moved)
@@ -72,13 +83,13 @@ pub fn move(music: [Symbol<Pitch>], interval: Interval, keys: KeyList) -> List<S
     match symbol {
       :note(note) => {
         // A tie may cross into a key that's respelled, and its note mustn't be.
-        sound = tie else written_key.move_note(note.pitch, printed_key, interval.semitones)
+        sound = tie else written_key.move_note(note.pitch, printed_key, semitones)
         tie = if note.is_tied { sound } else { none }
         moved.push(:note(note.with_pitch(sound)))
       }
       :key(signature) => {
         written_key = signature
-        printed_key = keys.move_key(signature, interval)
+        printed_key = keys.move_key(signature, interval, nudge)
         moved.push(:key(printed_key))
       }
       :sign(sign) => {

@@ -1,9 +1,9 @@
 import ./samples
 
-fn up(name: Str, words: Str, keys: KeyList = :unlimited) -> List<Symbol<Pitch>> {
+fn up(name: Str, words: Str, keys: KeyList = :unlimited, nudge: Nudge = 0) -> List<Symbol<Pitch>> {
   music = samples.music(words)
   if ties.find_broken(music) is not none { panic("a broken tie") }
-  move(music, interval.parse(name) else panic("not an interval"), keys)
+  move(music, interval.parse(name) else panic("not an interval"), nudge, keys)
 }
 
 test "notes keep their place in the scale" {
@@ -40,4 +40,22 @@ test "a key takes its other spelling if only that is listed, and its notes go wi
 test "each key is judged against the list by itself, and a tie keeps its spelling" {
   expect up("M2", "B:major F4 | E:major F4~ | A:major F4 F4", samples.keys("Db F# Cb"))
     == samples.music("Db:major A4 | F#:major G4~ | Cb:major G#4 Ab4")
+}
+
+test "a nearby key has the fewest sharps or flats, and six flats before six sharps" {
+  expect up("P1", "C:major C4 F#4", nudge: 1) == samples.music("Db:major D4 Gn4")
+  expect up("P1", "C:major C4 F#4", nudge: -1) == samples.music("B:major B3 E#4")
+  expect up("P1", "C:major C4 F#4", nudge: 6) == samples.music("Gb:major G4 Cn5")
+  expect up("A4", "C:minor C4", nudge: -3) == samples.music("Eb:minor E4")
+  expect up("P1", "C:major C4", samples.keys("F# Gb"), -6) == samples.music("Gb:major G3")
+}
+
+test "unless only its other spelling is listed" {
+  expect up("P1", "C:major C4 F#4", samples.keys("C#"), 1) == samples.music("C#:major C4 F##4")
+  expect up("P1", "C:major C4 | F:major F4", samples.keys("F# Cb"), 6)
+    == samples.music("F#:major F4 | Cb:major C5")
+}
+
+test "a note that would be a triple flat in a nearby key is respelled by itself" {
+  expect samples.pitch_names(up("P1", "C:major Abb4~ A4 G4", nudge: 1)) == "Ab4 Ab4 Ab4"
 }
