@@ -1,8 +1,9 @@
 // Rewrites one printed page for another instrument. The claims here are the program's main rules.
 import ./accidentals
 import ./grades { Grade }
-import ./interval { Interval }
+import ./interval { Interval, Nudge }
 import ./key { Key }
+import ./nearby { Reach }
 import ./reading { played }
 import ./score { Notehead, Symbol }
 import ./spelling
@@ -12,6 +13,7 @@ import ./transposition
 
 pub data Arrangement {
   page: List<Symbol<Notehead>>,
+  nudge: Nudge = 0,
   octaves: Int?,  // Added to the interval. If no octave fits, it's none, and none are added.
   unlisted: Key? = none,  // The page's first key that the grade doesn't allow.
 }
@@ -19,7 +21,12 @@ pub data Arrangement {
 // `at` is the index of the note that the tie starts on.
 pub data BrokenTie { at: Int }
 
-pub fn arrange(page: [Symbol<Notehead>], interval: Interval, grade: Grade) -> Arrangement {
+pub fn arrange(
+  page: [Symbol<Notehead>],
+  interval: Interval,
+  grade: Grade,
+  reach: Reach,
+) -> Arrangement {
   proved require score.is_written(page) and interval.is_in_bounds() and grade.range.is_written()
 
   claim never panics
@@ -32,7 +39,7 @@ pub fn arrange(page: [Symbol<Notehead>], interval: Interval, grade: Grade) -> Ar
     transposition.is_moved(
       played(page),
       played(result.page),
-      interval.semitones + 12 * (result.octaves else 0),
+      interval.semitones + result.nudge + 12 * (result.octaves else 0),
     )
   }
 
@@ -43,7 +50,7 @@ pub fn arrange(page: [Symbol<Notehead>], interval: Interval, grade: Grade) -> Ar
       played(result.page),
       interval.steps + 7 * octaves,
       interval.semitones + 12 * octaves,
-      0,
+      result.nudge,
       grade.keys,
     )
   }
@@ -60,7 +67,8 @@ pub fn arrange(page: [Symbol<Notehead>], interval: Interval, grade: Grade) -> Ar
 
   claim if succeeds and result.octaves is not none { grade.range.holds(played(result.page), 0) }
   claim every other: Int {
-    if succeeds and grade.range.holds(played(page), interval.semitones + 12 * other) {
+    if succeeds
+        and grade.range.holds(played(page), interval.semitones + result.nudge + 12 * other) {
       result.octaves is some(octaves) and octaves.abs() <= other.abs()
     }
   }
@@ -68,9 +76,14 @@ pub fn arrange(page: [Symbol<Notehead>], interval: Interval, grade: Grade) -> Ar
   music = accidentals.play(page)
   if ties.find_broken(music) is some(at) { fail BrokenTie { at } }
 
-  octaves = grade.range.pick_octaves(music, interval.semitones)
-  moved = transposition.move(music, interval.plus_octaves(octaves else 0), 0, grade.keys)
+  // If nothing fits the grade, it stays at the named interval, where an octave may fit the range.
+  (nudge, octaves): (Nudge, Int?) = match nearby.best_fit(music, interval, grade, reach) {
+    some(fit) => (fit.nudge, fit.octaves)
+    none => (0, grade.range.pick_octaves(music, interval.semitones))
+  }
+
+  moved = transposition.move(music, interval.plus_octaves(octaves else 0), nudge, grade.keys)
   engraved = accidentals.engrave(moved)
   proof timing.same_bars_fit(page, engraved)
-  Arrangement { page: engraved, octaves, unlisted: grade.keys.first_unlisted(moved) }
+  Arrangement { page: engraved, nudge, octaves, unlisted: grade.keys.first_unlisted(moved) }
 }

@@ -2,7 +2,7 @@ import ./samples
 
 fn up(name: Str, words: Str, lowest: Str, highest: Str) -> Arrangement {
   by = interval.parse(name) else panic("not an interval")
-  arrange(samples.page(words), by, Grade { range: samples.range_of(lowest, highest) })
+  arrange(samples.page(words), by, Grade { range: samples.range_of(lowest, highest) }, 0)
 }
 
 test "accidentals are worked out again for the new key" {

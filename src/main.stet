@@ -1,4 +1,4 @@
-// transpose up|down INTERVAL --ranges FILE [FILE]
+// transpose up|down INTERVAL --ranges FILE [--nearby N] [FILE]
 //
 // Cuts the input into exercises, and prints each one before it reads the next.
 import cli
@@ -8,20 +8,26 @@ import ./exercise
 import ./grades { Grades }
 import ./interval { Interval }
 import ./mistake { Mistake }
+import ./nearby { Reach }
 import ./rewrite { Outcome }
 
 type Direction = up | down
 
 // Rewrites sight-reading exercises for an instrument in another key.
 data Options {
-  direction: Direction,   // up or down
-  interval: Text,         // such as M2, m3, P5, A4, d5, M9 or major-second
+  direction: Direction,  // up or down
+  interval: Text,  // such as M2, m3, P5, A4, d5, M9 or major-second
   file: cli.FileOrDash?,  // the exercises, or else standard input
-  ranges: cli.File,       // the new instrument's ranges, in lines such as: grade 1 E3 C5
+  ranges: cli.File,  // the new instrument's ranges, in lines such as: grade 1 E3 C5 keys C G Am
+  nearby: Reach = 0,  // try up to N semitones either way before flagging
 }
 
 Options is cli.Cli {
-  direction as "DIRECTION", interval as "INTERVAL", file as "FILE", ranges as "-r --ranges FILE"
+  direction as "DIRECTION",
+  interval as "INTERVAL",
+  file as "FILE",
+  ranges as "-r --ranges FILE",
+  nearby as "--nearby N"
 }
 
 type OutputLost { cause: io.Error }
@@ -61,9 +67,15 @@ fn read_grades(path: Path) -> Grades {
 }
 
 // Returns the exit code that this section calls for.
-fn print_section(lines: [List<u8>], line_number: Int, by: Interval, ranges: Grades) -> u8 {
+fn print_section(
+  lines: [List<u8>],
+  line_number: Int,
+  by: Interval,
+  ranges: Grades,
+  reach: Reach,
+) -> u8 {
   proved require by.is_in_bounds()
-  spec wanted = rewrite.section(lines, line_number, by, ranges)
+  spec wanted = rewrite.section(lines, line_number, by, ranges, reach)
   claim if succeeds { io.printed() == wanted.text.bytes }
   claim if succeeds {
     every message in wanted.messages { report(message: message) called }
@@ -77,7 +89,7 @@ fn print_section(lines: [List<u8>], line_number: Int, by: Interval, ranges: Grad
     }
   }
 
-  rewritten = rewrite.section(lines, line_number, by, ranges)
+  rewritten = rewrite.section(lines, line_number, by, ranges, reach)
   io.write_stdout(rewritten.text) catch cause { fail OutputLost { cause } }
 
   code = exit_code(rewritten.outcome)
@@ -106,7 +118,7 @@ spec fn is_one_section(lines: [List<u8>]) -> Bool {
 }
 
 // Returns the highest of the sections' exit codes.
-fn transpose_all(path: Path?, by: Interval, ranges: Grades) -> u8 {
+fn transpose_all(path: Path?, by: Interval, ranges: Grades, reach: Reach) -> u8 {
   proved require by.is_in_bounds()
 
   // Each section takes up where the one before it ended, and the last ends with the input. So no
@@ -127,8 +139,8 @@ fn transpose_all(path: Path?, by: Interval, ranges: Grades) -> u8 {
   }
 
   claim before print_section(lines) { is_one_section(lines) }
-  claim before print_section(by: given_by, ranges: given_ranges) {
-    given_by == by and identical(given_ranges, ranges)
+  claim before print_section(by: given_by, ranges: given_ranges, reach: given_reach) {
+    given_by == by and identical(given_ranges, ranges) and given_reach == reach
   }
 
   claim if succeeds {
@@ -149,7 +161,7 @@ fn transpose_all(path: Path?, by: Interval, ranges: Grades) -> u8 {
     line = without_marks(marked)
     prove is_printed_up_to(first_line_number)
     if exercise.is_heading(line) {
-      code = max(code, print_section(held, first_line_number, by, ranges))
+      code = max(code, print_section(held, first_line_number, by, ranges, reach))
       first_line_number += held.size
       held.clear()
     }
@@ -158,7 +170,7 @@ fn transpose_all(path: Path?, by: Interval, ranges: Grades) -> u8 {
   }
 
   prove is_printed_up_to(first_line_number)
-  max(code, print_section(held, first_line_number, by, ranges))
+  max(code, print_section(held, first_line_number, by, ranges, reach))
 }
 
 fn main() -> u8 {
@@ -167,8 +179,9 @@ fn main() -> u8 {
   claim never uses print_section except [transpose_all]
   claim transpose_all.calls.size <= 1
 
-  // The interval is the one that was named, in the direction that was asked for.
-  claim before transpose_all(_, by, ranges) {
+  // The interval is the one that was named, in the direction and with the reach that were asked
+  // for.
+  claim before transpose_all(_, by, ranges, reach) {
     last read_grades returned found
       and identical(found, ranges)
       and any cli.read<Options>(_, _, _, _, _) returned options {
@@ -176,6 +189,7 @@ fn main() -> u8 {
         interval.parse(options.interval) is some(named)
           and by.steps == named.steps * sign
           and by.semitones == named.semitones * sign
+          and reach == options.nearby
       }
   }
 
@@ -199,7 +213,7 @@ fn main() -> u8 {
     }
   }
 
-  transpose_all(options.file?.path(), by, ranges) catch e {
+  transpose_all(options.file?.path(), by, ranges, options.nearby) catch e {
     match e {
       io.Error(cause) => report(2, "{cause}")
       // A reader such as `head` has had enough, so this ends quietly, as SIGPIPE would.

@@ -313,3 +313,85 @@ test "a mistake in a list of keys stops the run" with scenarios {
     ranges: "grade 1 G3 A4 keys C G F Am\ngrade 2 F3 G5 keys C G#m G#\n",
   )
 }
+
+test "--nearby takes a whole number from 0 to 6" with scenarios {
+  with_tool(() => {
+    for number in 0..=6 {
+      expect run_command("up M2 -r ranges minuet --nearby {number}")
+        == CommandResult { stdout: minuet_in_g }
+    }
+
+    for word in ["7", "-1", "1.5", "two", "", "99999999999999999999"] {
+      ended = run_command("up M2 -r ranges minuet --nearby {word}")
+      expect ended.exit_code == 2 and ended.stdout == "" and ended.stderr.contains("--nearby")
+    }
+  })
+}
+
+test "if no nearby key fits, the flags are as they'd be without the option" with scenarios {
+  wide = "no octave of D4 to F#5 fits grade 1's range of G3 to A4"
+  in_d = "D major is not among grade 1's keys"
+  in_a = "A major is not among grade 1's keys"
+  expect_with_keys(
+    each("up M2", "up M2 --nearby 0", "up M2 --nearby 1"),
+    "exercise Leaps\ngrade 1\nkey C major\ntime 2/4\nC4/4 G4/4 | E5/4 r/4 ||\n"
+      + "exercise Too far\ngrade 1\nkey G major\nG3/4 B3/4 D4/2 ||\n",
+    "exercise Leaps\nflag {wide}\nflag {in_d}\ngrade 1\nkey D major\ntime 2/4\n"
+      + "D4/4 A4/4 | F5/4 r/4 ||\n"
+      + "exercise Too far\nflag {in_a}\ngrade 1\nkey A major\nA3/4 C4/4 E4/2 ||\n",
+    [
+      "line 1: flagged 'exercise Leaps': {wide}",
+      "line 1: flagged 'exercise Leaps': {in_d}",
+      "line 6: flagged 'exercise Too far': {in_a}",
+    ],
+    exit_code: 1,
+  )
+}
+
+test "a nearby key saves one exercise, and one that fits is left alone" with scenarios {
+  expect_with_keys(
+    "up M6 --nearby 2",
+    "exercise Jig\ngrade 1\nkey C major\ntime 3/4\nC4/4 E4/4 F#4/4 | G4/2 Fn4/4 | E4/2. ||\n"
+      + "exercise Fits already\ngrade 2\nkey Bb major\nB3/4 D4/4 F4/2 ||\n",
+    "exercise Jig\ngrade 1\nkey G major\ntime 3/4\nG3/4 B3/4 C#4/4 | D4/2 C4/4 | B3/2. ||\n"
+      + "exercise Fits already\ngrade 2\nkey G major\nG4/4 B4/4 D5/2 ||\n",
+    ["line 1: put 'exercise Jig' down 2 semitones and down 1 octave to fit grade 1"],
+  )
+}
+
+test "of two tries as near, fewer octaves win, then the plainer key, then down" with scenarios {
+  expect_with_keys(
+    "up M2 --nearby 3",
+    "exercise Down before up\ngrade 2\nkey E major\nE4/4 G4/4 B4/4 Dn5/4 ||\n"
+      + "exercise Plainer key\ngrade 2\nkey A major\nA4/4 C5/4 D#5/4 E5/4 ||\n"
+      + "exercise Fewer octaves\ngrade 2\nkey E major\nE3/4 D3/4 E3/2 ||\n",
+    "exercise Down before up\ngrade 2\nkey F major\nF4/4 A4/4 C5/4 Eb5/4 ||\n"
+      + "exercise Plainer key\ngrade 2\nkey C major\nC5/4 E5/4 F#5/4 G5/4 ||\n"
+      + "exercise Fewer octaves\ngrade 2\nkey G major\nG3/4 F3/4 G3/2 ||\n",
+    [
+      "line 1: put 'exercise Down before up' down 1 semitone to fit grade 2",
+      "line 5: put 'exercise Plainer key' up 1 semitone to fit grade 2",
+      "line 9: put 'exercise Fewer octaves' up 1 semitone to fit grade 2",
+    ],
+  )
+}
+
+test "a nearby key can fit the range of a grade that lists no keys" with scenarios {
+  expect_with_keys(
+    "up M2 --nearby 6",
+    "exercise Wide\ngrade 1\nkey F major\ntime 4/4\nG4/4 C5/4 F5/4 G#5/4 | G5/2 F5/2 ||\n",
+    "exercise Wide\ngrade 1\nkey Gb major\ntime 4/4\nA3/4 D4/4 G4/4 An4/4 | A4/2 G4/2 ||\n",
+    ["line 1: put 'exercise Wide' down 1 semitone and down 1 octave to fit grade 1"],
+    ranges: "grade 1 G3 A4\n",
+  )
+}
+
+test "all of an exercise's keys move together, with a tie between them" with scenarios {
+  top = "exercise Shade\ngrade 2\n"
+  expect_with_keys(
+    "up P5 --nearby 5",
+    "{top}key C major\ntime 2/4\nE4/4 G4/4~ |\nkey C minor\nG4/4 E4/4 | Bn3/4 C4/4 ||\n",
+    "{top}key D major\ntime 2/4\nF4/4 A4/4~ |\nkey D minor\nA4/4 F4/4 | C#4/4 D4/4 ||\n",
+    ["line 1: put 'exercise Shade' down 5 semitones to fit grade 2"],
+  )
+}

@@ -1,12 +1,13 @@
 // Turns the lines of one exercise into what's printed for it.
 import ./accidentals
-import ./arrangement
+import ./arrangement { Arrangement }
 import ./bars { Overfill }
 import ./exercise { Exercise }
 import ./grades { Grades }
 import ./interval { Interval }
 import ./key { Key }
 import ./mistake { Mistake }
+import ./nearby { Reach }
 import ./notation
 import ./range { Range }
 import ./reading { played }
@@ -39,6 +40,20 @@ fn key_reason(unlisted: Key, grade: Str) -> Text {
   "{notation.key_text(unlisted)} is not among grade {grade}'s keys"
 }
 
+// Such as "down 2 octaves", or none for no distance.
+fn distance_text(distance: Int, one: Str, many: Str) -> Text? {
+  if distance == 0 { return none }
+  "{if distance > 0 { "up" } else { "down" }} {distance.abs().with_noun(one, many)}"
+}
+
+// What was added to the named interval, if anything.
+fn shift_text(arranged: Arrangement) -> Text? {
+  semitones = distance_text(arranged.nudge, "semitone", "semitones")
+  octaves = distance_text(arranged.octaves else 0, "octave", "octaves")
+  if semitones is some(first) and octaves is some(second) { return "{first} and {second}" }
+  semitones else octaves
+}
+
 fn too_long(source: Exercise, overfill: Overfill) -> Mistake {
   Mistake {
     line_number: source.line_numbers[overfill.at],
@@ -51,6 +66,7 @@ fn rewrite_exercise(
   line_number: Int,
   by: Interval,
   grades: Grades,
+  reach: Reach,
 ) -> Rewritten {
   proved require by.is_in_bounds()
 
@@ -61,7 +77,7 @@ fn rewrite_exercise(
   }
 
   overfill = bars.find_overfill(source.page)
-  arranged = arrangement.arrange(source.page, by, allowed) catch broken {
+  arranged = arrangement.arrange(source.page, by, allowed, reach) catch broken {
     // The earlier is reported, since a missing barline can be what broke the tie.
     if overfill is some(found) and found.at <= broken.at { fail too_long(source, found) }
     fail Mistake {
@@ -74,9 +90,7 @@ fn rewrite_exercise(
 
   name = source.heading.trim()
   var rewritten = Rewritten { text: "{source.heading}\n" }
-  if arranged.octaves is some(octaves) and octaves != 0 {
-    shift =
-      "{if octaves > 0 { "up" } else { "down" }} {octaves.abs().with_noun("octave", "octaves")}"
+  if shift_text(arranged) is some(shift) {
     rewritten.messages.push("line {line_number}: put '{name}' {shift} to fit grade {source.grade}")
   }
 
@@ -114,7 +128,13 @@ fn left_out(name: Str, wrong: Mistake) -> Rewritten {
 }
 
 // Takes one exercise, or what comes before the first. `line_number` is that of its first line.
-pub fn section(lines: [List<u8>], line_number: Int, by: Interval, grades: Grades) -> Rewritten {
+pub fn section(
+  lines: [List<u8>],
+  line_number: Int,
+  by: Interval,
+  grades: Grades,
+  reach: Reach,
+) -> Rewritten {
   proved require by.is_in_bounds()
   require 0 <= line_number <= 1 << 62
   spec is_exercise = lines.size > 0 and exercise.is_heading(lines[0])
@@ -142,9 +162,9 @@ pub fn section(lines: [List<u8>], line_number: Int, by: Interval, grades: Grades
       and exercise.parse(lines, line_number) returns source
       and grades.get(source.grade) is some(allowed)
       and timing.all_bars_fit(source.page)
-      and arrangement.arrange(source.page, by, allowed) returns arranged {
+      and arrangement.arrange(source.page, by, allowed, reach) returns arranged {
     is_in_range = any octaves: Int {
-      allowed.range.holds(played(source.page), by.semitones + 12 * octaves)
+      allowed.range.holds(played(source.page), by.semitones + arranged.nudge + 12 * octaves)
     }
 
     range_flag = if is_in_range {
@@ -169,7 +189,7 @@ pub fn section(lines: [List<u8>], line_number: Int, by: Interval, grades: Grades
       and result.outcome != :left_out
       and exercise.parse(lines, line_number) returns source
       and grades.get(source.grade) is some(allowed)
-      and arrangement.arrange(source.page, by, allowed) returns arranged {
+      and arrangement.arrange(source.page, by, allowed, reach) returns arranged {
     timing.all_bars_fit(arranged.page)
   }
 
@@ -186,7 +206,7 @@ pub fn section(lines: [List<u8>], line_number: Int, by: Interval, grades: Grades
   }
 
   if lines.first() is some(heading) and exercise.is_heading(heading) {
-    rewrite_exercise(lines, line_number, by, grades) catch wrong {
+    rewrite_exercise(lines, line_number, by, grades, reach) catch wrong {
       left_out("'{heading.trim().utf8_lossy()}'", wrong)
     }
   } else {

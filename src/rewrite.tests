@@ -1,8 +1,8 @@
 import ./samples
 
-fn up_a_tone(text: Str, keys: Str = "") -> Rewritten {
+fn up_a_tone(text: Str, keys: Str = "", reach: Reach = 0) -> Rewritten {
   ranges = grades.parse(samples.lines("grade 1 C4 G5 {keys}"))
-  section(samples.lines(text), 5, Interval { steps: 1, semitones: 2 }, ranges)
+  section(samples.lines(text), 5, Interval { steps: 1, semitones: 2 }, ranges, reach)
 }
 
 const top = "exercise A\ngrade 1\nkey F major\n"
@@ -50,6 +50,17 @@ test "the range's flag comes before the key's, and each has a message" {
     outcome: :flagged,
     messages: ["line 5: flagged 'exercise A': {wide}", "line 5: flagged 'exercise A': {unlisted}"],
   }
+}
+
+test "a nearby key saves an exercise, with one message for all that was added" {
+  expect up_a_tone("{top}F2/1", "keys Ab", 1) == Rewritten {
+    text: "exercise A\ngrade 1\nkey Ab major\nA4/1\n",
+    messages: ["line 5: put 'exercise A' up 1 semitone and up 2 octaves to fit grade 1"],
+  }
+}
+
+test "a nearby key doesn't save an exercise that has a mistake" {
+  expect up_a_tone("{top}{each("F4/2~ G4/2", "time 2/4\nF4/1")}", "keys Ab", 1).outcome == :left_out
 }
 
 test "an exercise with no key needs none of the list's" {
@@ -105,7 +116,7 @@ test "damaged input is rewritten or left out with a message" (position: u16, new
 
   ranges = grades.parse(samples.lines("grade 1 C4 G5"))
   lines = input.split('\n').map(line => copy line)
-  rewritten = section(lines, 1, Interval { steps: 1, semitones: 2 }, ranges)
+  rewritten = section(lines, 1, Interval { steps: 1, semitones: 2 }, ranges, 0)
   if rewritten.outcome == :left_out {
     expect rewritten.text == "" and rewritten.messages.size == 1
   } else if not input.is_empty() {
@@ -123,7 +134,11 @@ test "the ends of the notation can be moved by the widest intervals" {
     ("Fbb9/4 B##9/4", Outcome.done),
   )
   lines = samples.lines("exercise A\ngrade 1\nkey {key}\n{notes}")
-  expect section(lines, 1, by, grades.parse(samples.lines("grade 1 C0 B9"))).outcome == outcome
+  expect section(lines, 1, by, grades.parse(samples.lines("grade 1 C0 B9")), 0).outcome == outcome
+
+  sharpest = grades.parse(samples.lines("grade 1 C0 B9 keys C# A#m"))
+  flattest = grades.parse(samples.lines("grade 1 C0 B9 keys Cb Abm"))
+  for ranges in [sharpest, flattest] { expect section(lines, 1, by, ranges, 6).outcome == outcome }
 }
 
 test "no kind of line hides the next behind a break that isn't LF" {
