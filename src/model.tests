@@ -113,7 +113,22 @@ table Limits | lowest_name: Str | highest_name: Str | lowest: Int | highest: Int
   narrow     | "D4"             | "C5"              | 50          | 60
 }
 
-fn Limits.ranges_line(self) -> Text { "grade {@name} {@lowest_name} {@highest_name}\n" }
+// A key of a grade's list. Here an empty list stands for a grade that has none.
+type ListedSignature = Int where -7 <= it <= 7
+data Listed { sharps: ListedSignature, is_minor: Bool }
+
+fn Listed.word(self) -> Text {
+  if @is_minor { "{name_of(@sharps + 3)}m" } else { name_of(@sharps) }
+}
+
+fn is_allowed(list: [Listed], sharps: Int, is_minor: Bool) -> Bool {
+  list.is_empty() or list.any(listed => listed.sharps == sharps and listed.is_minor == is_minor)
+}
+
+fn Limits.ranges_line(self, list: [Listed]) -> Text {
+  keys = if list.is_empty() { "" } else { " keys {list.map(listed => listed.word()).join(" ")}" }
+  "grade {@name} {@lowest_name} {@highest_name}{keys}\n"
+}
 
 // A note's name is its distance from C in fifths.
 data Tone { fifths: Int, semitone: Int }
@@ -141,9 +156,11 @@ fn sign(sharps: Int) -> Str { ["bb", "b", "n", "#", "##"][sharps + 2] }
 
 fn name_of(fifths: Int) -> Text { "{letter(fifths)}{sign(sharps_on(fifths)).replace("n", "")}" }
 
-fn Scale.line(self) -> Text {
-  if @is_minor { "key {name_of(@sharps + 3)} minor" } else { "key {name_of(@sharps)} major" }
+fn Scale.name(self) -> Text {
+  if @is_minor { "{name_of(@sharps + 3)} minor" } else { "{name_of(@sharps)} major" }
 }
+
+fn Scale.line(self) -> Text { "key {@name()}" }
 
 fn end_line(edit text: Text) {
   if not text.is_empty() and not text.ends_with("\n") { text.add("\n") }
@@ -175,11 +192,14 @@ fn respelled(fifths: Int, least: Int, most: Int) -> Int {
 // Builds an input, and beside it the events that it should turn into, before an octave is picked.
 type Source {
   shift: Tone,
+  extra: Int,  // Semitones that are added for a nearby key.
+  list: List<Listed>,
   palette: Palette,
   is_roomy: Bool,
   text: Text = "",
   events: List<Event> = [],
   sharps: Int = 0,
+  new_sharps: Int = 0,
   bar: Map<Int, Int> = Map(),
   meter: Meter? = none,
   bars: List<List<Beat>> = [[]],
@@ -190,7 +210,21 @@ fn Source.count_beat(edit self, length: Length, is_rest: Bool = false) {
   @bars[@bars.size - 1].push(beat)
 }
 
-fn Source.new_sharps(self) -> Int { respelled(@sharps + @shift.fifths, -7, 7) }
+// The signature that a key is printed with. A semitone is seven fifths.
+fn Source.spell(self, scale: Scale) -> Int {
+  fifths = scale.sharps + @shift.fifths + 7 * @extra
+  usual = respelled(fifths, -7, 7)
+  allowed = [usual, usual - 12, usual + 12].filter(
+    sharps => sharps.abs() <= 7 and is_allowed(@list, sharps, scale.is_minor)
+  )
+  chosen = if @extra == 0 {
+    allowed.first()
+  } else {
+    allowed.min_by(sharps => (sharps.abs(), sharps))
+  }
+
+  chosen else usual
+}
 
 fn Source.add_note(edit self, place: Place, accidental: Accidental?, length: Length, tie: Tie?) {
   position = @palette.bottom + @palette.heights[place]
@@ -199,8 +233,8 @@ fn Source.add_note(edit self, place: Place, accidental: Accidental?, length: Len
   sharps = @bar.get(position) else in_key(@sharps, name)
   was = tone_at(position, sharps)
   tone = Tone {
-    fifths: respelled(was.fifths + @new_sharps() - @sharps, -15, 19),
-    semitone: was.semitone + @shift.semitone,
+    fifths: respelled(was.fifths + @new_sharps - @sharps, -15, 19),
+    semitone: was.semitone + @shift.semitone + @extra,
   }
 
   printed = if accidental is none { "" } else { sign(sharps) }
@@ -243,8 +277,9 @@ fn Source.add(edit self, step: Step) {
     }
     :key(scale) => {
       @sharps = scale.sharps
+      @new_sharps = @spell(scale)
       add_line(edit @text, scale.line())
-      @events.push(:key(Scale { ..scale, sharps: @new_sharps() }))
+      @events.push(:key(Scale { ..scale, sharps: @new_sharps }))
     }
     :time(count, unit) => {
       beats = if @is_roomy { 1000 * count } else { count }
@@ -301,6 +336,14 @@ fn tones(events: [Event]) -> List<Tone> {
   events.filter_map(event => if event is :note(tone, _, _) { tone } else { none })
 }
 
+fn scales(events: [Event]) -> List<Scale> {
+  events.filter_map(event => if event is :key(scale) { scale } else { none })
+}
+
+fn Source.first_unlisted(self) -> Scale? {
+  scales(@events).filter(scale => not is_allowed(@list, scale.sharps, scale.is_minor)).first()
+}
+
 // Tries each octave, the nearest first.
 fn fitting_octaves(notes: [Tone], limits: Limits) -> Int? {
   for distance in 0..25 {
@@ -340,16 +383,24 @@ table Fault      | lines: Str        | message: Str {
 // Few drawn bars fit their time, so a roomy piece has far more beats in each, and gets rewritten.
 data Piece { limits: Limits, palette: Palette, is_roomy: Bool, first_key: Scale, steps: List<Step> }
 
-fn Piece.source(self, shift: Shift) -> Source {
-  var source = Source { shift: shift.tone(), palette: @palette, is_roomy: @is_roomy }
+fn Piece.source(self, shift: Shift, list: [Listed] = [], extra: Int = 0) -> Source {
+  var source = Source { shift: shift.tone(), extra, list, palette: @palette, is_roomy: @is_roomy }
   source.add(:key(@first_key))
   for step in @steps { source.add(step) }
   source.add(:line_break)
   source
 }
 
+type Nearby = Int where 0 <= it <= 6
+
 // An input, and all that the command should answer.
-type Book { shift: Shift, input: Text = "", expected: CommandResult = CommandResult {} }
+type Book {
+  shift: Shift,
+  lists: [List<Listed>; 5] = [[], [], [], [], []],  // One for each of the Limits.
+  nearby: Nearby? = none,
+  input: Text = "",
+  expected: CommandResult = CommandResult {},
+}
 
 fn Book.add_message(edit self, exit_code: Int, line_number: Int, message: Str) {
   @expected.exit_code = max(@expected.exit_code, exit_code)
@@ -390,8 +441,24 @@ fn Book.add_ungraded(edit self, piece: Piece) {
   @input.add("{grade}\n")
 }
 
+// Writes out every try, and sorts those that fit. If none does, it's the named interval's.
+fn Book.best_try(self, piece: Piece) -> Source {
+  list = @lists[Int(piece.limits)]
+  nearby = @nearby else 0
+  var fitting = List<(Int, Int, Int, Int)>()
+  for extra in -nearby..=nearby {
+    source = piece.source(@shift, list, extra)
+    octaves = fitting_octaves(tones(source.events), piece.limits) else continue
+    if source.first_unlisted() is none {
+      fitting.push((extra.abs(), octaves.abs(), scales(source.events)[0].sharps.abs(), extra))
+    }
+  }
+
+  piece.source(@shift, list, fitting.sorted().first().map(best => best.3) else 0)
+}
+
 fn Book.add(edit self, piece: Piece) {
-  source = piece.source(@shift)
+  source = @best_try(piece)
   line_number = @next_line_number()
   heading = "exercise {line_number}"
   grade = "grade {piece.limits.name}"
@@ -400,32 +467,89 @@ fn Book.add(edit self, piece: Piece) {
 
   notes = tones(source.events)
   fitting = fitting_octaves(notes, piece.limits)
+  octaves = fitting else 0
+  var added = List<Text>()
+  for (count, unit) in [(source.extra, "semitone"), (octaves, "octave")] {
+    way = if count > 0 { "up" } else { "down" }
+    if count != 0 {
+      added.push("{way} {count.abs()} {unit}{if count.abs() > 1 { "s" } else { "" }}")
+    }
+  }
+
+  if not added.is_empty() {
+    @add_message(0, line_number, "put '{heading}' {added.join(" and ")} to fit {grade}")
+  }
+
+  var reasons = List<Text>()
+  if fitting is none { reasons.push(flag_reason(notes, piece.limits)) }
+  if source.first_unlisted() is some(scale) {
+    reasons.push("{scale.name()} is not among {grade}'s keys")
+  }
+
   @expected.stdout.add("{heading}\n")
-  if fitting is none {
-    reason = flag_reason(notes, piece.limits)
+  for reason in reasons {
     @expected.stdout.add("flag {reason}\n")
     @add_message(1, line_number, "flagged '{heading}': {reason}")
   }
 
-  octaves = fitting else 0
   @expected.stdout.add("{grade}\n{printed(source.events, octaves)}")
-  if octaves != 0 {
-    way = if octaves > 0 { "up" } else { "down" }
-    distance = if octaves.abs() == 1 { "1 octave" } else { "{octaves.abs()} octaves" }
-    @add_message(0, line_number, "put '{heading}' {way} {distance} to fit {grade}")
-  }
 }
 
 fn Book.check(self) {
-  ranges = Limits.all.map(limits => limits.ranges_line()).join("")
+  ranges = Limits.all.map(limits => limits.ranges_line(@lists[Int(limits)])).join("")
+  option = if @nearby is some(number) { " --nearby {number}" } else { "" }
   scenarios.run(main.main, autostart: false, files: [("ranges", ranges.bytes)], () => {
-    expect run_command("{@shift.words()} -r ranges", input: @input) == @expected
+    expect run_command("{@shift.words()} -r ranges{option}", input: @input) == @expected
   })
 }
 
 test "the command matches the model" (shift: Shift, piece: Piece) with scenarios {
   var book = Book { shift }
   book.add(piece)
+  book.check()
+}
+
+test "so it does with lists of keys, and nearby ones" (
+  shift: Shift,
+  lists: [List<Listed>; 5],
+  nearby: Nearby?,
+  pieces: List<Piece>,
+) with scenarios {
+  var book = Book { shift, lists, nearby }
+  for piece in pieces { book.add(piece) }
+  book.check()
+}
+
+// Drawn tries seldom tie, so this takes every key through a range that's tight and one that isn't.
+test "every key matches the model, with each reach and several lists" with scenarios {
+  signatures: List<ListedSignature> =
+    each([], [-1, 0, 1], [-7, -6, 6, 7], [-5, -3, 3, 5], [-7, -4, -2, 2, 5, 6])
+  list = signatures.flat_map(sharps => [
+    Listed { sharps, is_minor: false },
+    Listed { sharps: -sharps, is_minor: true },
+  ])
+  var book = Book {
+    shift: Shift { is_up: true, quality: :major, number: 2 },
+    lists: [list, list, list, list, list],
+    nearby: each(0..7),
+  }
+
+  for sharps in -14..=14 {
+    for limits in [Limits.wide, Limits.narrow] {
+      change: Step = :key(Scale { sharps: -sharps, is_minor: true })
+      notes: List<Step> = [:note(0, none, plain(3)), :note(1, 2, plain(3)), :note(2, -2, plain(3))]
+      for steps in [notes, notes + [change] + notes] {
+        book.add(Piece {
+          limits,
+          palette: Palette { bottom: 30, heights: [0, 3, 5, 5] },
+          is_roomy: false,
+          first_key: Scale { sharps, is_minor: false },
+          steps,
+        })
+      }
+    }
+  }
+
   book.check()
 }
 
