@@ -1,5 +1,6 @@
 // Rewrites one printed page for another instrument. The claims here are the program's main rules.
 import ./accidentals
+import ./fitting
 import ./grades { Grade }
 import ./interval { Interval, Nudge }
 import ./key { Key }
@@ -17,6 +18,8 @@ pub data Arrangement {
   octaves: Int?,  // Added to the interval. If no octave fits, it's none, and none are added.
   unlisted: Key? = none,  // The page's first key that the grade doesn't allow.
 }
+
+pub spec fn Arrangement.is_flagged(self) -> Bool { @octaves is none or @unlisted is not none }
 
 // `at` is the index of the note that the tie starts on.
 pub data BrokenTie { at: Int }
@@ -70,6 +73,32 @@ pub fn arrange(
     if succeeds
         and grade.range.holds(played(page), interval.semitones + result.nudge + 12 * other) {
       result.octaves is some(octaves) and octaves.abs() <= other.abs()
+    }
+  }
+
+  claim if succeeds {
+    match result.unlisted {
+      some(signature) => fitting.is_first_unlisted(played(result.page), grade.keys, signature)
+      none => fitting.keeps_to(played(result.page), grade.keys)
+    }
+  }
+
+  // It only leaves the named interval to fit. If anything in reach fits, it takes the best.
+  claim if succeeds {
+    result.nudge.abs() <= reach and if result.is_flagged() { result.nudge == 0 }
+  }
+
+  claim if succeeds and not result.is_flagged() {
+    fitting.fits(played(page), grade, interval.semitones + result.nudge, result.octaves else 0)
+  }
+
+  claim every nudge in -reach..=reach {
+    every octaves: Int {
+      if succeeds and fitting.fits(played(page), grade, interval.semitones + nudge, octaves) {
+        chosen = (Int(result.nudge), result.octaves else 0)
+        not result.is_flagged()
+          and fitting.is_as_good(played(page), interval, grade.keys, chosen, (nudge, octaves))
+      }
     }
   }
 

@@ -1,4 +1,5 @@
 // The keys that a grade allows, and how they decide the spelling of a key that's moved.
+import ./fitting
 import ./interval { Interval, Nudge }
 import ./key { Key }
 import ./pitch { Pitch }
@@ -9,6 +10,8 @@ pub type KeyList = unlimited | only(Set<Key>)
 
 // The spelling counts, and so does the mode.
 pub fn KeyList.allows(self, signature: Key) -> Bool {
+  claim result == spelling.is_allowed(self, signature.sharps, signature.mode)
+
   signature.is_usual() and match self {
     :unlimited => true
     :only(listed) => listed.has(signature)
@@ -20,6 +23,19 @@ pub fn KeyList.move_key(self, was: Key, interval: Interval, nudge: Nudge) -> Key
   claim result.sharps
     == spelling.printed_sharps(was, interval.steps, interval.semitones, nudge, self)
   claim result.mode == was.mode
+  claim (result.tonic().semitone() - was.tonic().semitone() - interval.semitones - nudge).floor_mod(
+    12
+  ) == 0
+  claim @allows(result) == fitting.can_spell(was, interval.semitones + nudge, self)
+
+  // Whatever the rules say, no key that sounds right is allowed while the one that's printed isn't.
+  claim every other: Key {
+    if other.mode == was.mode
+        and (other.tonic().semitone() - result.tonic().semitone()).floor_mod(12) == 0
+        and @allows(other) {
+      @allows(result)
+    }
+  }
 
   usual = if nudge == 0 { was.moved(interval) } else { was.plainest(interval.semitones + nudge) }
   other = usual.other_spelling()
@@ -27,6 +43,11 @@ pub fn KeyList.move_key(self, was: Key, interval: Interval, nudge: Nudge) -> Key
 }
 
 pub fn KeyList.first_unlisted(self, music: [Symbol<Pitch>]) -> Key? {
+  claim match result {
+    some(signature) => fitting.is_first_unlisted(music, self, signature)
+    none => fitting.keeps_to(music, self)
+  }
+
   for symbol in music {
     if symbol is :key(signature) and not @allows(signature) { return signature }
   }

@@ -1,4 +1,5 @@
 // Finds where an exercise fits its grade: at the named interval, or else in a nearby key.
+import ./fitting
 import ./grades { Grade }
 import ./interval { Interval, Nudge }
 import ./pitch { Pitch }
@@ -15,8 +16,28 @@ data Try { fit: Fit, first_signs: Int }
 
 // Returns none if a key isn't allowed, or no octave fits.
 fn try_nudge(music: [Symbol<Pitch>], interval: Interval, nudge: Nudge, grade: Grade) -> Try? {
+  spec semitones = interval.semitones + nudge
+  claim if result is some(found) {
+    found.fit.nudge == nudge
+      and fitting.fits(music, grade, semitones, found.fit.octaves)
+      and found.first_signs == fitting.first_signs(music, interval, nudge, grade.keys)
+  }
+
+  claim every octaves: Int {
+    if fitting.fits(music, grade, semitones, octaves) {
+      result is some(found) and found.fit.octaves.abs() <= octaves.abs()
+    }
+  }
+
   var first_signs: Int? = none
-  for symbol in music {
+  for at, symbol in music {
+    invariant fitting.can_spell_all(music[..at], semitones, grade.keys)
+    invariant match first_signs {
+      some(signs) => fitting.first_key(music[..at]) is not none
+        and signs == fitting.first_signs(music[..at], interval, nudge, grade.keys)
+      none => fitting.first_key(music[..at]) is none
+    }
+
     if symbol is :key(was) {
       now = grade.keys.move_key(was, interval, nudge)
       if not grade.keys.allows(now) { return none }
@@ -40,9 +61,35 @@ fn better(down: Try?, up: Try?) -> Try? {
 }
 
 pub fn best_fit(music: [Symbol<Pitch>], interval: Interval, grade: Grade, reach: Reach) -> Fit? {
+  claim if result is some(fit) {
+    fit.nudge.abs() <= reach
+      and fitting.fits(music, grade, interval.semitones + fit.nudge, fit.octaves)
+  }
+
+  claim every nudge in -reach..=reach {
+    every octaves: Int {
+      if fitting.fits(music, grade, interval.semitones + nudge, octaves) {
+        result is some(fit)
+          and fitting.is_as_good(
+            music,
+            interval,
+            grade.keys,
+            (fit.nudge, fit.octaves),
+            (nudge, octaves),
+          )
+      }
+    }
+  }
+
   if try_nudge(music, interval, 0, grade) is some(named) { return named.fit }
 
   for distance in 1..reach + 1 {
+    invariant every nudge in 1 - distance..distance {
+      every octaves: Int {
+        not fitting.fits(music, grade, interval.semitones + nudge, octaves)
+      }
+    }
+
     down = try_nudge(music, interval, -distance, grade)
     up = try_nudge(music, interval, distance, grade)
     if better(down, up) is some(best) { return best.fit }

@@ -1,4 +1,5 @@
 // Moves the notes and keys of a piece of music by an interval.
+import ./fitting
 import ./interval { Interval, Nudge }
 import ./key
 import ./key_list { KeyList }
@@ -52,6 +53,8 @@ pub fn move(
     music, result, interval.steps, interval.semitones, nudge, keys,
   )
   claim spelling.keeps_the_scale(music, result)
+  claim fitting.keeps_to(result, keys)
+    == fitting.can_spell_all(music, interval.semitones + nudge, keys)
 
   semitones = interval.semitones + nudge
   var moved = List<Symbol<Pitch>>(), tie: Pitch? = none
@@ -79,6 +82,7 @@ pub fn move(
       keys,
     )
     invariant spelling.keeps_the_scale(music[..at], moved)
+    invariant fitting.keeps_to(moved, keys) == fitting.can_spell_all(music[..at], semitones, keys)
 
     match symbol {
       :note(note) => {
