@@ -116,3 +116,18 @@ pub fn arrange(
   proof timing.same_bars_fit(page, engraved)
   Arrangement { page: engraved, nudge, octaves, unlisted: grade.keys.first_unlisted(moved) }
 }
+
+// A nearby key is only taken to save a page from its flag.
+pub proof fn nearby_only_saves(
+  page: [Symbol<Notehead>],
+  interval: Interval,
+  grade: Grade,
+  reach: Reach,
+) {
+  require score.is_written(page) and interval.is_in_bounds() and grade.range.is_written()
+
+  claim if arrange(page, interval, grade, 0) returns without
+      and arrange(page, interval, grade, reach) returns within {
+    within == without or (without.is_flagged() and not within.is_flagged())
+  }
+}

@@ -21,7 +21,17 @@ fn parse_range(words: [Str]) -> (Text, Range)? {
   )
 }
 
+// The keys are just those that the words name.
+spec fn names(words: [Str], keys: KeyList) -> Bool {
+  opaque
+  every signature: Key {
+    keys.allows(signature) == any word in words { notation.parse_listed_key(word) == signature }
+  }
+}
+
 fn parse_keys(words: [Str], line_number: Int) -> KeyList {
+  claim if succeeds { names(words, result) }
+
   if words.is_empty() {
     fail Mistake { line_number, message: "expected keys such as 'keys C G Am'" }
   }
@@ -50,6 +60,15 @@ spec fn gives(line: [u8], grade: Str, allowed: Range) -> Bool {
     and notation.parse_pitch(highest) == allowed.highest
 }
 
+// The line is this grade's, and has these keys after its range and the word "keys", or no list.
+spec fn lists(line: [u8], grade: Str, keys: KeyList) -> Bool {
+  text = line.utf8() else return false
+  words = text.words().list()
+  not notation.is_comment_or_blank(text)
+    and words.get(1) == grade
+    and if words.size > 4 { names(words[5..], keys) } else { keys is :unlimited }
+}
+
 pub fn parse(lines: [List<u8>]) -> Grades {
   // A grade has a range just if a line gives it that one.
   claim if succeeds {
@@ -60,8 +79,21 @@ pub fn parse(lines: [List<u8>]) -> Grades {
     }
   }
 
+  // Its keys are those of its line.
+  claim if succeeds {
+    every grade: Text {
+      if result.get(grade) is some(found) {
+        any line in lines { lists(line, grade, found.keys) }
+      }
+    }
+  }
+
   var by_name = Map<Text, Grade>()
   for index, bytes in lines {
+    invariant every name, found in by_name {
+      any at in 0..index { lists(lines[at], name, found.keys) }
+    }
+
     line_number = index + 1
     line = mistake.line_text(bytes, line_number)
     if notation.is_comment_or_blank(line) { continue }
@@ -78,6 +110,7 @@ pub fn parse(lines: [List<u8>]) -> Grades {
     }
 
     keys: KeyList = if words.size > 4 { parse_keys(words[5..], line_number) } else { :unlimited }
+    prove lists(lines[index], grade, keys)
     by_name[grade] = Grade { range: allowed, keys }
   }
 

@@ -3,6 +3,7 @@ import ./accidentals
 import ./arrangement { Arrangement }
 import ./bars { Overfill }
 import ./exercise { Exercise }
+import ./fitting
 import ./grades { Grades }
 import ./interval { Interval }
 import ./key { Key }
@@ -184,6 +185,25 @@ pub fn section(
       and if is_in_range { allowed.range.holds(played(arranged.page), 0) }
   }
 
+  // One that's printed with no flag is in its grade's range and keys. None is flagged if a
+  // spelling, an octave or a nearby key would fit.
+  claim if is_exercise
+      and result.outcome != :left_out
+      and exercise.parse(lines, line_number) returns source
+      and grades.get(source.grade) is some(allowed)
+      and arrangement.arrange(source.page, by, allowed, reach) returns arranged {
+    if result.outcome == :done {
+      allowed.range.holds(played(arranged.page), 0)
+        and fitting.keeps_to(played(arranged.page), allowed.keys)
+    } else {
+      every nudge in -reach..=reach {
+        every octaves: Int {
+          not fitting.fits(played(source.page), allowed, by.semitones + nudge, octaves)
+        }
+      }
+    }
+  }
+
   // No page is printed with a bar that's too long.
   claim if is_exercise
       and result.outcome != :left_out
@@ -213,5 +233,27 @@ pub fn section(
     copy_preamble(lines, line_number) catch wrong {
       left_out("all before the first exercise", wrong)
     }
+  }
+}
+
+// Nearby keys change nothing, not even a message, unless they save an exercise from its flag.
+pub proof fn nearby_only_saves(
+  lines: [List<u8>],
+  line_number: Int,
+  by: Interval,
+  grades: Grades,
+  reach: Reach,
+) {
+  require by.is_in_bounds() and 0 <= line_number <= 1 << 62
+
+  spec without = section(lines, line_number, by, grades, 0)
+  spec within = section(lines, line_number, by, grades, reach)
+
+  claim within == without or (without.outcome == :flagged and within.outcome == :done)
+
+  if lines.size > 0
+      and exercise.parse(lines, line_number) returns source
+      and grades.get(source.grade) is some(allowed) {
+    arrangement.nearby_only_saves(source.page, by, allowed, reach)
   }
 }
