@@ -24,6 +24,18 @@ check() {
 check 50000 4
 check 1 100000
 
+# Only the farthest try has a listed key, and the list repeats it 100,000 times.
+awk 'BEGIN { printf "grade 1 C4 C6 keys"; for (i = 1; i <= 100000; i++) printf " G"; print "" }' > keys
+
+check_nearby() {
+  exercises "$1" "$2" F "$in_f" | "$PROGRAM" up m6 --ranges keys --nearby 6 > out 2> err
+  exercises "$1" "$2" G "$in_g" | cmp - out
+  test "$(grep -c 'down 6 semitones to fit grade 1' err)" = "$1"
+}
+
+check_nearby 50000 4
+check_nearby 1 100000
+
 # One bar of 300,000 triplets fills its time exactly, and the shortest note then overfills it.
 long_bar() {
   printf 'exercise 1\ngrade 1\nkey C major\ntime 25000/1\n'

@@ -24,6 +24,11 @@ diff "$examples/clarinet.txt" out
 expect_exit 1 to_clarinet < "$examples/flute.txt"
 diff "$examples/clarinet.txt" out
 
+expect_exit 1 "$PROGRAM" up M2 --ranges "$examples/clarinet-keys.ranges" --nearby 2 \
+  "$examples/flute.txt"
+diff "$examples/clarinet-nearby.txt" out
+grep -q "line 7: put 'exercise Lament' down 1 semitone to fit grade 3" err
+
 if [ -w /dev/full ]; then
   expect_exit 3 to_full_disk
   grep -q 'the output is incomplete' err
