@@ -2,7 +2,8 @@
 
 Rewrites sight-reading exercises for an instrument in another key. It moves every note by a named
 interval, works out the accidentals again bar by bar, and picks an octave that fits the exercise's
-grade, or else flags it. It holds one exercise at a time, so the input can be any length.
+grade. It flags an exercise that's outside its grade's range or keys, and can try nearby keys first.
+It holds one exercise at a time, so the input can be any length.
 
     stet build
     tmp/main up M2 --ranges examples/clarinet.ranges examples/flute.txt
@@ -14,7 +15,10 @@ exercise is flagged. With no file, it reads standard input.
   `d5` or `M13`. Up to a fifteenth it can be in words, as in `major-second` or `perfect-octave`.
   `up P1` only fits the range.
 - **The ranges file** gives the new instrument's lowest and highest written note for each grade, in
-  lines such as `grade 1 G3 A4`. The ones in examples/ are made up.
+  lines such as `grade 1 G3 A4`. A line may end with the grade's keys. The ones in examples/ are
+  made up.
+- **`--nearby N`** lets an exercise go up to N semitones from the interval to avoid a flag. N is
+  from 0 to 6, and 0 if it's left out.
 
 ## The notation
 Input and output use the same notation, which is written as the music would be printed.
@@ -61,31 +65,72 @@ time, and gives the line of the note or rest that first overfills the bar.
 
 **A forgotten barline goes unnoticed** if there's no `time`, or if the joined bars still fit in one.
 
+## A grade's keys
+A line of the ranges file may end with a list of keys. Each is a key note, written as on a `key`
+line, with `m` for minor.
+
+    grade 1 G3 A4 keys C G F Bb Am F#m
+
+A grade with no list allows every key, and repeats are harmless. An empty list, a word that's no key,
+or a key with more than seven sharps or flats is a mistake in the ranges file.
+
+If a moved key isn't listed but its other spelling is, it takes that spelling and its notes go with
+it: C sharp major becomes D flat major. The mode has to match, so `G` doesn't allow E minor. Every
+`key` line is judged by itself, and the first that still isn't listed is named in a flag:
+
+    flag E minor is not among grade 1's keys
+
+## Nearby keys
+With `--nearby N`, an exercise that would be flagged is tried again, as a whole, from 1 to N
+semitones above and below the named interval. A try fits if every key is allowed, in either spelling,
+and some octave puts every note in range. Among those that fit, it takes these in turn:
+
+1. the fewest semitones from the named interval
+2. the fewest octaves
+3. the fewest sharps or flats in the first key, as it's printed
+4. down before up
+
+In a try, a key that's allowed in both spellings takes the one with fewer sharps or flats, and six
+flats before six sharps. If no try fits, the exercise is flagged just as it is without the option.
+
+This uses both a list of keys and nearby keys:
+
+    tmp/main up M2 --ranges examples/clarinet-keys.ranges --nearby 2 examples/flute.txt
+
+It prints [examples/clarinet-nearby.txt](examples/clarinet-nearby.txt). The Lament would be in A flat
+major, which grade 3 doesn't list, so it comes out in G major, and standard error says:
+
+    transpose: line 7: put 'exercise Lament' down 1 semitone to fit grade 3
+
+The last exercise is too wide for any key, so it's flagged for its range and its key.
+
 ## What comes out
 If the named interval leaves a note out of range, the whole exercise moves by the fewest octaves
 that fit, and standard error says so.
 
 | Exit code | Meaning |
 |-|-|
-| 0 | Every exercise is in range. |
-| 1 | An exercise fits in no octave. It's printed at the named interval, with a `flag` line under its heading. |
+| 0 | Every exercise is in its grade's range and keys, even if that took a nearby key. |
+| 1 | An exercise fits in no octave, or has a key that isn't listed. It's printed at the named interval, plus any octaves that fit. Under its heading is a `flag` line for each reason, the range's first. |
 | 2 | An exercise has a mistake, and is left out while the rest go on. Or the command line or ranges file is wrong, or a file can't be read. |
 | 3 | The output couldn't be written. |
 
 Standard error gives the line number of each flag and mistake. Any line of the input that starts with
-the word `flag` is dropped, since the range is judged again.
+the word `flag` is dropped, since the range and the keys are judged again.
 
 ## What's proved, and what's tested
 **The music.** These are proved for every exercise that's rewritten, from its symbols as they were
 read to its symbols before they're written as text. The claims are on `arrange`, in
-src/arrangement.stet, and src/reading.stet has the rules by which they read a page.
+src/arrangement.stet. src/reading.stet has the rules by which they read a page, and src/fitting.stet
+those for fitting a grade.
 
 - Read by its key signatures, accidentals and ties, every note has moved by the same number of
-  semitones: the interval's, plus whole octaves.
+  semitones: the interval's, plus whole octaves, and at most `--nearby`'s number more or fewer.
 - Rhythms, rests, ties and barlines are unchanged.
 - Tied notes have one pitch and one spelling.
-- Each key has moved by the interval, keeps its mode, and has at most seven sharps or flats. It's
-  respelled only if it would have had more.
+- Each key has moved by as many semitones as the notes, keeps its mode, and has at most seven sharps
+  or flats. At the named interval it's respelled only if it would have had more, or if just its other
+  spelling is listed. A nearby key has its plainest allowed spelling.
 - Each note has moved by as many letters as its key, or to the nearest letter that needs no triple
   sharp or flat, and a note of the scale stays in the scale. A note that a tie leads to keeps the
   tie's spelling instead.
@@ -95,6 +140,7 @@ src/arrangement.stet, and src/reading.stet has the rules by which they read a pa
 - An accidental is printed just where either kind of player would misread the note without it, or
   where the note differs from the bar's last on that line or space.
 - If any octave fits the range, the nearest is picked, and every note is then in range.
+- If anything within `--nearby`'s reach fits the grade, what's taken is the first in the order above.
 - The letters have the keyboard's semitones, and signatures have their sharps and flats in the
   usual order.
 
@@ -109,8 +155,14 @@ src/bars.stet, and on `section`, and src/timing.stet has their rules.
 **Each exercise.** These claims are on `section`, in src/rewrite.stet, and on `parse` in
 src/exercise.stet and src/grades.stet.
 
-- It's judged by the range that the ranges file gives for the grade on its own `grade` line.
-- A `flag` line is put under its heading just when no octave fits that range.
+- It's judged by the range and the keys that the ranges file gives for the grade on its own `grade`
+  line.
+- It's printed with no flag only if every key is allowed and every note is in range. It's never
+  flagged if a permitted spelling, octave or nearby key would fit.
+- A flagged exercise has the range's `flag` line just when no octave fits at the named interval, and
+  under it the key's just when a key isn't allowed. That one is for the first such key.
+- `--nearby` changes neither its text nor its messages, unless it saves it from a flag. That claim is
+  on `nearby_only_saves`.
 - It's left out just when its text is refused, its grade has no range, a bar is too long, or a tie
   leads to another sound, to a rest or to nothing. Which text is refused is only tested.
 - If it's flagged or left out, there's a message. If it's left out, none of it is printed.
@@ -120,8 +172,8 @@ src/exercise.stet and src/grades.stet.
 
 - Once it starts on the input, it only stops early if reading or writing fails. The input is cut at
   its headings with no line lost or repeated. Each exercise is rewritten once and in order, its text
-  is printed, and any message is reported.
-- Every exercise gets the same interval, in the direction that was asked for.
+  is printed, and its messages are reported.
+- Every exercise gets the same interval, in the direction that was asked for, and the same `--nearby`.
 - The exit code is the highest that any exercise calls for. If the command line is accepted but the
   run stops early, it's 2 or more, and there's a message unless the output's reader has gone.
 
@@ -130,10 +182,11 @@ whole command with a separate model on generated books of exercises:
 
 - turning text into symbols and back, which lines are headings, and that sound text is accepted. So
   it's only tested that each note in an exercise's text is read, and that each is written out.
-- what the names of intervals, keys, lengths, times and a range's notes mean
+- what the names of intervals, keys, lengths, times and a range's notes mean, and which ranges files
+  are refused
 - the words and line numbers of messages and flags, which mistake a message names, that a change of
-  octave gets a message, and that messages reach standard error
-- that a sound command line is accepted, and that the right files are read as lines
+  octave, a nearby key and a second flag each get a message, and that messages reach standard error
+- that a sound command line is accepted and a wrong `--nearby` isn't, and that the right files are read as lines
 - that each exercise is printed before the next is read to its end
 - that nothing outside the rewriting of an exercise crashes. There, arithmetic and indexes that
   aren't proved safe are checked as it runs, as is the limit of 2^62 on a line's number.
