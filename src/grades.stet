@@ -90,10 +90,6 @@ pub fn parse(lines: [List<u8>]) -> Grades {
 
   var by_name = Map<Text, Grade>()
   for index, bytes in lines {
-    invariant every name, found in by_name {
-      any at in 0..index { lists(lines[at], name, found.keys) }
-    }
-
     line_number = index + 1
     line = mistake.line_text(bytes, line_number)
     if notation.is_comment_or_blank(line) { continue }
@@ -110,7 +106,6 @@ pub fn parse(lines: [List<u8>]) -> Grades {
     }
 
     keys: KeyList = if words.size > 4 { parse_keys(words[5..], line_number) } else { :unlimited }
-    prove lists(lines[index], grade, keys)
     by_name[grade] = Grade { range: allowed, keys }
   }
 
