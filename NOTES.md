@@ -39,7 +39,8 @@ The rest:
 - An exercise that's flagged for a key and moved by octaves gets both messages, the octaves' first.
   One with two flags gets a message for each.
 - A `key` line counts against the grade's list even if no note follows it.
-- `--nearby` reads its number by value, so `03` and `+3` are 3. If it's given twice, the last counts.
+- `--nearby` reads its number by value, so `03` and `+3` are 3. If it's given twice, the last
+  counts.
 - A list's key note may have a natural, as on a `key` line, so `Bnm` is B minor.
 - A key with up to fourteen, such as G sharp major, is accepted as input.
 - A diminished unison is a semitone less than nothing, so `up d1` goes down.

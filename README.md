@@ -71,8 +71,8 @@ line, with `m` for minor.
 
     grade 1 G3 A4 keys C G F Bb Am F#m
 
-A grade with no list allows every key, and repeats are harmless. An empty list, a word that's no key,
-or a key with more than seven sharps or flats is a mistake in the ranges file.
+A grade with no list allows every key, and repeats are harmless. An empty list, a word that's no
+key, or a key with more than seven sharps or flats is a mistake in the ranges file.
 
 If a moved key isn't listed but its other spelling is, it takes that spelling and its notes go with
 it: C sharp major becomes D flat major. The mode has to match, so `G` doesn't allow E minor. Every
@@ -82,8 +82,8 @@ it: C sharp major becomes D flat major. The mode has to match, so `G` doesn't al
 
 ## Nearby keys
 With `--nearby N`, an exercise that would be flagged is tried again, as a whole, from 1 to N
-semitones above and below the named interval. A try fits if every key is allowed, in either spelling,
-and some octave puts every note in range. Among those that fit, it takes these in turn:
+semitones above and below the named interval. A try fits if every key is allowed, in either
+spelling, and some octave puts every note in range. Among those that fit, it takes these in turn:
 
 1. the fewest semitones from the named interval
 2. the fewest octaves
@@ -97,8 +97,8 @@ This uses both a list of keys and nearby keys:
 
     tmp/main up M2 --ranges examples/clarinet-keys.ranges --nearby 2 examples/flute.txt
 
-It prints [examples/clarinet-nearby.txt](examples/clarinet-nearby.txt). The Lament would be in A flat
-major, which grade 3 doesn't list, so it comes out in G major, and standard error says:
+It prints [examples/clarinet-nearby.txt](examples/clarinet-nearby.txt). The Lament would be in A
+flat major, which grade 3 doesn't list, so it comes out in G major, and standard error says:
 
     transpose: line 7: put 'exercise Lament' down 1 semitone to fit grade 3
 
@@ -115,8 +115,8 @@ that fit, and standard error says so.
 | 2 | An exercise has a mistake, and is left out while the rest go on. Or the command line or ranges file is wrong, or a file can't be read. |
 | 3 | The output couldn't be written. |
 
-Standard error gives the line number of each flag and mistake. Any line of the input that starts with
-the word `flag` is dropped, since the range and the keys are judged again.
+Standard error gives the line number of each flag and mistake. Any line of the input that starts
+with the word `flag` is dropped, since the range and the keys are judged again.
 
 ## What's proved, and what's tested
 **The music.** These are proved for every exercise that's rewritten, from its symbols as they were
@@ -129,8 +129,8 @@ those for fitting a grade.
 - Rhythms, rests, ties and barlines are unchanged.
 - Tied notes have one pitch and one spelling.
 - Each key has moved by as many semitones as the notes, keeps its mode, and has at most seven sharps
-  or flats. At the named interval it's respelled only if it would have had more, or if just its other
-  spelling is listed. A nearby key has its plainest allowed spelling.
+  or flats. At the named interval it's respelled only if it would have had more, or if just its
+  other spelling is listed. A nearby key has its plainest allowed spelling.
 - Each note has moved by as many letters as its key, or to the nearest letter that needs no triple
   sharp or flat, and a note of the scale stays in the scale. A note that a tie leads to keeps the
   tie's spelling instead.
@@ -140,7 +140,8 @@ those for fitting a grade.
 - An accidental is printed just where either kind of player would misread the note without it, or
   where the note differs from the bar's last on that line or space.
 - If any octave fits the range, the nearest is picked, and every note is then in range.
-- If anything within `--nearby`'s reach fits the grade, what's taken is the first in the order above.
+- If anything within `--nearby`'s reach fits the grade, what's taken is the first in the order
+  above.
 - The letters have the keyboard's semitones, and signatures have their sharps and flats in the
   usual order.
 
@@ -161,8 +162,8 @@ src/exercise.stet and src/grades.stet.
   flagged if a permitted spelling, octave or nearby key would fit.
 - A flagged exercise has the range's `flag` line just when no octave fits at the named interval, and
   under it the key's just when a key isn't allowed. That one is for the first such key.
-- `--nearby` changes neither its text nor its messages, unless it saves it from a flag. That claim is
-  on `nearby_only_saves`.
+- `--nearby` changes neither its text nor its messages, unless it saves it from a flag. That claim
+  is on `nearby_only_saves`.
 - It's left out just when its text is refused, its grade has no range, a bar is too long, or a tie
   leads to another sound, to a rest or to nothing. Which text is refused is only tested.
 - If it's flagged or left out, there's a message. If it's left out, none of it is printed.
@@ -173,7 +174,8 @@ src/exercise.stet and src/grades.stet.
 - Once it starts on the input, it only stops early if reading or writing fails. The input is cut at
   its headings with no line lost or repeated. Each exercise is rewritten once and in order, its text
   is printed, and its messages are reported.
-- Every exercise gets the same interval, in the direction that was asked for, and the same `--nearby`.
+- Every exercise gets the same interval, in the direction that was asked for, and the same
+  `--nearby`.
 - The exit code is the highest that any exercise calls for. If the command line is accepted but the
   run stops early, it's 2 or more, and there's a message unless the output's reader has gone.
 
@@ -186,7 +188,8 @@ whole command with a separate model on generated books of exercises:
   are refused
 - the words and line numbers of messages and flags, which mistake a message names, that a change of
   octave, a nearby key and a second flag each get a message, and that messages reach standard error
-- that a sound command line is accepted and a wrong `--nearby` isn't, and that the right files are read as lines
+- that a sound command line is accepted and a wrong `--nearby` isn't, and that the right files are
+  read as lines
 - that each exercise is printed before the next is read to its end
 - that nothing outside the rewriting of an exercise crashes. There, arithmetic and indexes that
   aren't proved safe are checked as it runs, as is the limit of 2^62 on a line's number.

@@ -25,7 +25,7 @@ check 50000 4
 check 1 100000
 
 # Only the farthest try has a listed key, and the list repeats it 100,000 times.
-awk 'BEGIN { printf "grade 1 C4 C6 keys"; for (i = 1; i <= 100000; i++) printf " G"; print "" }' > keys
+awk 'BEGIN { printf "grade 1 C4 C6 keys"; for (i = 1; i <= 100000; i++) printf " G" }' > keys
 
 check_nearby() {
   exercises "$1" "$2" F "$in_f" | "$PROGRAM" up m6 --ranges keys --nearby 6 > out 2> err
