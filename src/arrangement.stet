@@ -14,7 +14,7 @@ import ./transposition
 
 pub data Arrangement {
   page: List<Symbol<Notehead>>,
-  nudge: Nudge = 0,
+  nudge: Nudge = 0,  // Added to the interval, if it takes a nearby key.
   octaves: Int?,  // Added to the interval. If no octave fits, it's none, and none are added.
   unlisted: Key? = none,  // The page's first key that the grade doesn't allow.
 }

@@ -20,13 +20,12 @@ pub fn KeyList.allows(self, signature: Key) -> Bool {
 
 // The moved key as it's printed. If neither spelling is allowed, it has the usual one.
 pub fn KeyList.move_key(self, was: Key, interval: Interval, nudge: Nudge) -> Key {
+  spec semitones = interval.semitones + nudge
   claim result.sharps
     == spelling.printed_sharps(was, interval.steps, interval.semitones, nudge, self)
   claim result.mode == was.mode
-  claim (result.tonic().semitone() - was.tonic().semitone() - interval.semitones - nudge).floor_mod(
-    12
-  ) == 0
-  claim @allows(result) == fitting.can_spell(was, interval.semitones + nudge, self)
+  claim (result.tonic().semitone() - was.tonic().semitone() - semitones).floor_mod(12) == 0
+  claim @allows(result) == fitting.can_spell(was, semitones, self)
 
   // Whatever the rules say, no key that sounds right is allowed while the one that's printed isn't.
   claim every other: Key {
