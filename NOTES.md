@@ -1,15 +1,18 @@
 # Notes
 
 ## Open questions about the spec
-None.
+- Should it be a mistake if a tie gives a passage's first note one pitch the first time and another
+  the second, as in `F#4/2~ |: F4/2 G4/2 :|`? The writer may have meant `F#4` both times. For now
+  it's taken as printed, so the F is sharp and then natural, and both pitches are moved.
 
 ## Rules that must always hold
 1. Every note of an exercise moves by the same number of semitones: the named interval, plus any
    whole octaves, and at most `--nearby`'s number more or fewer.
-2. Rhythms, rests, ties and barlines never change.
+2. Rhythms, rests, ties and barlines never change. Every repeat sign comes out as it was written, in
+   the same place.
 3. A player who follows the key signature and the printed accidentals, each lasting until its bar
-   ends, plays the right notes.
-4. Tied notes keep one pitch, even across a barline or a change of key.
+   ends, plays the right notes, each time through a repeated passage.
+4. Tied notes keep one pitch, even across a barline, a change of key or the jump back at a repeat.
 5. No key comes out with more than seven sharps or flats.
 6. An exercise comes out inside its grade's range and in its grade's keys, or it's flagged. It's
    never flagged if a permitted spelling, octave or nearby key would fit, and never flagged as out
@@ -21,6 +24,7 @@ None.
 10. No exercise is printed with a bar that's too long, and none is refused as too long when all its
     bars fit.
 11. An exercise that isn't flagged without `--nearby` comes out exactly the same with it.
+12. Repeats change nothing in an exercise that has no repeat signs.
 
 ## Other rules
 The owner has settled these six:
@@ -49,6 +53,13 @@ The rest:
   last on its line or space, as it can after a tie into the bar or a change of key.
 - A tie may join two spellings of one sound, and comes out with the first. A tie to another sound,
   to a rest or to nothing is a mistake.
+- A tie that leads back to a passage's first note doesn't respell it, so that tie may come out
+  between two spellings of one sound.
+- Courtesy accidentals go by the first time through a passage.
+- A player who goes back over an earlier `:|`, as in `|: C4/1 :| D4/1 :|`, doesn't take it again.
+- If a note with two pitches can't be written at the named interval, its exercise is left out even
+  with `--nearby`. If it can't be written in the best nearby key, it's left out too, and no other
+  key is tried.
 - Ranges include both ends and go by sound, so B#3 is inside a range that starts at C4.
 - An exercise whose grade isn't in the ranges file is a mistake, and isn't merely flagged.
 - Line breaks are kept. Lines of music and keys lose any indentation and extra spaces, and other
@@ -60,6 +71,7 @@ The rest:
 - Only comments may come before the first exercise.
 - Only one of an exercise's mistakes is reported: the first in its text, or else a grade with no
   range, or else whichever comes first of a broken tie and a note or rest that overfills its bar. If
-  one note is both, it's the bar that's reported. The exit code is the highest that applies.
+  one note is both, it's the bar that's reported. A note with two pitches that can't be written
+  comes last. The exit code is the highest that applies.
 - A mistyped heading is a mistake in the exercise above it. Both are left out, with one message.
 - If the output's reader closes the pipe, the program ends quietly with 141.
