@@ -42,11 +42,19 @@ An exercise runs up to the next `exercise` line. It needs one `grade`, which is 
 | `C4/2~` | A note that's tied to the next |
 | `r/4` | A rest |
 | `\|`, `\|\|` | Barlines. The end of a line isn't one. |
+| `\|:`, `:\|`, `:\|:` | Repeat signs, which are barlines too. They start a passage that's played twice, end one, or do both. |
 
 A plain note follows the key signature, so `F4` above is F sharp. An accidental, even a natural,
 lasts in its own octave until a barline or another accidental on that line or space. A `key` line
 doesn't cancel it, though other plain notes follow the new key at once. A tie carries its pitch over
 a barline, for the tied note alone.
+
+## Repeats
+At `:|` or `:|:` the player goes back to the latest `|:` or `:|:` before it, or to the exercise's
+start if there's none. They play from there once more, with the key and time that were in force
+there, and then go on. The signs needn't be paired, and may stand wherever `|` may. A passage is
+printed once, with its signs. There are no first-time or second-time bars, and any other spelling,
+such as `||:` or `C4/4:|`, is a mistake.
 
 ## Bars that are too long
 It's easy to forget the `|` at the end of a line, which would let an accidental run on. So a bar

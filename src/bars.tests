@@ -63,3 +63,9 @@ test "a plain semibreve rest fits any time, if it's alone in its bar" {
   expect overfilled("time 3/4; C4/4; r/1") == "line 3 in 3/4"
   expect overfilled("time 4/4; r/1; C4/4") == "line 3 in 4/4"
 }
+
+test "a repeat sign ends a bar, and the bars on either side may be short" {
+  sign = each("|:", ":|", ":|:")
+  expect overfilled("time 2/4; C4/2 {sign} C4/4 {sign} r/1 {sign} {sign} C4/2") is none
+  expect overfilled("time 2/4; C4/2; C4/4 {sign} C4/4") == "line 3 in 2/4"
+}

@@ -395,3 +395,75 @@ test "all of an exercise's keys move together, with a tie between them" with sce
     ["line 1: put 'exercise Shade' down 5 semitones to fit grade 2"],
   )
 }
+
+const clarinet_ranges = "grade 1 G3 A4\ngrade 2 F3 G5\ngrade 3 E3 C6\n"
+
+test "repeat signs come out where they were, and end a bar's accidentals" with scenarios {
+  (before, after) = each(
+    (
+      "grade 2\nkey F major\ntime 4/4\n|: F4/2 Bn4/2 | C5/2 B4/2 :| A4/1 ||\n",
+      "grade 2\nkey G major\ntime 4/4\n|: G4/2 C#5/2 | D5/2 C5/2 :| B4/1 ||\n",
+    ),
+    (
+      "grade 2\nkey C major\ntime 2/4\nG4/4 F#4/4 |: F4/4 F#4/4 :|: F#4/4 G4/4 :| F4/4 F#4/4 ||\n",
+      "grade 2\nkey D major\ntime 2/4\nA4/4 G#4/4 |: G4/4 G#4/4 :|: G#4/4 A4/4 :| G4/4 G#4/4 ||\n",
+    ),
+    (
+      "grade 3\nkey E major\ntime 2/4\n|: E4/4 G4/4 |\nkey F# major\nF4/4 B#4/4 | C5/2 :|\n",
+      "grade 3\nkey F# major\ntime 2/4\n|: F4/4 A4/4 |\nkey Ab major\nA4/4 Dn5/4 | E5/2 :|\n",
+    ),
+  )
+  expect_with_keys("up M2", "exercise A\n{before}", "exercise A\n{after}", ranges: clarinet_ranges)
+}
+
+test "repeat signs needn't be paired, and may stand beside other barlines" with scenarios {
+  expect_with_keys(
+    "up M6",
+    "exercise Minuet\ngrade 3\nkey G major\ntime 3/4\n"
+      + "D4/4 | G4/2 F4/4 | G4/2 :|\n|: B4/4 | A4/2 C#5/4 | D5/2 :|\n\n"
+      + "exercise Open\ngrade 3\nkey C major\ntime 3/4\nC4/2. || |: r/1 | E4/2. ||\n",
+    "exercise Minuet\ngrade 3\nkey E major\ntime 3/4\n"
+      + "B4/4 | E5/2 D5/4 | E5/2 :|\n|: G5/4 | F5/2 A#5/4 | B5/2 :|\n\n"
+      + "exercise Open\ngrade 3\nkey A major\ntime 3/4\nA4/2. || |: r/1 | C5/2. ||\n",
+    ranges: clarinet_ranges,
+  )
+}
+
+test "a nearby key saves an exercise that repeats" with scenarios {
+  top = "exercise Jig\ngrade 1\nkey G major\ntime 6/8\n"
+  expect_with_keys(
+    "up M2 --nearby 2",
+    "{top}|: G4/4 A4/8 B4/4 C#5/8 | D5/4. G4/4. :|\n",
+    "{top}|: G3/4 A3/8 B3/4 C#4/8 | D4/4. G3/4. :|\n",
+    ["line 1: put 'exercise Jig' down 2 semitones and down 1 octave to fit grade 1"],
+  )
+}
+
+test "a bar between repeat signs can be too long" with scenarios {
+  top = "grade 2\nkey C major\ntime 2/4\n"
+  expect_with_keys(
+    "up M2",
+    "exercise Full\n{top}|: C4/4 D4/4\nE4/2 :|\nexercise Next\n{top}C4/4 D4/4 :| E4/2 ||\n",
+    "exercise Next\ngrade 2\nkey D major\ntime 2/4\nD4/4 E4/4 :| F4/2 ||\n",
+    ["line 6: left out 'exercise Full': the bar is too long for 2/4"],
+    exit_code: 2,
+    ranges: clarinet_ranges,
+  )
+}
+
+test "any other spelling of a repeat sign is a mistake" with scenarios {
+  top = "grade 2\nkey C major\n"
+  expect_with_keys(
+    "up M2",
+    "exercise A\n{top}||: C4/4 :|\nexercise B\n{top}|: C4/4 :||\n"
+      + "exercise C\n{top}|: C4/4:|\nexercise D\n{top}|: C4/4 :|\n",
+    "exercise D\ngrade 2\nkey D major\n|: D4/4 :|\n",
+    [
+      "line 4: left out 'exercise A': '||:' isn't a note, a rest or a barline",
+      "line 8: left out 'exercise B': ':||' isn't a note, a rest or a barline",
+      "line 12: left out 'exercise C': 'C4/4:|' isn't a note, a rest or a barline",
+    ],
+    exit_code: 2,
+    ranges: clarinet_ranges,
+  )
+}

@@ -11,6 +11,14 @@ test "each part of a note is read" {
   expect parse_symbol("||") == :sign(:barline(:double))
 }
 
+test "a repeat sign has just one spelling" {
+  expect parse_symbol("|:") == :sign(:barline(:repeat_start))
+  expect parse_symbol(":|") == :sign(:barline(:repeat_end))
+  expect parse_symbol(":|:") == :sign(:barline(:repeat_both))
+  expect parse_symbol(each(":", "::", "||:", ":||", ":||:", "|:|", "|::", "C4/4:|", "|:C4/4"))
+    is none
+}
+
 test "each accidental is read" {
   expect ["Cbb4", "Cb4", "Cn4", "C4", "C#4", "C##4"]
       .filter_map(word => parse_pitch(word))
@@ -58,10 +66,10 @@ test "every note and rest reads back as it was written" {
 
 // Random text is seldom anything like a note, so this tries all that's one slip away from one.
 test "a mistyped word is refused, or else written as it was read" {
-  word = each("C4/4", "F##0/16..t~", "Bb9/breve.", "An3/1~", "r/8.t", "||")
+  word = each("C4/4", "F##0/16..t~", "Bb9/breve.", "An3/1~", "r/8.t", "||", "|:", ":|", ":|:")
   for at in 0..=word.size {
     for typed in [
-      "", "C", "H", "b", "n", "#", "0", "1", "6", "/", ".", "t", "~", "r", "|", "-", "é",
+      "", "C", "H", "b", "n", "#", "0", "1", "6", "/", ".", "t", "~", "r", "|", ":", "-", "é",
     ] {
       for after in [word[at..], word[min(at + 1, word.size)..]] {
         mistyped = "{word[..at]}{typed}{after}"

@@ -10,7 +10,7 @@ import ./score { Notehead, Symbol }
 pub fn page(words: Str) -> List<Symbol<Notehead>> { words.words().map(word => symbol(word)) }
 
 fn symbol(word: Str) -> Symbol<Notehead> {
-  if word.cut(':') is (tonic, some(mode)) {
+  if not word.has('|') and word.cut(':') is (tonic, some(mode)) {
     return :key(notation.parse_key(tonic, mode) else panic("not a key"))
   }
 

@@ -28,9 +28,13 @@ pub fn Note.with_pitch<P, Q>(self, take other: Q) -> Note<Q> {
   Note { pitch: other, rhythm: @rhythm, is_tied: @is_tied }
 }
 
-pub table Barline | written: Str {
-  single          | "|"
-  double          | "||"
+// A passage is the music that's played twice.
+pub table Barline | written: Str | ends_passage: Bool | starts_passage: Bool {
+  single          | "|"          | false              | false
+  double          | "||"         | false              | false
+  repeat_start    | "|:"         | false              | true
+  repeat_end      | ":|"         | true               | false
+  repeat_both     | ":|:"        | true               | true
 }
 
 pub type Positive = Int where it > 0
