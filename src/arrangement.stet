@@ -6,6 +6,7 @@ import ./interval { Interval, Nudge }
 import ./key { Key }
 import ./nearby { Reach }
 import ./reading { played }
+import ./repeats
 import ./score { Notehead, Symbol }
 import ./spelling
 import ./ties
@@ -22,7 +23,7 @@ pub data Arrangement {
 pub spec fn Arrangement.is_flagged(self) -> Bool { @octaves is none or @unlisted is not none }
 
 // `at` is the index of the note that the tie starts on.
-pub data BrokenTie { at: Int }
+pub data BrokenTie { at: Int, is_on_repeat: Bool = false }
 
 pub fn arrange(
   page: [Symbol<Notehead>],
@@ -36,7 +37,7 @@ pub fn arrange(
 
   // A page is refused just if it has a broken tie, and the first is the one that's named.
   claim succeeds == ties.none_is_broken(played(page))
-  claim if fails BrokenTie { at } { ties.is_first_broken(played(page), at) }
+  claim if fails BrokenTie { at, is_on_repeat: false } { ties.is_first_broken(played(page), at) }
 
   claim if succeeds {
     transposition.is_moved(
@@ -103,7 +104,13 @@ pub fn arrange(
   }
 
   music = accidentals.play(page)
-  if ties.find_broken(music) is some(at) { fail BrokenTie { at } }
+  returns = repeats.find(music)
+  broken = ties.find_broken(music)
+  if repeats.find_broken_tie(page, music, returns) is some(at) and at < (broken else page.size) {
+    fail BrokenTie { at, is_on_repeat: true }
+  }
+
+  if broken is some(at) { fail BrokenTie { at } }
 
   // If nothing fits the grade, it stays at the named interval, where an octave may fit the range.
   (nudge, octaves): (Nudge, Int?) = match nearby.best_fit(music, interval, grade, reach) {

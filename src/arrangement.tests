@@ -21,7 +21,13 @@ test "a page that can't fit stays at the named interval" {
 }
 
 test "a broken tie is refused" {
-  expect up("P1", "C:major C4~ D4", "C4", "C5") fails BrokenTie { at: 1 }
-  expect up("P1", "C:major C4~ r C4", "C4", "C5") fails BrokenTie { at: 1 }
-  expect up("P1", "C:major C4~ C4~ |", "C4", "C5") fails BrokenTie { at: 2 }
+  expect up("P1", "C:major C4~ D4", "C4", "C5") fails BrokenTie { at: 1, is_on_repeat: false }
+  expect up("P1", "C:major C4~ r C4", "C4", "C5") fails BrokenTie { at: 1, is_on_repeat: false }
+  expect up("P1", "C:major C4~ C4~ |", "C4", "C5") fails BrokenTie { at: 2, is_on_repeat: false }
+}
+
+test "so is one that a repeat breaks, and the earlier of the two kinds is named" {
+  expect up("P1", "C4 D4~ :| D4~ E4", "C4", "C5") fails BrokenTie { at: 1, is_on_repeat: true }
+  expect up("P1", "C4~ D4~ :| D4", "C4", "C5") fails BrokenTie { at: 0, is_on_repeat: false }
+  expect up("P1", "C4 C4~ :|", "C4", "C5") fails BrokenTie { at: 1, is_on_repeat: false }
 }

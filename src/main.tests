@@ -467,3 +467,17 @@ test "any other spelling of a repeat sign is a mistake" with scenarios {
     ranges: clarinet_ranges,
   )
 }
+
+test "a tie over the end of a passage has to suit its first note too" with scenarios {
+  top = "grade 3\nkey C major\n"
+  expect_with_keys(
+    "up M2",
+    "exercise A\n{top}|: C4/2\nD4/2~ :|\nD4/1\nexercise B\n{top}|: D4/2\nD4/2~ :|\nD4/1\n",
+    "exercise B\ngrade 3\nkey D major\n|: E4/2\nE4/2~ :|\nE4/1\n",
+    [
+      "line 5: left out 'exercise A': "
+        + "a tie doesn't lead to a note of the same pitch when its passage is repeated",
+    ],
+    exit_code: 2,
+  )
+}

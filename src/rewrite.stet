@@ -81,9 +81,10 @@ fn rewrite_exercise(
   arranged = arrangement.arrange(source.page, by, allowed, reach) catch broken {
     // The earlier is reported, since a missing barline can be what broke the tie.
     if overfill is some(found) and found.at <= broken.at { fail too_long(source, found) }
+    when = if broken.is_on_repeat { " when its passage is repeated" } else { "" }
     fail Mistake {
       line_number: source.line_numbers[broken.at],
-      message: "a tie doesn't lead to a note of the same pitch",
+      message: "a tie doesn't lead to a note of the same pitch{when}",
     }
   }
 

@@ -1,0 +1,38 @@
+import ./samples
+
+fn broken(words: Str) -> Int? {
+  music = samples.music(words)
+  find_broken_tie(samples.page(words), music, find(music))
+}
+
+test "the player goes back to the latest start, or else to the beginning" {
+  returns = find(samples.music("C4 :| D4 :| |: |: r E4 :|: F4 || G4 :| A4 :| |: :| |: B4"))
+  expect returns.map((end, back) => (end, back.opening))
+    == [(1, 0), (3, 0), (8, 6), (12, 9), (14, 9)]
+}
+
+test "a tie may lead back to the same sound, however that's spelled" {
+  expect broken(each("C4 D4 C4~ :| C4", "D4 |: Gb4 F#4~ :|: F4", "C4~ :| C4", "C4~ |: :| C4"))
+    is none
+}
+
+test "a tie back to another sound or to a rest is broken" {
+  opening = each("G4", "F5", "Fn4", "r")
+  expect broken("F#4 |: {opening} F#4~ {each(":|", ":|:", "| :|")} F4") == 3
+}
+
+test "the note that a tie leads back to is read in its own key" {
+  expect broken("Db:major |: G4 C:major F#4~ :| F4") is none
+  expect broken("C:major |: G4 Db:major F#4~ :| F4") == 4
+}
+
+test "a tie is broken if only its first note changes pitch the second time" {
+  expect broken("F#4~ |: F4~ | F4~ F4 F#4 :|") is none
+  expect broken("F#4~ |: F4~ | F4~ {each("F#4", "Gb4", "Db:major G4")} :|") == 4
+  expect broken("|: F4~ Fn4 F#4~ :| F4") == 1
+  expect broken("F#4~ |: F#4~ F#4 :|") is none
+}
+
+test "the earliest broken tie is found, whichever sign breaks it" {
+  expect broken("F#4~ |: F4~ F#4 C4~ :| C4 D4~ :| D4") == 2
+}
