@@ -33,13 +33,13 @@ fn Player.pitch_of(self, head: Notehead) -> Pitch {
 }
 
 // The notehead that gets this player to play the note next.
-fn Player.notehead_for(self, note: Pitch) -> Notehead {
+fn Player.notehead_for(self, note: Pitch, is_restated: Bool) -> Notehead {
   plain = Notehead { position: note.position, accidental: none }
 
   // Players differ on whether a sharp lasts if it's tied into a bar, or is from before a change of
   // key. So the note that goes back to the key signature says so.
   is_change = @last_heard.get(note.position) is some(heard) and heard != note.alteration
-  if @pitch_of(plain) == note and not is_change { return plain }
+  if @pitch_of(plain) == note and not is_change and not is_restated { return plain }
 
   Notehead { position: note.position, accidental: note.alteration }
 }
@@ -96,8 +96,9 @@ pub fn play(page: [Symbol<Notehead>]) -> List<Symbol<Pitch>> {
   music
 }
 
-// Writes the music down, with the accidentals that a player needs.
-pub fn engrave(music: [Symbol<Pitch>]) -> List<Symbol<Notehead>> {
+// Writes the music down, with the accidentals that a player needs to read straight through it. The
+// notes at the indexes in `restated` have one anyway.
+pub fn engrave(music: [Symbol<Pitch>], restated: Set<Int> = Set()) -> List<Symbol<Notehead>> {
   claim reading.played(result) == music
   claim reading.has_just_the_needed_accidentals(result)
   claim reading.accidentals_last_the_bar(result)
@@ -124,7 +125,7 @@ pub fn engrave(music: [Symbol<Pitch>]) -> List<Symbol<Notehead>> {
     }
 
     printed: Symbol<Notehead> = match symbol {
-      :note(note) => :note(note.with_pitch(player.notehead_for(note.pitch)))
+      :note(note) => :note(note.with_pitch(player.notehead_for(note.pitch, restated.has(at))))
       :key(signature) => :key(signature)
       :sign(sign) => :sign(sign)
     }

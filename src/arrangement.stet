@@ -5,8 +5,9 @@ import ./grades { Grade }
 import ./interval { Interval, Nudge }
 import ./key { Key }
 import ./nearby { Reach }
+import ./pitch { Pitch }
 import ./reading { played }
-import ./repeats
+import ./repeats { Returns }
 import ./score { Notehead, Symbol }
 import ./spelling
 import ./ties
@@ -118,8 +119,28 @@ pub fn arrange(
     none => (0, grade.range.pick_octaves(music, interval.semitones))
   }
 
-  moved = transposition.move(music, interval.plus_octaves(octaves else 0), nudge, grade.keys)
-  engraved = accidentals.engrave(moved)
+  // A nearby key only saves a page from a flag, and not from being refused.
+  if nudge != 0 and not returns.is_empty() {
+    named_octaves = grade.range.pick_octaves(music, interval.semitones)
+    _ = place(page, music, returns, interval, 0, named_octaves, grade)
+  }
+
+  place(page, music, returns, interval, nudge, octaves, grade)
+}
+
+// Moves the page's music by the interval and what's added to it, and writes it down.
+fn place(
+  page: [Symbol<Notehead>],
+  music: [Symbol<Pitch>],
+  returns: Returns,
+  interval: Interval,
+  nudge: Nudge,
+  octaves: Int?,
+  grade: Grade,
+) -> Arrangement {
+  by = interval.plus_octaves(octaves else 0)
+  moved = transposition.move(music, by, nudge, grade.keys)
+  engraved = repeats.engrave(page, returns, moved, by.semitones + nudge)
   proof timing.same_bars_fit(page, engraved)
   Arrangement { page: engraved, nudge, octaves, unlisted: grade.keys.first_unlisted(moved) }
 }

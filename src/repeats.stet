@@ -1,5 +1,6 @@
 // What a player hears on going back to repeat a passage. It starts a bar, in the key that it had
 // before, so all that can differ is the tie that leads to its first note.
+import ./accidentals
 import ./key { Key }
 import ./pitch { Pitch }
 import ./score { Note, Notehead, Symbol }
@@ -95,4 +96,42 @@ pub fn find_broken_tie(page: [Symbol<Notehead>], music: [Symbol<Pitch>], returns
   }
 
   broken.min()
+}
+
+// `at` is the index of a passage's first note. It has two pitches, and no notehead gives both.
+pub data Unwritable { at: Int }
+
+// Writes down `moved`, which is the page's music moved by that many semitones, so that it's right
+// each time through.
+pub fn engrave(
+  page: [Symbol<Notehead>],
+  returns: Returns,
+  moved: [Symbol<Pitch>],
+  semitones: Int,
+) -> List<Symbol<Notehead>> {
+  if returns.is_empty() { return accidentals.engrave(moved) }
+
+  // A note that a tie leads to needs no accidental the first time, but it may on coming back.
+  moved_returns = find(moved)
+  var restated = Set<Int>()
+  for end, back in moved_returns {
+    was = returns[end].reprise(page) else continue
+    :note(note) = moved[back.opening] else continue
+    plain = Notehead { position: note.pitch.position, accidental: none }
+    if back.pitch_of(plain).semitone() != was.pitch.semitone() + semitones {
+      restated.add(back.opening)
+    }
+  }
+
+  // An accidental gives a note the same pitch each time, which is wrong if it had two.
+  engraved = accidentals.engrave(moved, restated)
+  for end, back in moved_returns {
+    was = returns[end].reprise(page) else continue
+    now = back.reprise(engraved) else continue
+    if now.pitch.semitone() != was.pitch.semitone() + semitones {
+      fail Unwritable { at: back.opening }
+    }
+  }
+
+  engraved
 }

@@ -1,6 +1,6 @@
 // Turns the lines of one exercise into what's printed for it.
 import ./accidentals
-import ./arrangement { Arrangement }
+import ./arrangement { Arrangement, BrokenTie }
 import ./bars { Overfill }
 import ./exercise { Exercise }
 import ./fitting
@@ -12,6 +12,7 @@ import ./nearby { Reach }
 import ./notation
 import ./range { Range }
 import ./reading { played }
+import ./repeats { Unwritable }
 import ./score { Notehead, Symbol }
 import ./ties
 import ./timing
@@ -62,6 +63,21 @@ fn too_long(source: Exercise, overfill: Overfill) -> Mistake {
   }
 }
 
+fn broken_tie(source: Exercise, broken: BrokenTie) -> Mistake {
+  when = if broken.is_on_repeat { " when its passage is repeated" } else { "" }
+  Mistake {
+    line_number: source.line_numbers[broken.at],
+    message: "a tie doesn't lead to a note of the same pitch{when}",
+  }
+}
+
+fn unwritable(source: Exercise, note: Unwritable) -> Mistake {
+  Mistake {
+    line_number: source.line_numbers[note.at],
+    message: "a tie gives a repeated note two pitches, and the new key can't show both",
+  }
+}
+
 fn rewrite_exercise(
   lines: [List<u8>],
   line_number: Int,
@@ -78,13 +94,17 @@ fn rewrite_exercise(
   }
 
   overfill = bars.find_overfill(source.page)
-  arranged = arrangement.arrange(source.page, by, allowed, reach) catch broken {
-    // The earlier is reported, since a missing barline can be what broke the tie.
-    if overfill is some(found) and found.at <= broken.at { fail too_long(source, found) }
-    when = if broken.is_on_repeat { " when its passage is repeated" } else { "" }
-    fail Mistake {
-      line_number: source.line_numbers[broken.at],
-      message: "a tie doesn't lead to a note of the same pitch{when}",
+  arranged = arrangement.arrange(source.page, by, allowed, reach) catch refusal {
+    match refusal {
+      BrokenTie(broken) => {
+        // The earlier is reported, since a missing barline can be what broke the tie.
+        if overfill is some(found) and found.at <= broken.at { fail too_long(source, found) }
+        fail broken_tie(source, broken)
+      }
+      Unwritable(note) => {
+        if overfill is some(found) { fail too_long(source, found) }
+        fail unwritable(source, note)
+      }
     }
   }
 

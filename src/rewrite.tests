@@ -160,3 +160,24 @@ test "such a break is harmless at the end of a comment" {
   line = "# Book{each(samples.other_line_breaks)} \n"
   expect up_a_tone(line) == Rewritten { text: line }
 }
+
+const two_pitches = "a tie gives a repeated note two pitches, and the new key can't show both"
+
+test "a note whose two pitches can't be written loses its exercise, with or without a nearby key" {
+  expect up_a_tone("{top}E##4/2~ |:\nE4/2 :|", "keys F", each(0, 2)) == Rewritten {
+    text: "",
+    outcome: :left_out,
+    messages: ["line 9: left out 'exercise A': {two_pitches}"],
+  }
+}
+
+test "so does one that can't be written in the best nearby key" {
+  text = "{top}F##4/2~ |:\nF4/2 :|"
+  expect up_a_tone(text, "keys F#").outcome == :flagged
+  expect up_a_tone(text, "keys F#", 1).messages == ["line 9: left out 'exercise A': {two_pitches}"]
+}
+
+test "a bar that's too long is reported before such a note" {
+  expect up_a_tone("{top}time 2/4\nE##4/2~ |: E4/2 :|\nF4/1").messages
+    == ["line 10: left out 'exercise A': the bar is too long for 2/4"]
+}
