@@ -1,5 +1,4 @@
 // Rewrites one printed page for another instrument. The claims here are the program's main rules.
-import ./accidentals
 import ./fitting
 import ./grades { Grade }
 import ./interval { Interval, Nudge }
@@ -104,7 +103,8 @@ pub fn arrange(
     }
   }
 
-  music = accidentals.play(page)
+  heard = repeats.play(page)
+  music = heard[..page.size]
   returns = repeats.find(music)
   broken = ties.find_broken(music)
   if repeats.find_broken_tie(page, music, returns) is some(at) and at < (broken else page.size) {
@@ -114,14 +114,14 @@ pub fn arrange(
   if broken is some(at) { fail BrokenTie { at } }
 
   // If nothing fits the grade, it stays at the named interval, where an octave may fit the range.
-  (nudge, octaves): (Nudge, Int?) = match nearby.best_fit(music, interval, grade, reach) {
+  (nudge, octaves): (Nudge, Int?) = match nearby.best_fit(heard, interval, grade, reach) {
     some(fit) => (fit.nudge, fit.octaves)
-    none => (0, grade.range.pick_octaves(music, interval.semitones))
+    none => (0, grade.range.pick_octaves(heard, interval.semitones))
   }
 
   // A nearby key only saves a page from a flag, and not from being refused.
   if nudge != 0 and not returns.is_empty() {
-    named_octaves = grade.range.pick_octaves(music, interval.semitones)
+    named_octaves = grade.range.pick_octaves(heard, interval.semitones)
     _ = place(page, music, returns, interval, 0, named_octaves, grade)
   }
 

@@ -59,6 +59,20 @@ fn Return.reprise(self, page: [Symbol<Notehead>]) -> Note<Pitch>? {
   note.with_pitch(@pitch_of(note.pitch))
 }
 
+// The page as it's first played, followed by the note that each repeat goes back to. So it has
+// every pitch that's heard.
+pub fn play(page: [Symbol<Notehead>]) -> List<Symbol<Pitch>> {
+  var heard = accidentals.play(page)
+  returns = find(heard)
+  for end in 0..page.size {
+    if returns.get(end) is some(back) and back.reprise(page) is some(note) {
+      heard.push(:note(note))
+    }
+  }
+
+  heard
+}
+
 // The notes that are tied on from `opening` only follow a change in its pitch while they're plain
 // and on its line or space. Finds the tie that leads to the first that isn't.
 fn find_fixed_tie(page: [Symbol<Notehead>], opening: Int) -> Int? {

@@ -1,5 +1,4 @@
 // Turns the lines of one exercise into what's printed for it.
-import ./accidentals
 import ./arrangement { Arrangement, BrokenTie }
 import ./bars { Overfill }
 import ./exercise { Exercise }
@@ -34,7 +33,7 @@ fn range_text(ends: Range) -> Text {
 }
 
 fn range_reason(page: [Symbol<Notehead>], grade: Str, allowed: Range) -> Text {
-  ends = range.span(accidentals.play(page)) else panic("rests fit any range")
+  ends = range.span(repeats.play(page)) else panic("rests fit any range")
   "no octave of {range_text(ends)} fits grade {grade}'s range of {range_text(allowed)}"
 }
 

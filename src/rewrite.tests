@@ -181,3 +181,18 @@ test "a bar that's too long is reported before such a note" {
   expect up_a_tone("{top}time 2/4\nE##4/2~ |: E4/2 :|\nF4/1").messages
     == ["line 10: left out 'exercise A': the bar is too long for 2/4"]
 }
+
+test "a pitch that's only heard the second time has to be in range too" {
+  expect up_a_tone("{top}Bn3/2~ |: B3/2 :|").messages.is_empty()
+  expect up_a_tone("{top}A#3/2~ |: A#3/2 :|").messages.is_empty()
+  expect up_a_tone("{top}A#3/2~ |: A3/2 :|") == Rewritten {
+    text: "exercise A\ngrade 1\nkey G major\nB#4/2~ |: B4/2 :|\n",
+    messages: ["line 5: put 'exercise A' up 1 octave to fit grade 1"],
+  }
+
+  wide = "{top}A#3/2~ |: A3/2 E5/2 :|"
+  reason = "no octave of B3 to F#5 fits grade 1's range of C4 to G5"
+  expect up_a_tone(wide).messages == ["line 5: flagged 'exercise A': {reason}"]
+  expect up_a_tone(wide, reach: 1).messages
+    == ["line 5: put 'exercise A' up 1 semitone to fit grade 1"]
+}
