@@ -41,31 +41,41 @@ type Count = Int where 1 <= it <= 16
 data Meter { beats: Int, unit: Int }
 
 // A note or a rest. `line` counts from the piece's first, and `meter` is the latest before it.
-data Beat { length: Length, is_rest: Bool, line: Int, meter: Meter? }
+data Beat { event: Int, length: Length, is_rest: Bool, line: Int, meter: Meter? }
 
-// The line that first overfills the bar, and the meter that it's judged by.
-fn overfill(bar: [Beat]) -> (Int, Meter)? {
+// The beat that first overfills the bar, and the meter that it's judged by.
+fn overfill(bar: [Beat]) -> (Beat, Meter)? {
   first = try bar.first()
   meter = try first.meter
   if bar.size == 1 and first.is_rest and first.length.text() == "1" { return none }
 
   for at, beat in bar {
     size = bar[..at + 1].sum(earlier => earlier.length.size())
-    if size * meter.unit > meter.beats * 3072 { return (beat.line, meter) }
+    if size * meter.unit > meter.beats * 3072 { return (beat, meter) }
   }
 
   none
 }
 
+table Bar | word: Str {
+  single  | "|"
+  double  | "||"
+  open    | "|:"
+  close   | ":|"
+  both    | ":|:"
+}
+
 // What's between a note and the one that it's tied to.
-type Gap = nothing | barline | line_break | key(Scale)
-data Tie { gap: Gap, length: Length }
+type Gap = nothing | barline(Bar) | line_break | key(Scale) | key_and_barline(Scale, Bar)
+
+// With `has_sign`, the second note's accidental is written out.
+data Tie { gap: Gap, length: Length, has_sign: Bool }
 
 type Step =
   | note(Place, Accidental?, Length)
   | tie(Place, Accidental?, Length, Tie)
   | rest(Length)
-  | barline(Bool)  // It's true for a double one.
+  | barline(Bar)
   | line_break
   | key(Scale)
   | time(Count, Count)
@@ -150,6 +160,48 @@ fn tone_at(position: Int, sharps: Int) -> Tone {
 
 fn Tone.octave(self) -> Int { (@semitone - sharps_on(@fifths)).floor_div(12) }
 
+// A note as it's printed. `tone` is what it means unless a tie leads to it.
+data Head { tone: Tone, has_sign: Bool, is_tied: Bool }
+
+// The index of each event in the order that it's played, with every passage written out twice.
+fn playing_order(events: [Event]) -> List<Int> {
+  var order = List<Int>(), start = 0
+  for at, event in events {
+    order.push(at)
+    :barline(word) = event else continue
+    if word.starts_with(":") {
+      for again in start..at { order.push(again) }
+    }
+
+    if word.ends_with(":") { start = at }
+  }
+
+  order
+}
+
+// Each note's event and tone, and the events of the notes whose ties went wrong.
+data Performance { notes: List<(Int, Tone)> = [], broken: List<Int> = [] }
+
+// `heads` has each note under the index of its event.
+fn perform(events: [Event], heads: Map<Int, Head>) -> Performance {
+  var performance = Performance {}, held: (Int, Tone)? = none
+  for at in playing_order(events) {
+    if events[at] is :rest(_) and held.take() is some((from, _)) { performance.broken.push(from) }
+    head = heads.get(at) else continue
+    var tone = head.tone
+    if held is some((from, tied)) {
+      is_same_line = letter(tied.fifths) == letter(tone.fifths) and tied.octave() == tone.octave()
+      if is_same_line and not head.has_sign { tone = tied }
+      if tone.semitone != tied.semitone { performance.broken.push(from) }
+    }
+
+    performance.notes.push((at, tone))
+    held = if head.is_tied { (at, tone) } else { none }
+  }
+
+  performance
+}
+
 fn letter(fifths: Int) -> Char { "FCGDAEB".char_list()[(fifths + 1).floor_mod(7)] }
 fn sharps_on(fifths: Int) -> Int { (fifths + 1).floor_div(7) }
 fn sign(sharps: Int) -> Str { ["bb", "b", "n", "#", "##"][sharps + 2] }
@@ -198,6 +250,7 @@ type Source {
   is_roomy: Bool,
   text: Text = "",
   events: List<Event> = [],
+  heads: Map<Int, Head> = Map(),  // The input's.
   sharps: Int = 0,
   new_sharps: Int = 0,
   bar: Map<Int, Int> = Map(),
@@ -205,8 +258,9 @@ type Source {
   bars: List<List<Beat>> = [[]],
 }
 
+// Counts the latest event.
 fn Source.count_beat(edit self, length: Length, is_rest: Bool = false) {
-  beat = Beat { length, is_rest, line: @text.count("\n"), meter: @meter }
+  beat = Beat { event: @events.size - 1, length, is_rest, line: @text.count("\n"), meter: @meter }
   @bars[@bars.size - 1].push(beat)
 }
 
@@ -239,18 +293,32 @@ fn Source.add_note(edit self, place: Place, accidental: Accidental?, length: Len
 
   printed = if accidental is none { "" } else { sign(sharps) }
   add_word(edit @text, "{name}{printed}{position / 7}/{length.text()}")
+  @heads[@events.size] = Head {
+    tone: was,
+    has_sign: accidental is not none,
+    is_tied: tie is not none,
+  }
+
   @events.push(:note(tone, length, tie is not none))
   @count_beat(length)
   held = tie else return
   @text.add("~")
   match held.gap {
     :nothing => {}
-    :barline => @add(:barline(false))
+    :barline(bar) => @add(:barline(bar))
     :line_break => @add(:line_break)
     :key(scale) => @add(:key(scale))
+    :key_and_barline(scale, bar) => {
+      @add(:key(scale))
+      @add(:barline(bar))
+    }
   }
 
-  add_word(edit @text, "{name}{position / 7}/{held.length.text()}")
+  if held.has_sign { @bar[position] = sharps }
+  untied = tone_at(position, @bar.get(position) else in_key(@sharps, name))
+  again = if held.has_sign { sign(sharps) } else { "" }
+  add_word(edit @text, "{name}{again}{position / 7}/{held.length.text()}")
+  @heads[@events.size] = Head { tone: untied, has_sign: held.has_sign, is_tied: false }
   @events.push(:note(tone, held.length, false))
   @count_beat(held.length)
 }
@@ -264,10 +332,9 @@ fn Source.add(edit self, step: Step) {
       @events.push(:rest("r/{length.text()}"))
       @count_beat(length, is_rest: true)
     }
-    :barline(is_double) => {
-      word = if is_double { "||" } else { "|" }
-      add_word(edit @text, word)
-      @events.push(:barline(word))
+    :barline(bar) => {
+      add_word(edit @text, bar.word)
+      @events.push(:barline(bar.word))
       @bar.clear()
       @bars.push([])
     }
@@ -295,10 +362,14 @@ fn Source.add(edit self, step: Step) {
   }
 }
 
-fn printed(events: [Event], octaves: Int) -> Text {
-  var text = "", key_sharps = 0, is_held = false
+// The heads are as they'd be with no octaves added.
+data Printed { text: Text, heads: Map<Int, Head> }
+
+// The events in `signed` get an accidental, whatever comes before them.
+fn printed(events: [Event], octaves: Int, signed: [Int]) -> Printed {
+  var text = "", heads = Map<Int, Head>(), key_sharps = 0, is_held = false
   var bar = Map<Text, Int>(), heard = List<(Text, Int)>()
-  for event in events {
+  for at, event in events {
     if event is :barline(_) | :key(_) { bar.clear() }
     if event is :barline(_) { heard.clear() }
 
@@ -317,9 +388,12 @@ fn printed(events: [Event], octaves: Int) -> Text {
         line = "{name}{octave}"
         differs = sharps != (bar.get(line) else in_key(key_sharps, name))
         changes = heard.last_where(earlier => earlier.0 == line) is some((_, was)) and was != sharps
-        has_sign = not is_held and (differs or changes)
+        has_sign = signed.has(at) or (not is_held and (differs or changes))
         heard.push((line, sharps))
         if has_sign { bar[line] = sharps }
+        lacking = (bar.get(line) else in_key(key_sharps, name)) - sharps
+        untied = Tone { fifths: tone.fifths + 7 * lacking, semitone: tone.semitone + lacking }
+        heads[at] = Head { tone: untied, has_sign, is_tied }
         printed_sign = if has_sign { sign(sharps) } else { "" }
         add_word(edit text, "{name}{printed_sign}{octave}/{length.text()}")
         if is_tied { text.add("~") }
@@ -329,7 +403,40 @@ fn printed(events: [Event], octaves: Int) -> Text {
   }
 
   end_line(edit text)
-  text
+  Printed { text, heads }
+}
+
+// The semitone that each note of a performance should come out at, before an octave is picked.
+fn Source.sounds(self) -> List<Int> {
+  perform(@events, @heads).notes.map(((_, tone)) => tone.semitone + @shift.semitone + @extra)
+}
+
+// The events that a player of this page gets wrong at some time.
+fn Source.misplayed(self, page: Printed) -> List<Int> {
+  sounds = @sounds()
+  var wrong = List<Int>()
+  for index, (at, tone) in perform(@events, page.heads).notes {
+    if tone.semitone != sounds[index] { wrong.push(at) }
+  }
+
+  wrong
+}
+
+// Gives an accidental to one misplayed note after another. Returns the page, and the first event
+// that's misplayed even with one.
+fn Source.page(self, octaves: Int) -> (Printed, Int?) {
+  var signed = List<Int>()
+  loop {
+    page = printed(@events, octaves, signed)
+    wrong = @misplayed(page).min() else return (page, none)
+    if signed.has(wrong) { return (page, wrong) }
+    signed.push(wrong)
+  }
+}
+
+fn Source.line_of(self, event: Int) -> Int {
+  beats = @bars.flat_map(bar => bar)
+  beats.first_where(beat => beat.event == event)?.line else panic("not a note")
 }
 
 fn tones(events: [Event]) -> List<Tone> {
@@ -345,10 +452,10 @@ fn Source.first_unlisted(self) -> Scale? {
 }
 
 // Tries each octave, the nearest first.
-fn fitting_octaves(notes: [Tone], limits: Limits) -> Int? {
+fn fitting_octaves(sounds: [Int], limits: Limits) -> Int? {
   for distance in 0..25 {
     for octaves in [distance, -distance] {
-      if notes.all(tone => limits.lowest <= tone.semitone + 12 * octaves <= limits.highest) {
+      if sounds.all(sound => limits.lowest <= sound + 12 * octaves <= limits.highest) {
         return octaves
       }
     }
@@ -409,11 +516,30 @@ fn Book.add_message(edit self, exit_code: Int, line_number: Int, message: Str) {
 
 fn Book.next_line_number(self) -> Int { @input.count("\n") + 1 }
 
-// Adds the message for the first bar that's too long, and says whether there was one.
-fn Book.refuse_long_bar(edit self, source: Source, heading_line: Int) -> Bool {
-  (line, meter) = source.bars.filter_map(bar => overfill(bar)).first() else return false
-  problem = "the bar is too long for {meter.beats}/{meter.unit}"
+fn Book.leave_out(edit self, heading_line: Int, line: Int, problem: Str) {
   @add_message(2, heading_line + 2 + line, "left out 'exercise {heading_line}': {problem}")
+}
+
+// Adds the message for the first bar that's too long or tie that a repeat breaks, and says whether
+// there was one.
+fn Book.refuse_bar_or_tie(edit self, source: Source, heading_line: Int) -> Bool {
+  broken = perform(source.events, source.heads).broken.min()
+  if source.bars.filter_map(bar => overfill(bar)).first() is some((beat, meter))
+      and beat.event <= (broken else beat.event) {
+    @leave_out(heading_line, beat.line, "the bar is too long for {meter.beats}/{meter.unit}")
+    return true
+  }
+
+  tied = broken else return false
+  @leave_out(heading_line, source.line_of(tied), "{broken_tie} when its passage is repeated")
+  true
+}
+
+// The same for a note that can't be printed so that it's right each time.
+fn Book.refuse_unwritable(edit self, source: Source, heading_line: Int) -> Bool {
+  wrong = source.page(0).1 else return false
+  problem = "a tie gives a repeated note two pitches, and the new key can't show both"
+  @leave_out(heading_line, source.line_of(wrong), problem)
   true
 }
 
@@ -424,8 +550,8 @@ fn Book.add_faulty(edit self, piece: Piece, fault: Fault) {
   @input.add("{heading}\ngrade {piece.limits.name}\n{source.text}")
 
   // A broken tie starts on a crotchet, and gives way to a bar that's overfilled by then.
-  source.count_beat(plain(3))
-  if not (fault.message == broken_tie and @refuse_long_bar(source, line_number)) {
+  source.add(:rest(plain(3)))
+  if not (fault.message == broken_tie and @refuse_bar_or_tie(source, line_number)) {
     @add_message(2, @next_line_number(), "left out '{heading}': {fault.message}")
   }
 
@@ -448,7 +574,7 @@ fn Book.best_try(self, piece: Piece) -> Source {
   var fitting = List<(Int, Int, Int, Int)>()
   for extra in -nearby..=nearby {
     source = piece.source(@shift, list, extra)
-    octaves = fitting_octaves(tones(source.events), piece.limits) else continue
+    octaves = fitting_octaves(source.sounds(), piece.limits) else continue
     if source.first_unlisted() is none {
       fitting.push((extra.abs(), octaves.abs(), scales(source.events)[0].sharps.abs(), extra))
     }
@@ -463,11 +589,16 @@ fn Book.add(edit self, piece: Piece) {
   heading = "exercise {line_number}"
   grade = "grade {piece.limits.name}"
   @input.add("{heading}\n{grade}\n{source.text}")
-  if @refuse_long_bar(source, line_number) { return }
+  if @refuse_bar_or_tie(source, line_number)
+      or @refuse_unwritable(piece.source(@shift, source.list), line_number)
+      or @refuse_unwritable(source, line_number) {
+    return
+  }
 
-  notes = tones(source.events)
-  fitting = fitting_octaves(notes, piece.limits)
+  fitting = fitting_octaves(source.sounds(), piece.limits)
   octaves = fitting else 0
+  (page, _) = source.page(octaves)
+  notes = tones(source.events) + perform(source.events, page.heads).notes.map(((_, tone)) => tone)
   var added = List<Text>()
   for (count, unit) in [(source.extra, "semitone"), (octaves, "octave")] {
     way = if count > 0 { "up" } else { "down" }
@@ -492,7 +623,7 @@ fn Book.add(edit self, piece: Piece) {
     @add_message(1, line_number, "flagged '{heading}': {reason}")
   }
 
-  @expected.stdout.add("{grade}\n{printed(source.events, octaves)}")
+  @expected.stdout.add("{grade}\n{page.text}")
 }
 
 fn Book.check(self) {
@@ -577,7 +708,7 @@ test "short runs of notes, rests, barlines and times match the model" with scena
     :rest(plain(1)),
     :note(0, none, plain(1)),
     :note(0, 1, plain(2)),
-    :barline(false),
+    :barline(:single),
     :time(2, 4),
     :time(4, 4),
     :key(Scale { sharps: -1, is_minor: false }),
@@ -592,6 +723,40 @@ test "short runs of notes, rests, barlines and times match the model" with scena
         is_roomy: false,
         first_key: Scale { sharps: 0, is_minor: false },
         steps: [:time(3, 4), first, second, :line_break, third, :line_break, fourth],
+      })
+    }
+  }
+
+  book.check()
+}
+
+// Drawn ties seldom cross a repeat sign, so this tries every four of these steps.
+test "short runs of ties and repeat signs match the model" with scenarios {
+  over = Tie { gap: :barline(:open), length: plain(3), has_sign: false }
+  choices: List<Step> = [
+    :note(0, none, plain(3)),
+    :rest(plain(3)),
+    :barline(:open),
+    :barline(:close),
+    :tie(0, 1, plain(3), over),
+    :tie(0, 1, plain(3), Tie { ..over, has_sign: true }),
+    :tie(0, 2, plain(3), Tie { ..over, gap: :barline(:both) }),
+    :tie(0, 1, plain(3), Tie { ..over, gap: :barline(:close) }),
+    :tie(0, -1, plain(3), Tie {
+      ..over,
+      gap: :key_and_barline(Scale { sharps: 6, is_minor: false }, :open),
+    }),
+  ]
+  (first, second) = (each(choices), each(choices))
+  var book = Book { shift: Shift { is_up: true, quality: :major, number: 2 }, nearby: 1 }
+  for third in choices {
+    for fourth in choices {
+      book.add(Piece {
+        limits: :narrow,
+        palette: Palette { bottom: 28, heights: [0; 4] },
+        is_roomy: false,
+        first_key: Scale { sharps: 0, is_minor: false },
+        steps: [first, :line_break, second, :line_break, third, :line_break, fourth],
       })
     }
   }
