@@ -1,5 +1,6 @@
 #!/bin/sh
-# Runs a long stream, a very long exercise and bar, and many mistakes through the built program.
+# Runs a long stream, a very long exercise and bar, and many repeats and mistakes through the built
+# program.
 set -eu
 
 echo 'grade 1 C4 C6' > ranges
@@ -47,6 +48,26 @@ long_bar | cmp - out
 { long_bar; echo 'C4/64t'; } | { "$PROGRAM" up P1 --ranges ranges 2>&1 || echo "exit $?"; } > err
 printf '%s\n' "transpose: line 100005: left out 'exercise 1': the bar is too long for 25000/1" \
   'exit 2' | cmp - err
+
+# 100,000 signs all lead back to one note, which has two pitches and is tied on through 100,000 bars.
+many_returns() {
+  printf 'exercise 1\ngrade 1\nkey %s major\n%s#4/1~ |:\n' "$1" "$2"
+  awk -v note="$2" 'BEGIN {
+    for (i = 1; i <= 100000; i++) print note "4/1~ |"
+    for (i = 1; i <= 100000; i++) print note "4/1 :|"
+  }'
+}
+
+many_returns C F | "$PROGRAM" up M2 --ranges ranges > out
+many_returns D G | cmp - out
+
+# Each of 100,000 passages opens with a tied note that needs its accidental.
+many_passages() {
+  exercises 1 100000 "$1" "${2}#4/1~ |: ${2}#4/2 ${2}4/2 :|"
+}
+
+many_passages C F | "$PROGRAM" up M2 --ranges ranges > out
+many_passages D G | cmp - out
 
 # However many exercises are left out, each has its message, even if those are read late.
 exercises 50000 1 F 'F4/4~ r/4' > faulty
