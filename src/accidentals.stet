@@ -100,7 +100,13 @@ pub fn play(page: [Symbol<Notehead>]) -> List<Symbol<Pitch>> {
 // notes at the indexes in `restated` have one anyway.
 pub fn engrave(music: [Symbol<Pitch>], restated: Set<Int> = Set()) -> List<Symbol<Notehead>> {
   claim reading.played(result) == music
-  claim reading.has_just_the_needed_accidentals(result)
+  claim every at in 0..result.size {
+    if result[at] is :note(note) {
+      (note.pitch.accidental is not none)
+        == (reading.needs_accidental_at(result, at) or restated.has(at))
+    }
+  }
+
   claim reading.accidentals_last_the_bar(result)
   claim reading.reads_the_same_if_keys_cancel(result)
 

@@ -6,7 +6,8 @@ import ./key { Key }
 import ./nearby { Reach }
 import ./pitch { Pitch }
 import ./reading { played }
-import ./repeats { Returns }
+import ./repeats { Jumps, Unwritable }
+import ./replay { heard }
 import ./score { Notehead, Symbol }
 import ./spelling
 import ./ties
@@ -35,16 +36,26 @@ pub fn arrange(
 
   claim never panics
 
-  // A page is refused just if it has a broken tie, and the first is the one that's named.
-  claim succeeds == ties.none_is_broken(played(page))
-  claim if fails BrokenTie { at, is_on_repeat: false } { ties.is_first_broken(played(page), at) }
+  // A page is refused if it has a broken tie. Of those that are broken the first time through, the
+  // first is the one that's named.
+  claim (fails BrokenTie) == not (ties.none_is_broken(played(page)) and replay.keeps_ties(page))
+  claim if fails BrokenTie { at, is_on_repeat } {
+    if is_on_repeat {
+      0 <= at < page.size
+        and not replay.keeps_ties(page)
+        and every earlier in 0..=at { not ties.is_broken(played(page), earlier) }
+    } else {
+      ties.is_first_broken(played(page), at)
+    }
+  }
+
+  // Otherwise it's only refused for a note that has two pitches.
+  claim if fails Unwritable { at } { 0 <= at < page.size and replay.has_two_pitches(page, at) }
 
   claim if succeeds {
-    transposition.is_moved(
-      played(page),
-      played(result.page),
-      interval.semitones + result.nudge + 12 * (result.octaves else 0),
-    )
+    semitones = interval.semitones + result.nudge + 12 * (result.octaves else 0)
+    transposition.is_moved(played(page), played(result.page), semitones)
+      and transposition.is_moved(heard(page), heard(result.page), semitones)
   }
 
   claim if succeeds {
@@ -61,7 +72,7 @@ pub fn arrange(
 
   claim if succeeds { spelling.keeps_the_scale(played(page), played(result.page)) }
   claim if succeeds { ties.keep_their_spelling(played(result.page)) }
-  claim if succeeds { reading.has_just_the_needed_accidentals(result.page) }
+  claim if succeeds { replay.has_just_the_needed_accidentals(result.page) }
   claim reading.accidentals_last_the_bar(page)
   claim if succeeds { reading.accidentals_last_the_bar(result.page) }
   claim if succeeds { reading.reads_the_same_if_keys_cancel(result.page) }
@@ -69,10 +80,9 @@ pub fn arrange(
     timing.all_bars_fit(result.page) == timing.all_bars_fit(page)
   }
 
-  claim if succeeds and result.octaves is not none { grade.range.holds(played(result.page), 0) }
+  claim if succeeds and result.octaves is not none { grade.range.holds(heard(result.page), 0) }
   claim every other: Int {
-    if succeeds
-        and grade.range.holds(played(page), interval.semitones + result.nudge + 12 * other) {
+    if succeeds and grade.range.holds(heard(page), interval.semitones + result.nudge + 12 * other) {
       result.octaves is some(octaves) and octaves.abs() <= other.abs()
     }
   }
@@ -90,57 +100,85 @@ pub fn arrange(
   }
 
   claim if succeeds and not result.is_flagged() {
-    fitting.fits(played(page), grade, interval.semitones + result.nudge, result.octaves else 0)
+    fitting.fits(heard(page), grade, interval.semitones + result.nudge, result.octaves else 0)
   }
 
   claim every nudge in -reach..=reach {
     every octaves: Int {
-      if succeeds and fitting.fits(played(page), grade, interval.semitones + nudge, octaves) {
+      if succeeds and fitting.fits(heard(page), grade, interval.semitones + nudge, octaves) {
         chosen = (Int(result.nudge), result.octaves else 0)
         not result.is_flagged()
-          and fitting.is_as_good(played(page), interval, grade.keys, chosen, (nudge, octaves))
+          and fitting.is_as_good(heard(page), interval, grade.keys, chosen, (nudge, octaves))
       }
     }
   }
 
-  heard = repeats.play(page)
-  music = heard[..page.size]
-  returns = repeats.find(music)
+  all_heard = repeats.play(page)
+  music = all_heard[..page.size]
+  prove music == played(page)
+  prove every symbol in all_heard { music.has(symbol) or symbol is :note(_) }
+  prove if any symbol in all_heard { symbol is :note(_) } {
+    any symbol in music { symbol is :note(_) }
+  }
+
+  jumps = repeats.find(music)
   broken = ties.find_broken(music)
-  if repeats.find_broken_tie(page, music, returns) is some(at) and at < (broken else page.size) {
+  if repeats.find_broken_tie(page, music, jumps) is some(at) and at < (broken else page.size) {
     fail BrokenTie { at, is_on_repeat: true }
   }
 
   if broken is some(at) { fail BrokenTie { at } }
 
   // If nothing fits the grade, it stays at the named interval, where an octave may fit the range.
-  (nudge, octaves): (Nudge, Int?) = match nearby.best_fit(heard, interval, grade, reach) {
+  (nudge, octaves): (Nudge, Int?) = match nearby.best_fit(all_heard, interval, grade, reach) {
     some(fit) => (fit.nudge, fit.octaves)
-    none => (0, grade.range.pick_octaves(heard, interval.semitones))
+    none => (0, grade.range.pick_octaves(all_heard, interval.semitones))
   }
+
+  prove grade.range.holds(all_heard, interval.semitones + nudge)
+    or any symbol in music { symbol is :note(_) }
+  prove fitting.can_spell_all(all_heard, interval.semitones + nudge, grade.keys)
+    == fitting.can_spell_all(music, interval.semitones + nudge, grade.keys)
 
   // A nearby key only saves a page from a flag, and not from being refused.
-  if nudge != 0 and not returns.is_empty() {
-    named_octaves = grade.range.pick_octaves(heard, interval.semitones)
-    _ = place(page, music, returns, interval, 0, named_octaves, grade)
+  if nudge != 0 and not jumps.is_empty() {
+    named_octaves = grade.range.pick_octaves(all_heard, interval.semitones)
+    _ = place(page, music, jumps, interval, 0, named_octaves, grade)
   }
 
-  place(page, music, returns, interval, nudge, octaves, grade)
+  place(page, music, jumps, interval, nudge, octaves, grade)
 }
 
 // Moves the page's music by the interval and what's added to it, and writes it down.
 fn place(
   page: [Symbol<Notehead>],
   music: [Symbol<Pitch>],
-  returns: Returns,
+  jumps: Jumps,
   interval: Interval,
   nudge: Nudge,
   octaves: Int?,
   grade: Grade,
 ) -> Arrangement {
+  proved require score.is_written(page) and interval.is_in_bounds() and grade.range.is_written()
+  proved require music == played(page) and ties.keep_their_sound(music)
+  proved require repeats.are_found(jumps, music, music.size)
+  proved require if octaves is some(count) {
+    grade.range.holds(music, interval.semitones + nudge + 12 * count)
+      and (count == 0 or any symbol in music { symbol is :note(_) })
+  }
+
+  claim if succeeds {
+    result.nudge == nudge
+      and result.octaves == octaves
+      and (result.unlisted is none)
+        == fitting.can_spell_all(heard(page), interval.semitones + nudge, grade.keys)
+  }
+
+  claim if jumps.is_empty() { succeeds }
+
   by = interval.plus_octaves(octaves else 0)
   moved = transposition.move(music, by, nudge, grade.keys)
-  engraved = repeats.engrave(page, returns, moved, by.semitones + nudge)
+  engraved = repeats.engrave(page, jumps, moved, by.semitones + nudge)
   proof timing.same_bars_fit(page, engraved)
   Arrangement { page: engraved, nudge, octaves, unlisted: grade.keys.first_unlisted(moved) }
 }
@@ -157,5 +195,37 @@ pub proof fn nearby_only_saves(
   claim if arrange(page, interval, grade, 0) returns without
       and arrange(page, interval, grade, reach) returns within {
     within == without or (without.is_flagged() and not within.is_flagged())
+  }
+
+  // What's refused without it is refused with it, for the same reason. The converse only fails if
+  // a flagged page can't be written in the nearby key.
+  claim if arrange(page, interval, grade, 0) fails refusal {
+    arrange(page, interval, grade, reach) fails same and same == refusal
+  }
+
+  claim if arrange(page, interval, grade, 0) returns without
+      and arrange(page, interval, grade, reach) fails _ {
+    without.is_flagged() and arrange(page, interval, grade, reach) fails Unwritable { at: _ }
+  }
+
+  spec all_heard = repeats.play(page)
+  if nearby.best_fit(all_heard, interval, grade, 0) returns named
+      and nearby.best_fit(all_heard, interval, grade, reach) returns best {
+    prove if named is some(fit) {
+      fit.nudge == 0 and fitting.fits(all_heard, grade, interval.semitones, fit.octaves)
+    }
+
+    prove if named is not none { best == named }
+    prove if best is some(fit) and fit.nudge == 0 {
+      fitting.fits(all_heard, grade, interval.semitones, fit.octaves) and named is not none
+    }
+
+    prove if named is none and arrange(page, interval, grade, 0) returns without {
+      without.is_flagged()
+    }
+
+    prove if best is some(fit) and arrange(page, interval, grade, reach) returns within {
+      not within.is_flagged()
+    }
   }
 }

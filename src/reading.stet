@@ -48,7 +48,9 @@ pub spec fn played(page: [Symbol<Notehead>]) -> [Symbol<Pitch>] {
       :note(note) => page[at] is :note(head)
         and head.pitch.position == note.pitch.position
         and head.rhythm == note.rhythm
-      :key(_) => page[at] is :key(_)
+        and head.is_tied == note.is_tied
+        and if head.pitch.accidental is some(alteration) { alteration == note.pitch.alteration }
+      :key(signature) => page[at] == :key(signature)
       :sign(sign) => page[at] == :sign(sign)
     }
   }
@@ -126,17 +128,14 @@ pub spec fn needs_accidental(
     or (last_heard(music, note.position) is some(heard) and heard != note.alteration)
 }
 
-// The page has an accidental wherever one is needed, and nowhere else.
-pub spec fn has_just_the_needed_accidentals(page: [Symbol<Notehead>]) -> Bool {
-  last = page.last() else return true
-  before = page[..page.size - 1]
-  if last is :note(note) {
-    sound = pitch_after(before, tie_after(played(before)), note.pitch)
-    is_printed = note.pitch.accidental is not none
-    if is_printed != needs_accidental(before, played(before), sound) { return false }
-  }
+// The page has a note at `at`, which needs one.
+pub spec fn needs_accidental_at(page: [Symbol<Notehead>], at: Int) -> Bool {
+  if not (0 <= at < page.size) { return false }
+  :note(note) = page[at] else return false
 
-  has_just_the_needed_accidentals(before)
+  before = page[..at]
+  sound = pitch_after(before, tie_after(played(before)), note.pitch)
+  needs_accidental(before, played(before), sound)
 }
 
 // Whatever the rules above say, a player who keeps each accidental until the barline plays no wrong

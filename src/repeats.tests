@@ -6,9 +6,8 @@ fn broken(words: Str) -> Int? {
 }
 
 test "the player goes back to the latest start, or else to the beginning" {
-  returns = find(samples.music("C4 :| D4 :| |: |: r E4 :|: F4 || G4 :| A4 :| |: :| |: B4"))
-  expect returns.map((end, back) => (end, back.opening))
-    == [(1, 0), (3, 0), (8, 6), (12, 9), (14, 9)]
+  jumps = find(samples.music("C4 :| D4 :| |: |: r E4 :|: F4 || G4 :| A4 :| |: :| |: B4"))
+  expect jumps.map((end, back) => (end, back.opening)) == [(1, 0), (3, 0), (8, 6), (12, 9), (14, 9)]
 }
 
 test "a tie may lead back to the same sound, however that's spelled" {

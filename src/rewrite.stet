@@ -12,6 +12,7 @@ import ./notation
 import ./range { Range }
 import ./reading { played }
 import ./repeats { Unwritable }
+import ./replay { heard }
 import ./score { Notehead, Symbol }
 import ./ties
 import ./timing
@@ -164,8 +165,8 @@ pub fn section(
   claim never panics
   claim terminates
 
-  // An exercise is left out just if it can't be read, its grade has no range, a tie is broken or a
-  // bar is too long.
+  // An exercise is left out just if it can't be read, its grade has no range, a tie is broken, a
+  // bar is too long or a note's two pitches can't be written.
   claim if is_exercise and exercise.parse(lines, line_number) fails _ {
     result.outcome == :left_out
   }
@@ -174,7 +175,10 @@ pub fn section(
     (result.outcome == :left_out)
       == (grades.get(source.grade) is none
         or not ties.none_is_broken(played(source.page))
-        or not timing.all_bars_fit(source.page))
+        or not replay.keeps_ties(source.page)
+        or not timing.all_bars_fit(source.page)
+        or (grades.get(source.grade) is some(allowed)
+          and arrangement.arrange(source.page, by, allowed, reach) fails Unwritable { at: _ }))
   }
 
   // Any other is arranged for its own grade, and printed under its heading. Between them come a
@@ -185,7 +189,7 @@ pub fn section(
       and timing.all_bars_fit(source.page)
       and arrangement.arrange(source.page, by, allowed, reach) returns arranged {
     is_in_range = any octaves: Int {
-      allowed.range.holds(played(source.page), by.semitones + arranged.nudge + 12 * octaves)
+      allowed.range.holds(heard(source.page), by.semitones + arranged.nudge + 12 * octaves)
     }
 
     range_flag = if is_in_range {
@@ -202,7 +206,7 @@ pub fn section(
     result.text == "{source.heading}\n{range_flag}{key_flag}{notation.page_text(arranged.page)}"
       and result.outcome
         == (if is_in_range and arranged.unlisted is none { :done } else { :flagged })
-      and if is_in_range { allowed.range.holds(played(arranged.page), 0) }
+      and if is_in_range { allowed.range.holds(heard(arranged.page), 0) }
   }
 
   // One that's printed with no flag is in its grade's range and keys. None is flagged if a
@@ -213,12 +217,12 @@ pub fn section(
       and grades.get(source.grade) is some(allowed)
       and arrangement.arrange(source.page, by, allowed, reach) returns arranged {
     if result.outcome == :done {
-      allowed.range.holds(played(arranged.page), 0)
+      allowed.range.holds(heard(arranged.page), 0)
         and fitting.keeps_to(played(arranged.page), allowed.keys)
     } else {
       every nudge in -reach..=reach {
         every octaves: Int {
-          not fitting.fits(played(source.page), allowed, by.semitones + nudge, octaves)
+          not fitting.fits(heard(source.page), allowed, by.semitones + nudge, octaves)
         }
       }
     }
@@ -256,7 +260,8 @@ pub fn section(
   }
 }
 
-// Nearby keys change nothing, not even a message, unless they save an exercise from its flag.
+// Nearby keys change nothing, not even a message, unless they save an exercise from its flag, or
+// the one that would save it can't show a note's two pitches.
 pub proof fn nearby_only_saves(
   lines: [List<u8>],
   line_number: Int,
@@ -269,7 +274,12 @@ pub proof fn nearby_only_saves(
   spec without = section(lines, line_number, by, grades, 0)
   spec within = section(lines, line_number, by, grades, reach)
 
-  claim within == without or (without.outcome == :flagged and within.outcome == :done)
+  claim within == without
+    or (without.outcome == :flagged and within.outcome == :done)
+    or (without.outcome == :flagged
+      and exercise.parse(lines, line_number) returns source
+      and grades.get(source.grade) is some(allowed)
+      and arrangement.arrange(source.page, by, allowed, reach) fails Unwritable { at: _ })
 
   if lines.size > 0
       and exercise.parse(lines, line_number) returns source

@@ -1,0 +1,199 @@
+// The rules by which a player goes back to repeat a passage. Only claims use them, so don't merge
+// them with the code. `end` is the index of the sign that they go back from.
+import ./key
+import ./pitch { Pitch, Position }
+import ./reading { played }
+import ./score { Note, Notehead, Symbol }
+import ./spelling
+import ./transposition
+
+// The index of the first note or rest since the latest sign that starts a passage, or else of all.
+pub spec fn opening(music: [Symbol<Pitch>]) -> Int? {
+  claim if result is some(at) {
+    0 <= at < music.size and music[at] is :note(_) | :sign(:rest(_))
+  }
+
+  last = music.last() else return none
+  if last is :sign(:barline(:repeat_start | :repeat_both)) { return none }
+  if opening(music[..music.size - 1]) is some(earlier) { return earlier }
+  if last is :note(_) | :sign(:rest(_)) { music.size - 1 } else { none }
+}
+
+// The index of the note or rest that the player goes back to, if they do.
+pub spec fn goes_back_to(music: [Symbol<Pitch>], end: Int) -> Int? {
+  if 0 <= end < music.size and music[end] is :sign(:barline(:repeat_end | :repeat_both)) {
+    opening(music[..end])
+  } else {
+    none
+  }
+}
+
+// What a notehead at `at` means to a player who comes there with the tie that they had at `end`.
+pub spec fn pitch_from(page: [Symbol<Notehead>], end: Int, at: Int, head: Notehead) -> Pitch? {
+  if not (0 <= at <= end <= page.size) { return none }
+  reading.pitch_after(page[..at], reading.tie_after(played(page)[..end]), head)
+}
+
+// The note that the player goes back to, as they play it then.
+pub spec fn reprise(page: [Symbol<Notehead>], end: Int) -> Note<Pitch>? {
+  at = try goes_back_to(played(page), end)
+  :note(note) = page[at] else return none
+  sound = try pitch_from(page, end, at, note.pitch)
+  Note { pitch: sound, rhythm: note.rhythm, is_tied: note.is_tied }
+}
+
+// Those notes, for the signs among the first `count` symbols.
+pub spec fn reprises(page: [Symbol<Notehead>], count: Int) -> [Symbol<Pitch>] {
+  claim every symbol in result { symbol is :note(_) }
+  claim result.is_empty() or any symbol in played(page) { symbol is :note(_) }
+
+  if count <= 0 { return [] }
+  note = reprise(page, count - 1) else return reprises(page, count - 1)
+  symbol: Symbol<Pitch> = :note(note)
+  reprises(page, count - 1) + [symbol]
+}
+
+// The page as it's first played, and then the note that each repeat goes back to.
+pub spec fn heard(page: [Symbol<Notehead>]) -> [Symbol<Pitch>] {
+  played(page) + reprises(page, page.size)
+}
+
+// The player goes back to the note at `at`, and plays another pitch than they did at first.
+pub spec fn changes_pitch(page: [Symbol<Notehead>], end: Int, at: Int) -> Bool {
+  goes_back_to(played(page), end) == at
+    and reprise(page, end) is some(again)
+    and played(page)[at] is :note(first)
+    and again.pitch != first.pitch
+}
+
+pub spec fn has_two_pitches(page: [Symbol<Notehead>], at: Int) -> Bool {
+  any end in 0..page.size { changes_pitch(page, end, at) }
+}
+
+// From `from` up to `to` there's no rest, and every note is tied.
+pub spec fn is_tied_on(page: [Symbol<Notehead>], from: Int, to: Int) -> Bool {
+  every at in 0..page.size {
+    if from <= at < to {
+      page[at] is not :sign(:rest(_)) and if page[at] is :note(note) { note.is_tied }
+    }
+  }
+}
+
+// The note at `at` is tied on to one that can't follow it to a new pitch, since that has its own
+// accidental or is on another line or space.
+pub spec fn is_held_fast(page: [Symbol<Notehead>], at: Int) -> Bool {
+  0 <= at < page.size and page[at] is :note(first) and any later in at + 1..page.size {
+    is_tied_on(page, at, later)
+      and page[later] is :note(note)
+      and (note.pitch.accidental is not none or note.pitch.position != first.pitch.position)
+  }
+}
+
+// A tie leads back to a rest, or to a different sound.
+pub spec fn breaks_tie_back(page: [Symbol<Notehead>], end: Int) -> Bool {
+  goes_back_to(played(page), end) is not none
+    and reading.tie_after(played(page)[..end]) is some(held)
+    and not (reprise(page, end) is some(note) and note.pitch.semitone() == held.semitone())
+}
+
+// No tie that leads back is broken, and nor is one that leads on from a note with two pitches.
+pub spec fn keeps_ties(page: [Symbol<Notehead>]) -> Bool {
+  (every end in 0..page.size { not breaks_tie_back(page, end) })
+    and every at in 0..page.size { not (has_two_pitches(page, at) and is_held_fast(page, at)) }
+}
+
+// A player who goes back to the note at `at` would misread it if it had no accidental.
+pub spec fn needs_restating(page: [Symbol<Notehead>], at: Int) -> Bool {
+  any end in 0..page.size {
+    goes_back_to(played(page), end) == at
+      and reprise(page, end) is some(note)
+      and pitch_from(page, end, at, Notehead { position: note.pitch.position, accidental: none })
+        != note.pitch
+  }
+}
+
+// The page has an accidental wherever one is needed, at first or on going back, and nowhere else.
+pub spec fn has_just_the_needed_accidentals(page: [Symbol<Notehead>]) -> Bool {
+  every at in 0..page.size {
+    if page[at] is :note(note) {
+      (note.pitch.accidental is not none)
+        == (reading.needs_accidental_at(page, at) or needs_restating(page, at))
+    }
+  }
+}
+
+// No accidental is in force at a passage's first note, so that goes by its key.
+pub proof fn opens_a_bar(page: [Symbol<Notehead>], count: Int) {
+  require 0 <= count <= page.size
+
+  spec music = played(page)
+  claim reading.key_after(page[..count]) == (spelling.key_after(music[..count]) else key.c_major)
+  claim if opening(music[..count]) is none {
+    every position: Position { reading.printed_in_bar(page[..count], position) is none }
+  }
+
+  claim if opening(music[..count]) is some(at) {
+    reading.key_after(page[..at]) == (spelling.key_after(music[..at]) else key.c_major)
+      and every position: Position { reading.printed_in_bar(page[..at], position) is none }
+  }
+
+  if count > 0 { opens_a_bar(page, count - 1) }
+}
+
+// Moving music changes nothing about where the player goes back to.
+pub proof fn same_openings(from: [Symbol<Pitch>], to: [Symbol<Pitch>], semitones: Int, count: Int) {
+  require transposition.is_moved(from, to, semitones) and 0 <= count <= from.size
+
+  claim every end in 0..=count { opening(from[..end]) == opening(to[..end]) }
+
+  if count > 0 { same_openings(from, to, semitones, count - 1) }
+}
+
+// The note that the player goes back to, if there is one, has moved by that many semitones.
+pub spec fn is_reprise_moved(
+  from: [Symbol<Notehead>],
+  to: [Symbol<Notehead>],
+  semitones: Int,
+  end: Int,
+) -> Bool {
+  was = reprise(from, end) else return reprise(to, end) is none
+  reprise(to, end) is some(now)
+    and now.pitch.semitone() == was.pitch.semitone() + semitones
+    and now.rhythm == was.rhythm
+    and now.is_tied == was.is_tied
+}
+
+pub proof fn reprises_move(
+  from: [Symbol<Notehead>],
+  to: [Symbol<Notehead>],
+  semitones: Int,
+  count: Int,
+) {
+  require every end in 0..count { is_reprise_moved(from, to, semitones, end) }
+
+  claim transposition.is_moved(reprises(from, count), reprises(to, count), semitones)
+
+  if count > 0 { reprises_move(from, to, semitones, count - 1) }
+}
+
+// These rules add nothing for a page that has no sign to go back from.
+pub proof fn need_a_repeat(page: [Symbol<Notehead>]) {
+  require every symbol in page { symbol is not :sign(:barline(:repeat_end | :repeat_both)) }
+
+  claim heard(page) == played(page) and keeps_ties(page)
+  claim every at in 0..page.size {
+    not has_two_pitches(page, at) and not needs_restating(page, at)
+  }
+
+  prove every end: Int { goes_back_to(played(page), end) is none }
+
+  no_reprises(page, page.size)
+}
+
+proof fn no_reprises(page: [Symbol<Notehead>], count: Int) {
+  require every end: Int { goes_back_to(played(page), end) is none }
+
+  claim reprises(page, count).is_empty()
+
+  if count > 0 { no_reprises(page, count - 1) }
+}
