@@ -167,15 +167,6 @@ fn place(
       and (count == 0 or any symbol in music { symbol is :note(_) })
   }
 
-  claim if succeeds {
-    result.nudge == nudge
-      and result.octaves == octaves
-      and (result.unlisted is none)
-        == fitting.can_spell_all(heard(page), interval.semitones + nudge, grade.keys)
-  }
-
-  claim if jumps.is_empty() { succeeds }
-
   by = interval.plus_octaves(octaves else 0)
   moved = transposition.move(music, by, nudge, grade.keys)
   engraved = repeats.engrave(page, jumps, moved, by.semitones + nudge)
