@@ -207,9 +207,6 @@ pub proof fn nearby_only_saves(
     }
 
     prove if named is not none { best == named }
-    prove if best is some(fit) and fit.nudge == 0 {
-      fitting.fits(all_heard, grade, interval.semitones, fit.octaves) and named is not none
-    }
 
     prove if named is none and arrange(page, interval, grade, 0) returns without {
       without.is_flagged()

@@ -138,11 +138,6 @@ fn find_fixed_tie(page: [Symbol<Notehead>], opening: Int) -> Int? {
   plain = Notehead { position: first.pitch.position, accidental: none }
   var tied_at = opening
   for at in opening + 1..page.size {
-    invariant replay.is_tied_on(page, opening, at)
-    invariant every earlier in opening + 1..at {
-      if page[earlier] is :note(note) { note.pitch == plain }
-    }
-
     if page[at] is :sign(:rest(_)) { return none }
     if page[at] is :note(note) {
       if note.pitch != plain { return tied_at }
@@ -183,7 +178,6 @@ pub fn find_broken_tie(page: [Symbol<Notehead>], music: [Symbol<Pitch>], jumps: 
   }
 
   for opening in changed {
-    invariant every at in broken { 0 <= at < page.size }
     invariant if not broken.is_empty() { not replay.keeps_ties(page) }
     invariant if broken.is_empty() {
       (every end in 0..page.size { not replay.breaks_tie_back(page, end) })

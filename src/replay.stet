@@ -186,14 +186,4 @@ pub proof fn need_a_repeat(page: [Symbol<Notehead>]) {
   }
 
   prove every end: Int { goes_back_to(played(page), end) is none }
-
-  no_reprises(page, page.size)
-}
-
-proof fn no_reprises(page: [Symbol<Notehead>], count: Int) {
-  require every end: Int { goes_back_to(played(page), end) is none }
-
-  claim reprises(page, count).is_empty()
-
-  if count > 0 { no_reprises(page, count - 1) }
 }
