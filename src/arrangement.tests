@@ -1,4 +1,4 @@
-import ./repeats { Unwritable }
+import ./accidentals
 import ./samples
 
 fn up(name: Str, words: Str, lowest: Str, highest: Str) -> Arrangement {
@@ -65,4 +65,50 @@ test "a note with two pitches keeps both" {
 test "or it's refused, if the tie and the key no longer put it on one line" {
   expect up("A1", "C:major F##4~ |: F4 :|", "C3", "C6") fails Unwritable { at: 3 }
   expect up("M2", "B:major Fn4~ F#:major |: F4 :|", "C3", "C6") fails Unwritable { at: 4 }
+}
+
+// Writes each passage out twice, the second time in the key that it started in, and plays it all.
+fn performed(page: [Symbol<Notehead>]) -> List<Symbol<Pitch>> {
+  var written_out = List<Symbol<Notehead>>(), start = 0
+  for at, symbol in page {
+    written_out.push(symbol)
+    if symbol is :sign(:barline(:repeat_end | :repeat_both)) {
+      if page[..start].last_where(earlier => earlier is :key(_)) is some(signature) {
+        written_out.push(signature)
+      }
+
+      written_out.extend(page[start..=at])
+    }
+
+    if symbol is :sign(:barline(:repeat_start | :repeat_both)) { start = at }
+  }
+
+  accidentals.play(written_out)
+}
+
+fn sounds(music: [Symbol<Pitch>]) -> List<Int> {
+  music.filter_map(symbol => if symbol is :note(note) { note.pitch.semitone() } else { none })
+}
+
+// The model's ties join just two notes, where these run on through whole passages.
+test "a page that's written out in full is played right, or else is refused for a tie" {
+  choices = ["F4", "F4~", "F#4~", "Gb4~", "|:", ":|", "F#:major"]
+  start = "C:major {each("", "F#4~ |:")} {each(choices)} {each(choices)}"
+  ending = each(":|", ":|: F4 :|")
+  for third in choices {
+    for fourth in choices {
+      for fifth in choices {
+        words = "{start} {third} {fourth} {fifth} {ending}"
+        music = performed(samples.page(words))
+        is_broken = ties.find_broken(music) is not none
+        arranged = up("M2", words, "C3", "C6") catch refusal {
+          expect is_broken == (refusal is BrokenTie(_))
+          continue
+        }
+
+        expect not is_broken
+        expect sounds(performed(arranged.page)) == sounds(music).map(sound => sound + 2)
+      }
+    }
+  }
 }
