@@ -56,6 +56,16 @@ there, and then go on. The signs needn't be paired, and may stand wherever `|` m
 printed once, with its signs. There are no first-time or second-time bars, and any other spelling,
 such as `||:` or `C4/4:|`, is a mistake.
 
+A tie leads to whatever is played next, which matters in three ways:
+
+- A tie over a passage's end leads back to its first note, and then on to the note after the sign.
+  Both must have its sound, so `|: C4/2 D4/2~ :| D4/1` is a mistake.
+- A note that's tied into a passage gets an accidental if it needs one the second time. Up a major
+  second from C major, `F#4/1~ |: F#4/1 :|` becomes `G#4/1~ |: G#4/1 :|`.
+- Without that accidental, the note has two pitches: sharp by the tie, and then natural by the key.
+  Both are moved, and both must be in range. In the rare case that the new key can't show both, as
+  when the tie's note is respelled, the exercise is left out.
+
 ## Bars that are too long
 It's easy to forget the `|` at the end of a line, which would let an accidental run on. So a bar
 that holds more than its time signature allows is a mistake. The message says `too long`, names the
@@ -129,12 +139,13 @@ with the word `flag` is dropped, since the range and the keys are judged again.
 ## What's proved, and what's tested
 **The music.** These are proved for every exercise that's rewritten, from its symbols as they were
 read to its symbols before they're written as text. The claims are on `arrange`, in
-src/arrangement.stet. src/reading.stet has the rules by which they read a page, and src/fitting.stet
-those for fitting a grade.
+src/arrangement.stet. src/reading.stet has the rules by which they read a page, src/replay.stet
+those for going back at a repeat, and src/fitting.stet those for fitting a grade. They cover each
+note the first time it's played, and of the second time just what's said under **Repeats**.
 
 - Read by its key signatures, accidentals and ties, every note has moved by the same number of
   semitones: the interval's, plus whole octaves, and at most `--nearby`'s number more or fewer.
-- Rhythms, rests, ties and barlines are unchanged.
+- Rhythms, rests, ties and barlines are unchanged, and so each repeat sign keeps its place.
 - Tied notes have one pitch and one spelling.
 - Each key has moved by as many semitones as the notes, keeps its mode, and has at most seven sharps
   or flats. At the named interval it's respelled only if it would have had more, or if just its
@@ -146,12 +157,23 @@ those for fitting a grade.
   its line or space, even if the key changes first.
 - The output reads the same to a player who takes a new key to cancel accidentals.
 - An accidental is printed just where either kind of player would misread the note without it, or
-  where the note differs from the bar's last on that line or space.
+  where the note differs from the bar's last on that line or space, or where a player who goes back
+  to it would misread it.
 - If any octave fits the range, the nearest is picked, and every note is then in range.
 - If anything within `--nearby`'s reach fits the grade, what's taken is the first in the order
   above.
 - The letters have the keyboard's semitones, and signatures have their sharps and flats in the
   usual order.
+
+**Repeats.** These are about the note that the player goes back to. The claims are on `arrange` too.
+
+- It has moved by as many semitones as the rest. That's checked on every call, and it's proved that
+  the check only refuses a note with two pitches.
+- It counts among the notes that have to be in range, here and below.
+- A tie that leads back to it has its sound. If it has two pitches, any notes that are tied on from
+  it are plain and on its line or space. A tie that fails either way counts as broken.
+- With no `:|` or `:|:`, none of this adds a note, an accidental or a mistake. That claim is on
+  `need_a_repeat`.
 
 **Bars.** These are proved of an exercise's symbols. The claims are on `find_overfill`, in
 src/bars.stet, and on `section`, and src/timing.stet has their rules.
@@ -170,10 +192,11 @@ src/exercise.stet and src/grades.stet.
   flagged if a permitted spelling, octave or nearby key would fit.
 - A flagged exercise has the range's `flag` line just when no octave fits at the named interval, and
   under it the key's just when a key isn't allowed. That one is for the first such key.
-- `--nearby` changes neither its text nor its messages, unless it saves it from a flag. That claim
-  is on `nearby_only_saves`.
-- It's left out just when its text is refused, its grade has no range, a bar is too long, or a tie
-  leads to another sound, to a rest or to nothing. Which text is refused is only tested.
+- `--nearby` changes neither its text nor its messages, unless it saves it from a flag, or the key
+  that would save it can't show a note's two pitches. That claim is on `nearby_only_saves`.
+- It's left out just when its text is refused, its grade has no range, a bar is too long, a tie
+  leads to another sound, to a rest or to nothing, or a note's two pitches can't be shown. Which
+  text is refused, and which two pitches can be shown, is only tested.
 - If it's flagged or left out, there's a message. If it's left out, none of it is printed.
 - No text can crash or hang its rewriting, short of running out of memory.
 
@@ -192,6 +215,7 @@ whole command with a separate model on generated books of exercises:
 
 - turning text into symbols and back, which lines are headings, and that sound text is accepted. So
   it's only tested that each note in an exercise's text is read, and that each is written out.
+- that the rest of a passage, after its first note, is played right the second time
 - what the names of intervals, keys, lengths, times and a range's notes mean, and which ranges files
   are refused
 - the words and line numbers of messages and flags, which mistake a message names, that a change of
