@@ -143,16 +143,16 @@ pub fn arrange(
   // A nearby key only saves a page from a flag, and not from being refused.
   if nudge != 0 and not jumps.is_empty() {
     named_octaves = grade.range.pick_octaves(all_heard, interval.semitones)
-    _ = place(page, music, jumps, interval, 0, named_octaves, grade)
+    _ = place(page, all_heard, jumps, interval, 0, named_octaves, grade)
   }
 
-  place(page, music, jumps, interval, nudge, octaves, grade)
+  place(page, all_heard, jumps, interval, nudge, octaves, grade)
 }
 
 // Moves the page's music by the interval and what's added to it, and writes it down.
 fn place(
   page: [Symbol<Notehead>],
-  music: [Symbol<Pitch>],
+  take all_heard: List<Symbol<Pitch>>,
   jumps: Jumps,
   interval: Interval,
   nudge: Nudge,
@@ -160,15 +160,16 @@ fn place(
   grade: Grade,
 ) -> Arrangement {
   proved require score.is_written(page) and interval.is_in_bounds() and grade.range.is_written()
-  proved require music == played(page) and ties.keep_their_sound(music)
-  proved require repeats.are_found(jumps, music, music.size)
+  proved require all_heard == heard(page) and ties.keep_their_sound(played(page))
+  proved require repeats.are_found(jumps, played(page), page.size)
   proved require if octaves is some(count) {
-    grade.range.holds(music, interval.semitones + nudge + 12 * count)
-      and (count == 0 or any symbol in music { symbol is :note(_) })
+    grade.range.holds(played(page), interval.semitones + nudge + 12 * count)
+      and (count == 0 or any symbol in played(page) { symbol is :note(_) })
   }
 
   by = interval.plus_octaves(octaves else 0)
-  moved = transposition.move(music, by, nudge, grade.keys)
+  moved = transposition.move(all_heard[..page.size], by, nudge, grade.keys)
+  _ = take all_heard  // A long exercise would otherwise be held one more time.
   engraved = repeats.engrave(page, jumps, moved, by.semitones + nudge)
   proof timing.same_bars_fit(page, engraved)
   Arrangement { page: engraved, nudge, octaves, unlisted: grade.keys.first_unlisted(moved) }

@@ -37,6 +37,11 @@ pub spec fn are_found(jumps: Jumps, music: [Symbol<Pitch>], count: Int) -> Bool 
 pub fn find(music: [Symbol<Pitch>]) -> Jumps {
   claim are_found(result, music, music.size)
 
+  // Most exercises have no repeats, and this is quicker than following their ties.
+  if not music.any(symbol => symbol is :sign(:barline(barline)) and barline.ends_passage) {
+    return Map()
+  }
+
   var jumps = Map<Int, Jump>(), opening: (Int, Key)? = none
   var latest_key = key.c_major, tie: Pitch? = none, tied_at = 0
   for at, symbol in music {
@@ -114,6 +119,8 @@ pub fn play(page: [Symbol<Notehead>]) -> List<Symbol<Pitch>> {
 
   var heard = accidentals.play(page)
   jumps = find(heard)
+  if jumps.is_empty() { return heard }
+
   for end in 0..page.size {
     invariant heard == played(page) + replay.reprises(page, end)
 
