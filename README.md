@@ -137,11 +137,14 @@ Standard error gives the line number of each flag and mistake. Any line of the i
 with the word `flag` is dropped, since the range and the keys are judged again.
 
 ## What's proved, and what's tested
-**The music.** These are proved for every exercise that's rewritten, from its symbols as they were
-read to its symbols before they're written as text. The claims are on `arrange`, in
+The proofs about music have two limits. They start once an exercise's text has been read as notes,
+keys and barlines, and stop before those are written as text again. And they cover each note the
+first time it's played, but on a repeat only the passage's first note, as **Repeats** says below.
+Reading, writing and the rest of a repeat are only tested.
+
+**The music.** These are proved for every exercise that's printed. The claims are on `arrange`, in
 src/arrangement.stet. src/reading.stet has the rules by which they read a page, src/replay.stet
-those for going back at a repeat, and src/fitting.stet those for fitting a grade. They cover each
-note the first time it's played, and of the second time just what's said under **Repeats**.
+those for going back at a repeat, and src/fitting.stet those for fitting a grade.
 
 - Read by its key signatures, accidentals and ties, every note has moved by the same number of
   semitones: the interval's, plus whole octaves, and at most `--nearby`'s number more or fewer.
@@ -156,31 +159,36 @@ note the first time it's played, and of the second time just what's said under *
 - In the input and in the output, each accidental lasts until the barline or the next accidental on
   its line or space, even if the key changes first.
 - The output reads the same to a player who takes a new key to cancel accidentals.
-- An accidental is printed just where either kind of player would misread the note without it, or
-  where the note differs from the bar's last on that line or space, or where a player who goes back
-  to it would misread it.
+- A note has an accidental just when a player would misread it without one, or when it differs from
+  the bar's last note on that line or space. That counts a player who takes a new key to cancel
+  accidentals, and one who comes back to the note on a repeat.
 - If any octave fits the range, the nearest is picked, and every note is then in range.
-- If anything within `--nearby`'s reach fits the grade, what's taken is the first in the order
-  above.
+- If any key within `--nearby`'s reach fits the grade, the best is taken, in the order given under
+  "Nearby keys".
 - The letters have the keyboard's semitones, and signatures have their sharps and flats in the
   usual order.
 
-**Repeats.** These are about the note that the player goes back to. The claims are on `arrange` too.
+**Repeats.** These are about a passage's first note, as it's played on the repeat. A tie can make
+that differ from the first time, and the note is then said to have two pitches. The claims are on
+`arrange` too.
 
-- It has moved by as many semitones as the rest. That's checked on every call, and it's proved that
-  the check only refuses a note with two pitches.
-- It counts among the notes that have to be in range, here and below.
-- A tie that leads back to it has its sound. If it has two pitches, any notes that are tied on from
-  it are plain and on its line or space. A tie that fails either way counts as broken.
+- It has moved by as many semitones as the rest. That's checked on every call, and an exercise that
+  fails is left out. It's proved that only a note with two pitches can fail. Which of those fail is
+  only tested.
+- It has to be in range, like any other note.
+- A tie that leads back to it must have its sound, though not its spelling. Otherwise the exercise
+  is left out for a broken tie.
+- If it has two pitches, the notes that it's tied on to must be able to follow both. So they must
+  have no accidental, and be on its line or space. Otherwise that tie is broken too.
 - With no `:|` or `:|:`, none of this adds a note, an accidental or a mistake. That claim is on
   `need_a_repeat`.
 
-**Bars.** These are proved of an exercise's symbols. The claims are on `find_overfill`, in
-src/bars.stet, and on `section`, and src/timing.stet has their rules.
+**Bars.** These claims are on `find_overfill`, in src/bars.stet, and on `section`, in
+src/rewrite.stet. src/timing.stet has their rules.
 
-- Lengths add up exactly, and nothing overflows in any time.
-- A bar is found to be too long just when the rules above say so. What's found is the note or rest
-  that first overfills the first such bar, and the time that judges it.
+- Lengths add up exactly, however large the time signature's numbers are.
+- A bar is found to be too long just when "Bars that are too long" says so. In the first such bar,
+  it finds the note or rest that overfills it, and the right time signature.
 - An exercise that's printed has no bar that's too long.
 
 **Each exercise.** These claims are on `section`, in src/rewrite.stet, and on `parse` in
@@ -190,13 +198,14 @@ src/exercise.stet and src/grades.stet.
   line.
 - It's printed with no flag only if every key is allowed and every note is in range. It's never
   flagged if a permitted spelling, octave or nearby key would fit.
-- A flagged exercise has the range's `flag` line just when no octave fits at the named interval, and
-  under it the key's just when a key isn't allowed. That one is for the first such key.
-- `--nearby` changes neither its text nor its messages, unless it saves it from a flag, or the key
-  that would save it can't show a note's two pitches. That claim is on `nearby_only_saves`.
-- It's left out just when its text is refused, its grade has no range, a bar is too long, a tie
-  leads to another sound, to a rest or to nothing, or a note's two pitches can't be shown. Which
-  text is refused, and which two pitches can be shown, is only tested.
+- A flagged exercise has a `flag` line for its range just when no octave fits at the named interval.
+  Next it has one for its first key that isn't allowed, if there's such a key.
+- `--nearby` changes neither its text nor its messages, except to save it from a flag. But a flagged
+  exercise that has a note with two pitches may be left out instead, even when another nearby key
+  would do. That claim is on `nearby_only_saves`.
+- It's left out just when its text is refused, its grade has no range, a bar is too long, a tie is
+  broken, or a note with two pitches fails the check above. A tie is broken if it leads to another
+  sound, to a rest or to nothing. Which text is refused is only tested.
 - If it's flagged or left out, there's a message. If it's left out, none of it is printed.
 - No text can crash or hang its rewriting, short of running out of memory.
 
@@ -213,14 +222,14 @@ src/exercise.stet and src/grades.stet.
 **Only tested,** by examples, by reading generated pages back from their text, and by comparing the
 whole command with a separate model on generated books of exercises:
 
-- turning text into symbols and back, which lines are headings, and that sound text is accepted. So
+- reading and writing the notation, which lines are headings, and that correct text is accepted. So
   it's only tested that each note in an exercise's text is read, and that each is written out.
-- that the rest of a passage, after its first note, is played right the second time
+- that the rest of a passage, after its first note, is right and in range on the repeat
 - what the names of intervals, keys, lengths, times and a range's notes mean, and which ranges files
   are refused
 - the words and line numbers of messages and flags, which mistake a message names, that a change of
   octave, a nearby key and a second flag each get a message, and that messages reach standard error
-- that a sound command line is accepted and a wrong `--nearby` isn't, and that the right files are
+- that a correct command line is accepted and a wrong `--nearby` isn't, and that the right files are
   read as lines
 - that each exercise is printed before the next is read to its end
 - that nothing outside the rewriting of an exercise crashes. There, arithmetic and indexes that
