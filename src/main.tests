@@ -481,3 +481,47 @@ test "a tie over the end of a passage has to suit its first note too" with scena
     exit_code: 2,
   )
 }
+
+const two_pitches = "a tie gives a repeated note two pitches"
+const next_in_c = "exercise Next\ngrade 1\nkey C major\nC4/1 ||\n"
+const next_in_d = "exercise Next\ngrade 1\nkey D major\nD4/1 ||\n"
+
+test "a note that a tie into its passage gives two pitches loses its exercise" with scenarios {
+  expect_for_clarinet(
+    "up M2",
+    "exercise Echo\ngrade 1\nkey C major\ntime 4/4\nF#4/2~ |: F4/2 G4/2 :|\n{next_in_c}",
+    CommandResult {
+      exit_code: 2,
+      stdout: next_in_d,
+      stderr: "transpose: line 5: left out 'exercise Echo': {two_pitches}\n",
+    },
+  )
+}
+
+test "so does one that a tie leads back to, and the message has the note's line" with scenarios {
+  expect_for_clarinet(
+    "up M2",
+    "exercise Back\ngrade 1\nkey C major\ntime 4/4\n"
+      + "C4/1 |:\nF4/2 G4/2 |\nA4/2 F#4/2~ :|\nF4/1 ||\n",
+    CommandResult {
+      exit_code: 2,
+      stderr: "transpose: line 6: left out 'exercise Back': {two_pitches}\n",
+    },
+  )
+}
+
+test "a note with one sound each time is printed, even if only ties give it that" with scenarios {
+  expect_for_clarinet(
+    "up M2",
+    "exercise Written\n#1 of 3\ngrade 1\nkey C major\nF#4/2~ |: F#4/2 G4/2 :|\n"
+      + "exercise Tied both times\ngrade 1\nkey C major\n# F4/2 G4/2 |\n"
+      + "F#4/2~ |: F4/2 F#4/2~ :| F4/1 ||\n"
+      + "exercise By the key\ngrade 1\nkey G major\n#F4 is sharp\nF4/2~ |: F4/2 G4/2 :|\n",
+    CommandResult {
+      stdout: "exercise Written\n#1 of 3\ngrade 1\nkey D major\nG#4/2~ |: G#4/2 A4/2 :|\n"
+        + "exercise Tied both times\ngrade 1\nkey D major\n# F4/2 G4/2 |\n"
+        + "G#4/2~ |: G4/2 G#4/2~ :| G4/1 ||\n"
+        + "exercise By the key\ngrade 1\nkey A major\n#F4 is sharp\nG4/2~ |: G4/2 A4/2 :|\n",
+    },
+  )
+}
