@@ -52,6 +52,10 @@ pub fn arrange(
   // Otherwise it's only refused for a note that has two pitches.
   claim if fails Unwritable { at } { 0 <= at < page.size and replay.has_two_pitches(page, at) }
 
+  // No note changes on a repeat, as it was written or as it's printed.
+  claim if succeeds { replay.sounds_the_same_each_time(page) }
+  claim if succeeds { replay.sounds_the_same_each_time(result.page) }
+
   claim if succeeds {
     semitones = interval.semitones + result.nudge + 12 * (result.octaves else 0)
     transposition.is_moved(played(page), played(result.page), semitones)

@@ -70,6 +70,36 @@ pub spec fn has_two_pitches(page: [Symbol<Notehead>], at: Int) -> Bool {
   any end in 0..page.size { changes_pitch(page, end, at) }
 }
 
+// The tie that's held on coming to `at` again, by a player who went back from `end` to `first`.
+spec fn tie_again(page: [Symbol<Notehead>], end: Int, first: Int, at: Int) -> Pitch? {
+  if not (0 <= first <= at <= end <= page.size) { return none }
+  if at == first { return reading.tie_after(played(page)[..end]) }
+
+  earlier = tie_again(page, end, first, at - 1)
+  match page[at - 1] {
+    :note(note) if note.is_tied => reading.pitch_after(page[..at - 1], earlier, note.pitch)
+    :note(_) | :sign(:rest(_)) => none
+    else => earlier
+  }
+}
+
+// If there's a note at `at`, that player gives it the pitch that it had the first time.
+spec fn is_played_alike(page: [Symbol<Notehead>], end: Int, first: Int, at: Int) -> Bool {
+  if page.get(at) is some(:note(head)) and played(page)[at] is :note(note) {
+    reading.pitch_after(page[..at], tie_again(page, end, first, at), head.pitch) == note.pitch
+  }
+}
+
+// Whatever the rules above say, a player who reads each passage again, all the way to its sign,
+// plays every note as they did at first.
+pub spec fn sounds_the_same_each_time(page: [Symbol<Notehead>]) -> Bool {
+  every end in 0..page.size {
+    if goes_back_to(played(page), end) is some(first) {
+      every at in first..end { is_played_alike(page, end, first, at) }
+    }
+  }
+}
+
 // From `from` up to `to` there's no rest, and every note is tied.
 pub spec fn is_tied_on(page: [Symbol<Notehead>], from: Int, to: Int) -> Bool {
   every at in 0..page.size {
