@@ -525,3 +525,31 @@ test "a note with one sound each time is printed, even if only ties give it that
     },
   )
 }
+
+test "such a note is a mistake with or without --nearby, which only saves a flag" with scenarios {
+  top = "grade 1\nkey E major\n"
+  input = "exercise Flat\n{top}Fb4/2~ |: F4/2 G4/2 :|\n"
+    + "exercise Mended\n{top}Fb4/2~ |: Fb4/2 G4/2 :|\n"
+  left_out = "line 4: left out 'exercise Flat': {two_pitches}"
+  reason = "F# major is not among grade 1's keys"
+  (arguments, mended, message) = each(
+    (
+      "up M2",
+      "flag {reason}\ngrade 1\nkey F# major\nGb4/2~ |: Gb4/2 A4/2 :|\n",
+      "line 5: flagged 'exercise Mended': {reason}",
+    ),
+    (
+      "up M2 --nearby 2",
+      "grade 1\nkey Ab major\nA4/2~ |: A4/2 C5/2 :|\n",
+      "line 5: put 'exercise Mended' up 2 semitones to fit grade 1",
+    ),
+  )
+  expect_with_keys(
+    arguments,
+    input,
+    "exercise Mended\n{mended}",
+    [left_out, message],
+    exit_code: 2,
+    ranges: "grade 1 G3 C6 keys Ab\n",
+  )
+}
