@@ -260,8 +260,7 @@ pub fn section(
   }
 }
 
-// Nearby keys change nothing, not even a message, unless they save an exercise from its flag, or
-// the one that would save it can't show a note's two pitches.
+// Nearby keys change nothing, not even a message, unless they save an exercise from its flag.
 pub proof fn nearby_only_saves(
   lines: [List<u8>],
   line_number: Int,
@@ -274,16 +273,27 @@ pub proof fn nearby_only_saves(
   spec without = section(lines, line_number, by, grades, 0)
   spec within = section(lines, line_number, by, grades, reach)
 
-  claim within == without
-    or (without.outcome == :flagged and within.outcome == :done)
-    or (without.outcome == :flagged
-      and exercise.parse(lines, line_number) returns source
-      and grades.get(source.grade) is some(allowed)
-      and arrangement.arrange(source.page, by, allowed, reach) fails Unwritable { at: _ })
+  claim within == without or (without.outcome == :flagged and within.outcome == :done)
 
   if lines.size > 0
       and exercise.parse(lines, line_number) returns source
       and grades.get(source.grade) is some(allowed) {
     arrangement.nearby_only_saves(source.page, by, allowed, reach)
   }
+}
+
+// What's left out for one interval and reach is left out for every other.
+pub proof fn left_out_regardless(
+  lines: [List<u8>],
+  line_number: Int,
+  grades: Grades,
+  by: Interval,
+  reach: Reach,
+  other_by: Interval,
+  other_reach: Reach,
+) {
+  require by.is_in_bounds() and other_by.is_in_bounds() and 0 <= line_number <= 1 << 62
+
+  claim (section(lines, line_number, by, grades, reach).outcome == :left_out)
+    == (section(lines, line_number, other_by, grades, other_reach).outcome == :left_out)
 }
