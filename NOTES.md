@@ -1,9 +1,7 @@
 # Notes
 
 ## Open questions about the spec
-- Should it be a mistake if a tie gives a passage's first note one pitch the first time and another
-  the second, as in `F#4/2~ |: F4/2 G4/2 :|`? The writer may have meant `F#4` both times. For now
-  it's taken as printed, so the F is sharp and then natural, and both pitches are moved.
+None.
 
 ## Rules that must always hold
 1. Every note of an exercise moves by the same number of semitones: the named interval, plus any
@@ -23,8 +21,10 @@
 9. The output reads the same whether or not a player takes a new key to cancel accidentals.
 10. No exercise is printed with a bar that's too long, and none is refused as too long when all its
     bars fit.
-11. An exercise that isn't flagged without `--nearby` comes out exactly the same with it.
+11. `--nearby` changes nothing about an exercise, except to save it from a flag.
 12. Repeats change nothing in an exercise that has no repeat signs.
+13. In an exercise that's printed, every note sounds the same each time it's played.
+14. Whether an exercise is left out never depends on the interval or on `--nearby`.
 
 ## Other rules
 The owner has settled these six:
@@ -57,9 +57,6 @@ The rest:
   between two spellings of one sound.
 - Courtesy accidentals go by the first time through a passage.
 - A player who goes back over an earlier `:|`, as in `|: C4/1 :| D4/1 :|`, doesn't take it again.
-- If a note with two pitches can't be written at the named interval, its exercise is left out even
-  with `--nearby`. If it can't be written in the best nearby key, it's left out too, and no other
-  key is tried.
 - Ranges include both ends and go by sound, so B#3 is inside a range that starts at C4.
 - An exercise whose grade isn't in the ranges file is a mistake, and isn't merely flagged.
 - Line breaks are kept. Lines of music and keys lose any indentation and extra spaces, and other
@@ -71,7 +68,8 @@ The rest:
 - Only comments may come before the first exercise.
 - Only one of an exercise's mistakes is reported: the first in its text, or else a grade with no
   range, or else whichever comes first of a broken tie and a note or rest that overfills its bar. If
-  one note is both, it's the bar that's reported. A note with two pitches that can't be written
-  comes last. The exit code is the highest that applies.
+  one note is both, it's the bar that's reported. A note with two pitches comes last, and a tie
+  that only breaks because such a note changes isn't a second mistake. The exit code is the highest
+  that applies.
 - A mistyped heading is a mistake in the exercise above it. Both are left out, with one message.
 - If the output's reader closes the pipe, the program ends quietly with 141.

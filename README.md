@@ -62,9 +62,11 @@ A tie leads to whatever is played next, which matters in three ways:
   Both must have its sound, so `|: C4/2 D4/2~ :| D4/1` is a mistake.
 - A note that's tied into a passage gets an accidental if it needs one the second time. Up a major
   second from C major, `F#4/1~ |: F#4/1 :|` becomes `G#4/1~ |: G#4/1 :|`.
-- Without that accidental, the note has two pitches: sharp by the tie, and then natural by the key.
-  Both are moved, and both must be in range. In the rare case that the new key can't show both, as
-  when the tie's note is respelled, the exercise is left out.
+- A note that would sound different on a repeat is a mistake, whatever the interval, grade or
+  options. The message says `two pitches`, and gives the note's line. In C major, the second note of
+  `F#4/1~ |: F4/1 :|` would be sharp and then natural, and the first of `|: F4/2 F#4/2~ :| F4/1`
+  natural and then sharp. But `F#4/2~ |: F4/2 F#4/2~ :| F4/1` is fine, since a tie makes it sharp
+  both times.
 
 ## Bars that are too long
 It's easy to forget the `|` at the end of a line, which would let an accidental run on. So a bar

@@ -6,7 +6,7 @@ import ./key { Key }
 import ./nearby { Reach }
 import ./pitch { Pitch }
 import ./reading { played }
-import ./repeats { Jumps, Unwritable }
+import ./repeats
 import ./replay { heard }
 import ./score { Notehead, Symbol }
 import ./spelling
@@ -25,6 +25,9 @@ pub spec fn Arrangement.is_flagged(self) -> Bool { @octaves is none or @unlisted
 
 // `at` is the index of the note that the tie starts on.
 pub data BrokenTie { at: Int, is_on_repeat: Bool = false }
+
+// `at` is the index of a note that would sound different when its passage is repeated.
+pub data TwoPitches { at: Int }
 
 pub fn arrange(
   page: [Symbol<Notehead>],
@@ -49,8 +52,9 @@ pub fn arrange(
     }
   }
 
-  // Otherwise it's only refused for a note that has two pitches.
-  claim if fails Unwritable { at } { 0 <= at < page.size and replay.has_two_pitches(page, at) }
+  // Otherwise it's refused just if a note would change on a repeat, and such a note is named.
+  claim fails == (fails BrokenTie or not replay.sounds_the_same_each_time(page))
+  claim if fails TwoPitches { at } { 0 <= at < page.size and replay.has_two_pitches(page, at) }
 
   // No note changes on a repeat, as it was written or as it's printed.
   claim if succeeds { replay.sounds_the_same_each_time(page) }
@@ -127,11 +131,12 @@ pub fn arrange(
 
   jumps = repeats.find(music)
   broken = ties.find_broken(music)
-  if repeats.find_broken_tie(page, music, jumps) is some(at) and at < (broken else page.size) {
+  if repeats.find_broken_tie(page, jumps) is some(at) and at < (broken else page.size) {
     fail BrokenTie { at, is_on_repeat: true }
   }
 
   if broken is some(at) { fail BrokenTie { at } }
+  if repeats.find_two_pitches(page, music, jumps) is some(at) { fail TwoPitches { at } }
 
   // If nothing fits the grade, it stays at the named interval, where an octave may fit the range.
   (nudge, octaves): (Nudge, Int?) = match nearby.best_fit(all_heard, interval, grade, reach) {
@@ -144,37 +149,10 @@ pub fn arrange(
   prove fitting.can_spell_all(all_heard, interval.semitones + nudge, grade.keys)
     == fitting.can_spell_all(music, interval.semitones + nudge, grade.keys)
 
-  // A nearby key only saves a page from a flag, and not from being refused.
-  if nudge != 0 and not jumps.is_empty() {
-    named_octaves = grade.range.pick_octaves(all_heard, interval.semitones)
-    _ = place(page, all_heard, jumps, interval, 0, named_octaves, grade)
-  }
-
-  place(page, all_heard, jumps, interval, nudge, octaves, grade)
-}
-
-// Moves the page's music by the interval and what's added to it, and writes it down.
-fn place(
-  page: [Symbol<Notehead>],
-  take all_heard: List<Symbol<Pitch>>,
-  jumps: Jumps,
-  interval: Interval,
-  nudge: Nudge,
-  octaves: Int?,
-  grade: Grade,
-) -> Arrangement {
-  proved require score.is_written(page) and interval.is_in_bounds() and grade.range.is_written()
-  proved require all_heard == heard(page) and ties.keep_their_sound(played(page))
-  proved require repeats.are_found(jumps, played(page), page.size)
-  proved require if octaves is some(count) {
-    grade.range.holds(played(page), interval.semitones + nudge + 12 * count)
-      and (count == 0 or any symbol in played(page) { symbol is :note(_) })
-  }
-
   by = interval.plus_octaves(octaves else 0)
-  moved = transposition.move(all_heard[..page.size], by, nudge, grade.keys)
+  moved = transposition.move(music, by, nudge, grade.keys)
   _ = take all_heard  // A long exercise would otherwise be held one more time.
-  engraved = repeats.engrave(page, jumps, moved, by.semitones + nudge)
+  engraved = repeats.engrave(moved)
   proof timing.same_bars_fit(page, engraved)
   Arrangement { page: engraved, nudge, octaves, unlisted: grade.keys.first_unlisted(moved) }
 }
@@ -193,15 +171,13 @@ pub proof fn nearby_only_saves(
     within == without or (without.is_flagged() and not within.is_flagged())
   }
 
-  // What's refused without it is refused with it, for the same reason. The converse only fails if
-  // a flagged page can't be written in the nearby key.
+  // What's refused with it or without it is refused both times, for the same reason.
   claim if arrange(page, interval, grade, 0) fails refusal {
     arrange(page, interval, grade, reach) fails same and same == refusal
   }
 
-  claim if arrange(page, interval, grade, 0) returns without
-      and arrange(page, interval, grade, reach) fails _ {
-    without.is_flagged() and arrange(page, interval, grade, reach) fails Unwritable { at: _ }
+  claim if arrange(page, interval, grade, reach) fails _ {
+    arrange(page, interval, grade, 0) fails _
   }
 
   spec all_heard = repeats.play(page)

@@ -56,34 +56,50 @@ test "a tie into a respelled key can call for one that the input didn't need" {
   expect_up_a_tone("B:major F4~ F#:major |: F4 :|", "C#:major G4~ Ab:major |: G#4 :|")
 }
 
-test "a note with two pitches keeps both" {
-  expect_up_a_tone("C:major F#4~ |: F4 A4 :|", "D:major G#4~ |: G4 B4 :|")
-  expect_up_a_tone("C:major |: F4 F#4~ :| F4", "D:major |: G4 G#4~ :| G4")
-  expect_up_a_tone("G:major F4~ C:major |: F4 :|", "A:major G4~ D:major |: G4 :|")
+test "a note with two pitches is refused, whether or not the new key could show both" {
+  (words, at) = each(
+    ("C:major F#4~ |: F4 A4 :|", 3),
+    ("C:major |: F4 F#4~ :| F4", 2),
+    ("G:major F4~ C:major |: F4 :|", 4),
+    ("C:major F##4~ |: F4 :|", 3),
+    ("B:major Fn4~ F#:major |: F4 :|", 4),
+  )
+  expect up(each("P1", "A1", "M2"), words, "C3", "C6") fails TwoPitches { at }
 }
 
-test "or it's refused, if the tie and the key no longer put it on one line" {
-  expect up("A1", "C:major F##4~ |: F4 :|", "C3", "C6") fails Unwritable { at: 3 }
-  expect up("M2", "B:major Fn4~ F#:major |: F4 :|", "C3", "C6") fails Unwritable { at: 4 }
-}
-
-// Writes each passage out twice, the second time in the key that it started in, and plays it all.
-fn performed(page: [Symbol<Notehead>]) -> List<Symbol<Pitch>> {
-  var written_out = List<Symbol<Notehead>>(), start = 0
+// The indexes of the page with each passage written out twice, the second time in the key that it
+// started in.
+fn written_out(page: [Symbol<Notehead>]) -> List<Int> {
+  var order = List<Int>(), start = 0
   for at, symbol in page {
-    written_out.push(symbol)
+    order.push(at)
     if symbol is :sign(:barline(:repeat_end | :repeat_both)) {
-      if page[..start].last_where(earlier => earlier is :key(_)) is some(signature) {
-        written_out.push(signature)
+      if page[..start].find_last_where(earlier => earlier is :key(_)) is some(signature) {
+        order.push(signature)
       }
 
-      written_out.extend(page[start..=at])
+      for again in start..=at { order.push(again) }
     }
 
     if symbol is :sign(:barline(:repeat_start | :repeat_both)) { start = at }
   }
 
-  accidentals.play(written_out)
+  order
+}
+
+fn performed(page: [Symbol<Notehead>]) -> List<Symbol<Pitch>> {
+  accidentals.play(written_out(page).map(at => page[at]))
+}
+
+// The index of the first note that's played in two ways.
+fn first_changed(page: [Symbol<Notehead>]) -> Int? {
+  music = performed(page)
+  var first_time = Map<Int, Symbol<Pitch>>()
+  for index, at in written_out(page) {
+    if first_time.get_or_insert(at, music[index]) != music[index] { return at }
+  }
+
+  none
 }
 
 fn sounds(music: [Symbol<Pitch>]) -> List<Int> {
@@ -91,7 +107,7 @@ fn sounds(music: [Symbol<Pitch>]) -> List<Int> {
 }
 
 // The model's ties join just two notes, where these run on through whole passages.
-test "a page that's written out in full is played right, or else is refused for a tie" {
+test "a page that's written out in full is played right, or else is refused" {
   choices = ["F4", "F4~", "F#4~", "Gb4~", "|:", ":|", "F#:major"]
   start = "C:major {each("", "F#4~ |:")} {each(choices)} {each(choices)}"
   ending = each(":|", ":|: F4 :|")
@@ -101,12 +117,17 @@ test "a page that's written out in full is played right, or else is refused for 
         words = "{start} {third} {fourth} {fifth} {ending}"
         music = performed(samples.page(words))
         is_broken = ties.find_broken(music) is not none
+        changed = first_changed(samples.page(words))
         arranged = up("M2", words, "C3", "C6") catch refusal {
-          expect is_broken == (refusal is BrokenTie(_))
+          match refusal {
+            BrokenTie(_) => expect is_broken
+            TwoPitches(note) => expect changed == note.at
+          }
+
           continue
         }
 
-        expect not is_broken
+        expect not is_broken and changed is none
         expect sounds(performed(arranged.page)) == sounds(music).map(sound => sound + 2)
       }
     }

@@ -179,20 +179,30 @@ fn playing_order(events: [Event]) -> List<Int> {
   order
 }
 
-// Each note's event and tone, and the events of the notes whose ties went wrong.
-data Performance { notes: List<(Int, Tone)> = [], broken: List<Int> = [] }
+// Each note's event and tone, and the events of the notes whose ties went wrong and of those that
+// sounded different from their first time.
+data Performance { notes: List<(Int, Tone)> = [], broken: List<Int> = [], changed: List<Int> = [] }
+
+// A tie from a note that has changed isn't a second mistake.
+fn Performance.break_tie(edit self, from: Int) {
+  if not @changed.has(from) { @broken.push(from) }
+}
 
 // `heads` has each note under the index of its event.
 fn perform(events: [Event], heads: Map<Int, Head>) -> Performance {
   var performance = Performance {}, held: (Int, Tone)? = none
   for at in playing_order(events) {
-    if events[at] is :rest(_) and held.take() is some((from, _)) { performance.broken.push(from) }
+    if events[at] is :rest(_) and held.take() is some((from, _)) { performance.break_tie(from) }
     head = heads.get(at) else continue
     var tone = head.tone
     if held is some((from, tied)) {
       is_same_line = letter(tied.fifths) == letter(tone.fifths) and tied.octave() == tone.octave()
       if is_same_line and not head.has_sign { tone = tied }
-      if tone.semitone != tied.semitone { performance.broken.push(from) }
+      if tone.semitone != tied.semitone { performance.break_tie(from) }
+    }
+
+    if performance.notes.any(((event, was)) => event == at and was.semitone != tone.semitone) {
+      performance.changed.push(at)
     }
 
     performance.notes.push((at, tone))
@@ -422,14 +432,13 @@ fn Source.misplayed(self, page: Printed) -> List<Int> {
   wrong
 }
 
-// Gives an accidental to one misplayed note after another. Returns the page, and the first event
-// that's misplayed even with one.
-fn Source.page(self, octaves: Int) -> (Printed, Int?) {
+// Gives an accidental to one misplayed note after another.
+fn Source.page(self, octaves: Int) -> Printed {
   var signed = List<Int>()
   loop {
     page = printed(@events, octaves, signed)
-    wrong = @misplayed(page).min() else return (page, none)
-    if signed.has(wrong) { return (page, wrong) }
+    wrong = @misplayed(page).min() else return page
+    if signed.has(wrong) { panic("an accidental settles a note that has one pitch") }
     signed.push(wrong)
   }
 }
@@ -535,11 +544,10 @@ fn Book.refuse_bar_or_tie(edit self, source: Source, heading_line: Int) -> Bool 
   true
 }
 
-// The same for a note that can't be printed so that it's right each time.
-fn Book.refuse_unwritable(edit self, source: Source, heading_line: Int) -> Bool {
-  wrong = source.page(0).1 else return false
-  problem = "a tie gives a repeated note two pitches, and the new key can't show both"
-  @leave_out(heading_line, source.line_of(wrong), problem)
+// The same for a note that sounds different on a repeat.
+fn Book.refuse_two_pitches(edit self, source: Source, heading_line: Int) -> Bool {
+  changed = perform(source.events, source.heads).changed.min() else return false
+  @leave_out(heading_line, source.line_of(changed), "a tie gives a repeated note two pitches")
   true
 }
 
@@ -589,16 +597,10 @@ fn Book.add(edit self, piece: Piece) {
   heading = "exercise {line_number}"
   grade = "grade {piece.limits.name}"
   @input.add("{heading}\n{grade}\n{source.text}")
-  if @refuse_bar_or_tie(source, line_number)
-      or @refuse_unwritable(piece.source(@shift, source.list), line_number)
-      or @refuse_unwritable(source, line_number) {
-    return
-  }
+  if @refuse_bar_or_tie(source, line_number) or @refuse_two_pitches(source, line_number) { return }
 
   fitting = fitting_octaves(source.sounds(), piece.limits)
   octaves = fitting else 0
-  (page, _) = source.page(octaves)
-  notes = tones(source.events) + perform(source.events, page.heads).notes.map(((_, tone)) => tone)
   var added = List<Text>()
   for (count, unit) in [(source.extra, "semitone"), (octaves, "octave")] {
     way = if count > 0 { "up" } else { "down" }
@@ -612,7 +614,10 @@ fn Book.add(edit self, piece: Piece) {
   }
 
   var reasons = List<Text>()
-  if fitting is none { reasons.push(flag_reason(notes, piece.limits)) }
+  if fitting is none {
+    reasons.push(flag_reason(tones(source.events), piece.limits))
+  }
+
   if source.first_unlisted() is some(scale) {
     reasons.push("{scale.name()} is not among {grade}'s keys")
   }
@@ -623,7 +628,7 @@ fn Book.add(edit self, piece: Piece) {
     @add_message(1, line_number, "flagged '{heading}': {reason}")
   }
 
-  @expected.stdout.add("{grade}\n{page.text}")
+  @expected.stdout.add("{grade}\n{source.page(octaves).text}")
 }
 
 fn Book.check(self) {

@@ -7,7 +7,6 @@ import ./reading { played }
 import ./replay
 import ./score { Note, Notehead, Symbol }
 import ./spelling
-import ./transposition
 
 // A move back from the end of a passage to its start.
 pub data Jump {
@@ -131,186 +130,70 @@ pub fn play(page: [Symbol<Notehead>]) -> List<Symbol<Pitch>> {
   heard
 }
 
-// The notes that are tied on from `opening` only follow a change in its pitch while they're plain
-// and on its line or space. Finds the tie that leads to the first that isn't.
-fn find_fixed_tie(page: [Symbol<Notehead>], opening: Int) -> Int? {
-  proved require 0 <= opening < page.size
+// Finds the first note whose tie leads back to a different sound or to a rest.
+pub fn find_broken_tie(page: [Symbol<Notehead>], jumps: Jumps) -> Int? {
+  proved require are_found(jumps, played(page), page.size)
 
-  claim (result is not none) == replay.is_held_fast(page, opening)
+  claim (result is none) == replay.keeps_ties(page)
   claim if result is some(at) { 0 <= at < page.size }
 
-  :note(first) = page[opening] else return none
-  if not first.is_tied { return none }
+  for end, back in jumps {
+    invariant every done in 0..page.size {
+      _rest.has(done) or not replay.breaks_tie_back(page, done)
+    }
 
-  plain = Notehead { position: first.pitch.position, accidental: none }
-  var tied_at = opening
-  for at in opening + 1..page.size {
-    if page[at] is :sign(:rest(_)) { return none }
-    if page[at] is :note(note) {
-      if note.pitch != plain { return tied_at }
-      if not note.is_tied { return none }
-      tied_at = at
+    proof read_by_the_rules(page, jumps, end)
+    if back.tie is some(held) and back.reprise(page)?.pitch.semitone() != held.semitone() {
+      return back.tied_at
     }
   }
 
   none
 }
 
-// Finds the first note that's tied to a different sound or to a rest when a passage is repeated.
-pub fn find_broken_tie(page: [Symbol<Notehead>], music: [Symbol<Pitch>], jumps: Jumps) -> Int? {
+// Finds the first note that has another pitch when its passage is repeated.
+pub fn find_two_pitches(page: [Symbol<Notehead>], music: [Symbol<Pitch>], jumps: Jumps) -> Int? {
   proved require music == played(page) and are_found(jumps, music, music.size)
 
-  claim (result is none) == replay.keeps_ties(page)
-  claim if result is some(at) { 0 <= at < page.size }
+  claim match result {
+    some(at) => 0 <= at < page.size and replay.has_two_pitches(page, at)
+    none => every at in 0..page.size { not replay.has_two_pitches(page, at) }
+  }
 
-  var broken = List<Int>(), changed = Set<Int>()
   for end, back in jumps {
-    invariant every at in broken { 0 <= at < page.size }
-    invariant broken.is_empty()
-      == every done in 0..page.size { _rest.has(done) or not replay.breaks_tie_back(page, done) }
-    invariant every at in changed { 0 <= at < page.size and replay.has_two_pitches(page, at) }
     invariant every done in 0..page.size {
-      every at in 0..page.size {
-        if not _rest.has(done) and replay.changes_pitch(page, done, at) { changed.has(at) }
-      }
+      every at in 0..page.size { _rest.has(done) or not replay.changes_pitch(page, done, at) }
     }
 
     proof read_by_the_rules(page, jumps, end)
-    reprise = back.reprise(page)
-    if back.tie is some(held) and reprise?.pitch.semitone() != held.semitone() {
-      broken.push(back.tied_at)
+    if back.reprise(page) is some(note) and music[back.opening] != :note(note) {
+      return back.opening
     }
-
-    if reprise is some(note) and music[back.opening] != :note(note) { changed.add(back.opening) }
   }
 
-  for opening in changed {
-    invariant if not broken.is_empty() { not replay.keeps_ties(page) }
-    invariant if broken.is_empty() {
-      (every end in 0..page.size { not replay.breaks_tie_back(page, end) })
-        and every at in changed { _rest.has(at) or not replay.is_held_fast(page, at) }
-    }
-
-    if find_fixed_tie(page, opening) is some(at) { broken.push(at) }
-  }
-
-  broken.min()
+  none
 }
 
-// `at` is the index of a passage's first note. It has two pitches, and no notehead gives both.
-pub data Unwritable { at: Int }
-
-// After this jump, the moved note would come out wrong if it had no accidental.
-spec fn is_misread(
-  page: [Symbol<Notehead>],
-  moved: [Symbol<Pitch>],
-  semitones: Int,
-  jump: Jump,
-  end: Int,
-) -> Bool {
-  replay.reprise(page, end) is some(was)
-    and moved.get(jump.opening) is some(:note(note))
-    and jump.pitch_of(Notehead { position: note.pitch.position, accidental: none }).semitone()
-      != was.pitch.semitone() + semitones
+// After this jump, the passage's first note would come out wrong if it had no accidental.
+fn Jump.misreads(self, music: [Symbol<Pitch>]) -> Bool {
+  music.get(@opening) is some(:note(note))
+    and @pitch_of(Notehead { position: note.pitch.position, accidental: none }) != note.pitch
 }
 
-// Writes down `moved`, which is the page's music moved by that many semitones, so that it's right
-// each time through.
-pub fn engrave(
-  page: [Symbol<Notehead>],
-  jumps: Jumps,
-  moved: [Symbol<Pitch>],
-  semitones: Int,
-) -> List<Symbol<Notehead>> {
-  proved require are_found(jumps, played(page), page.size)
-  proved require transposition.is_moved(played(page), moved, semitones)
-
-  claim if succeeds { played(result) == moved }
-  claim if succeeds {
-    transposition.is_moved(replay.heard(page), replay.heard(result), semitones)
-  }
-
-  claim if succeeds { replay.has_just_the_needed_accidentals(result) }
-  claim if succeeds { reading.accidentals_last_the_bar(result) }
-  claim if succeeds { reading.reads_the_same_if_keys_cancel(result) }
-  claim if jumps.is_empty() { succeeds }
-  claim if fails Unwritable { at } { 0 <= at < page.size and replay.has_two_pitches(page, at) }
-
-  proof replay.same_openings(played(page), moved, semitones, page.size)
-  if jumps.is_empty() {
-    plain_page = accidentals.engrave(moved)
-    proof replay.reprises_move(page, plain_page, semitones, page.size)
-    return plain_page
-  }
+// Writes the music down so that it's right each time through.
+pub fn engrave(music: [Symbol<Pitch>]) -> List<Symbol<Notehead>> {
+  claim played(result) == music
+  claim every at in 0..result.size { not replay.has_two_pitches(result, at) }
+  claim replay.has_just_the_needed_accidentals(result)
+  claim reading.accidentals_last_the_bar(result)
+  claim reading.reads_the_same_if_keys_cancel(result)
 
   // A note that a tie leads to needs no accidental the first time, but it may on coming back.
-  moved_jumps = find(moved)
+  jumps = find(music)
   var restated = Set<Int>()
-  for end, back in moved_jumps {
-    invariant every at in restated {
-      any done in 0..page.size {
-        moved_jumps.get(done) is some(jump)
-          and jump.opening == at
-          and is_misread(page, moved, semitones, jump, done)
-      }
-    }
-
-    invariant every done, jump in moved_jumps {
-      if not _rest.has(done) and is_misread(page, moved, semitones, jump, done) {
-        restated.has(jump.opening)
-      }
-    }
-
-    proof read_by_the_rules(page, jumps, end)
-    was = jumps[end].reprise(page) else continue
-    :note(note) = moved[back.opening] else continue
-    plain = Notehead { position: note.pitch.position, accidental: none }
-    if back.pitch_of(plain).semitone() != was.pitch.semitone() + semitones {
-      restated.add(back.opening)
-    }
+  for _, back in jumps {
+    if back.misreads(music) { restated.add(back.opening) }
   }
 
-  // An accidental gives a note the same pitch each time, which is wrong if it had two.
-  engraved = accidentals.engrave(moved, restated)
-  prove every end in 0..page.size { reads_by_the_rules(page, jumps, end) } by {
-    read_by_the_rules(page, jumps, end)
-  }
-
-  prove every end in 0..page.size { reads_by_the_rules(engraved, moved_jumps, end) } by {
-    read_by_the_rules(engraved, moved_jumps, end)
-  }
-
-  for end, back in moved_jumps {
-    invariant every done in 0..page.size {
-      _rest.has(done) or replay.is_reprise_moved(page, engraved, semitones, done)
-    }
-
-    was = jumps[end].reprise(page) else continue
-    now = back.reprise(engraved) else continue
-    if now.pitch.semitone() != was.pitch.semitone() + semitones {
-      prove engraved[back.opening] is :note(head) and head.pitch.accidental is not none
-      prove moved[back.opening] == :note(now)
-      prove replay.changes_pitch(page, end, back.opening)
-      fail Unwritable { at: back.opening }
-    }
-  }
-
-  proof replay.reprises_move(page, engraved, semitones, page.size)
-  prove every end, jump in moved_jumps {
-    if is_misread(page, moved, semitones, jump, end) {
-      replay.needs_restating(engraved, jump.opening)
-    }
-  } by {
-    prove replay.is_reprise_moved(page, engraved, semitones, end)
-    prove reads_by_the_rules(engraved, moved_jumps, end)
-  }
-
-  prove every at in restated { replay.needs_restating(engraved, at) }
-  prove every at in 0..page.size {
-    if replay.needs_restating(engraved, at) and engraved[at] is :note(note) {
-      note.pitch.accidental is not none
-    }
-  }
-
-  engraved
+  accidentals.engrave(music, restated)
 }

@@ -1,8 +1,12 @@
 import ./samples
 
 fn broken(words: Str) -> Int? {
+  find_broken_tie(samples.page(words), find(samples.music(words)))
+}
+
+fn changed(words: Str) -> Int? {
   music = samples.music(words)
-  find_broken_tie(samples.page(words), music, find(music))
+  find_two_pitches(samples.page(words), music, find(music))
 }
 
 test "the player goes back to the latest start, or else to the beginning" {
@@ -25,13 +29,23 @@ test "the note that a tie leads back to is read in its own key" {
   expect broken("C:major |: G4 Db:major F#4~ :| F4") == 4
 }
 
-test "a tie is broken if only its first note changes pitch the second time" {
-  expect broken("F#4~ |: F4~ | F4~ F4 F#4 :|") is none
-  expect broken("F#4~ |: F4~ | F4~ {each("F#4", "Gb4", "Db:major G4")} :|") == 4
-  expect broken("|: F4~ Fn4 F#4~ :| F4") == 1
-  expect broken("F#4~ |: F#4~ F#4 :|") is none
+test "the earliest broken tie is found, whichever sign breaks it" {
+  expect broken("F#4~ |: F4~ F#4 C4~ :| C4 D4~ :| D4") == 4
 }
 
-test "the earliest broken tie is found, whichever sign breaks it" {
-  expect broken("F#4~ |: F4~ F#4 C4~ :| C4 D4~ :| D4") == 2
+test "a note has two pitches whether or not those that it's tied on to can follow it" {
+  expect changed("F#4~ |: F4~ | F4~ F4 F#4 :|") == 2
+  expect changed("F#4~ |: F4~ | F4~ {each("F#4", "Gb4", "Db:major G4")} :|") == 2
+  expect changed("|: F4~ Fn4 F#4~ :| F4") == 1
+  expect changed("F#4~ |: F#4~ F#4 :|") is none
+}
+
+test "any of the signs that lead back to it can change it" {
+  expect changed("F#4~ |: F4 F#4~ :| F4") is none
+  expect changed("F#4~ |: F4 F#4~ :| F4 :|") == 2
+  expect changed("F#4~ |: F4 :| F#4~ :| F4") == 2
+}
+
+test "the earliest such note is found, and only in a passage that's repeated" {
+  expect changed("C#4~ |: C4 F#4~ |: F4 G#4~ |: G4 :| A#4~ |: A4 :|") == 8
 }

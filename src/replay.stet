@@ -100,25 +100,6 @@ pub spec fn sounds_the_same_each_time(page: [Symbol<Notehead>]) -> Bool {
   }
 }
 
-// From `from` up to `to` there's no rest, and every note is tied.
-pub spec fn is_tied_on(page: [Symbol<Notehead>], from: Int, to: Int) -> Bool {
-  every at in 0..page.size {
-    if from <= at < to {
-      page[at] is not :sign(:rest(_)) and if page[at] is :note(note) { note.is_tied }
-    }
-  }
-}
-
-// The note at `at` is tied on to one that can't follow it to a new pitch, since that has its own
-// accidental or is on another line or space.
-pub spec fn is_held_fast(page: [Symbol<Notehead>], at: Int) -> Bool {
-  0 <= at < page.size and page[at] is :note(first) and any later in at + 1..page.size {
-    is_tied_on(page, at, later)
-      and page[later] is :note(note)
-      and (note.pitch.accidental is not none or note.pitch.position != first.pitch.position)
-  }
-}
-
 // A tie leads back to a rest, or to a different sound.
 pub spec fn breaks_tie_back(page: [Symbol<Notehead>], end: Int) -> Bool {
   goes_back_to(played(page), end) is not none
@@ -126,10 +107,9 @@ pub spec fn breaks_tie_back(page: [Symbol<Notehead>], end: Int) -> Bool {
     and not (reprise(page, end) is some(note) and note.pitch.semitone() == held.semitone())
 }
 
-// No tie that leads back is broken, and nor is one that leads on from a note with two pitches.
+// No tie that leads back is broken.
 pub spec fn keeps_ties(page: [Symbol<Notehead>]) -> Bool {
-  (every end in 0..page.size { not breaks_tie_back(page, end) })
-    and every at in 0..page.size { not (has_two_pitches(page, at) and is_held_fast(page, at)) }
+  every end in 0..page.size { not breaks_tie_back(page, end) }
 }
 
 // A player who goes back to the note at `at` would misread it if it had no accidental.

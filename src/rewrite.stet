@@ -1,5 +1,5 @@
 // Turns the lines of one exercise into what's printed for it.
-import ./arrangement { Arrangement, BrokenTie }
+import ./arrangement { Arrangement, BrokenTie, TwoPitches }
 import ./bars { Overfill }
 import ./exercise { Exercise }
 import ./fitting
@@ -11,7 +11,7 @@ import ./nearby { Reach }
 import ./notation
 import ./range { Range }
 import ./reading { played }
-import ./repeats { Unwritable }
+import ./repeats
 import ./replay { heard }
 import ./score { Notehead, Symbol }
 import ./ties
@@ -71,10 +71,10 @@ fn broken_tie(source: Exercise, broken: BrokenTie) -> Mistake {
   }
 }
 
-fn unwritable(source: Exercise, note: Unwritable) -> Mistake {
+fn two_pitches(source: Exercise, note: TwoPitches) -> Mistake {
   Mistake {
     line_number: source.line_numbers[note.at],
-    message: "a tie gives a repeated note two pitches, and the new key can't show both",
+    message: "a tie gives a repeated note two pitches",
   }
 }
 
@@ -101,9 +101,9 @@ fn rewrite_exercise(
         if overfill is some(found) and found.at <= broken.at { fail too_long(source, found) }
         fail broken_tie(source, broken)
       }
-      Unwritable(note) => {
+      TwoPitches(note) => {
         if overfill is some(found) { fail too_long(source, found) }
-        fail unwritable(source, note)
+        fail two_pitches(source, note)
       }
     }
   }
@@ -166,7 +166,7 @@ pub fn section(
   claim terminates
 
   // An exercise is left out just if it can't be read, its grade has no range, a tie is broken, a
-  // bar is too long or a note's two pitches can't be written.
+  // bar is too long or a note would change on a repeat.
   claim if is_exercise and exercise.parse(lines, line_number) fails _ {
     result.outcome == :left_out
   }
@@ -177,8 +177,7 @@ pub fn section(
         or not ties.none_is_broken(played(source.page))
         or not replay.keeps_ties(source.page)
         or not timing.all_bars_fit(source.page)
-        or (grades.get(source.grade) is some(allowed)
-          and arrangement.arrange(source.page, by, allowed, reach) fails Unwritable { at: _ }))
+        or not replay.sounds_the_same_each_time(source.page))
   }
 
   // Any other is arranged for its own grade, and printed under its heading. Between them come a

@@ -161,20 +161,14 @@ test "such a break is harmless at the end of a comment" {
   expect up_a_tone(line) == Rewritten { text: line }
 }
 
-const two_pitches = "a tie gives a repeated note two pitches, and the new key can't show both"
-
-test "a note whose two pitches can't be written loses its exercise, with or without a nearby key" {
-  expect up_a_tone("{top}E##4/2~ |:\nE4/2 :|", "keys F", each(0, 2)) == Rewritten {
+test "a note with two pitches loses its exercise, whatever the grade's keys and the reach" {
+  (tied, plain) = each(("E##4", "E4"), ("F##4", "F4"), ("A#3", "A3"))
+  keys = each("", "keys F", "keys F#")
+  expect up_a_tone("{top}{tied}/2~ |:\n{plain}/2 :|", keys, each(0..7)) == Rewritten {
     text: "",
     outcome: :left_out,
-    messages: ["line 9: left out 'exercise A': {two_pitches}"],
+    messages: ["line 9: left out 'exercise A': a tie gives a repeated note two pitches"],
   }
-}
-
-test "so does one that can't be written in the best nearby key" {
-  text = "{top}F##4/2~ |:\nF4/2 :|"
-  expect up_a_tone(text, "keys F#").outcome == :flagged
-  expect up_a_tone(text, "keys F#", 1).messages == ["line 9: left out 'exercise A': {two_pitches}"]
 }
 
 test "a bar that's too long is reported before such a note" {
@@ -182,17 +176,8 @@ test "a bar that's too long is reported before such a note" {
     == ["line 10: left out 'exercise A': the bar is too long for 2/4"]
 }
 
-test "a pitch that's only heard the second time has to be in range too" {
-  expect up_a_tone("{top}Bn3/2~ |: B3/2 :|").messages.is_empty()
+test "a note that's tied into a passage is fitted to the range by its one pitch" {
+  expect up_a_tone("{top}Bn3/2~ |: Bn3/2 :|").messages.is_empty()
   expect up_a_tone("{top}A#3/2~ |: A#3/2 :|").messages.is_empty()
-  expect up_a_tone("{top}A#3/2~ |: A3/2 :|") == Rewritten {
-    text: "exercise A\ngrade 1\nkey G major\nB#4/2~ |: B4/2 :|\n",
-    messages: ["line 5: put 'exercise A' up 1 octave to fit grade 1"],
-  }
-
-  wide = "{top}A#3/2~ |: A3/2 E5/2 :|"
-  reason = "no octave of B3 to F#5 fits grade 1's range of C4 to G5"
-  expect up_a_tone(wide).messages == ["line 5: flagged 'exercise A': {reason}"]
-  expect up_a_tone(wide, reach: 1).messages
-    == ["line 5: put 'exercise A' up 1 semitone to fit grade 1"]
+  expect up_a_tone("{top}A#3/2~ |: A#3/2 E5/2 :|").messages.is_empty()
 }

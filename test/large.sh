@@ -49,17 +49,20 @@ long_bar | cmp - out
 printf '%s\n' "transpose: line 100005: left out 'exercise 1': the bar is too long for 25000/1" \
   'exit 2' | cmp - err
 
-# 100,000 signs all lead back to one note, which has two pitches and is tied over 100,000 bars.
+# 100,000 signs all lead back to one note, which has the accidental $3 and is tied over 100,000 bars.
 many_returns() {
-  printf 'exercise 1\ngrade 1\nkey %s major\n%s#4/1~ |:\n' "$1" "$2"
+  printf 'exercise 1\ngrade 1\nkey %s major\n%s#4/1~ |:\n%s%s4/1~ |\n' "$1" "$2" "$2" "$3"
   awk -v note="$2" 'BEGIN {
     for (i = 1; i <= 100000; i++) print note "4/1~ |"
     for (i = 1; i <= 100000; i++) print note "4/1 :|"
   }'
 }
 
-many_returns C F | "$PROGRAM" up M2 --ranges ranges > out
-many_returns D G | cmp - out
+many_returns C F '#' | "$PROGRAM" up M2 --ranges ranges > out
+many_returns D G '#' | cmp - out
+many_returns C F '' | { "$PROGRAM" up M2 --ranges ranges 2>&1 || echo "exit $?"; } > err
+printf '%s\n' "transpose: line 5: left out 'exercise 1': a tie gives a repeated note two pitches" \
+  'exit 2' | cmp - err
 
 # Each of 100,000 passages opens with a tied note that needs its accidental.
 many_passages() {
