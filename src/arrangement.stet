@@ -1,13 +1,13 @@
 // Rewrites one printed page for another instrument. The claims here are the program's main rules.
+import ./accidentals
 import ./fitting
 import ./grades { Grade }
 import ./interval { Interval, Nudge }
 import ./key { Key }
 import ./nearby { Reach }
-import ./pitch { Pitch }
 import ./reading { played }
 import ./repeats
-import ./replay { heard }
+import ./replay
 import ./score { Notehead, Symbol }
 import ./spelling
 import ./ties
@@ -63,7 +63,6 @@ pub fn arrange(
   claim if succeeds {
     semitones = interval.semitones + result.nudge + 12 * (result.octaves else 0)
     transposition.is_moved(played(page), played(result.page), semitones)
-      and transposition.is_moved(heard(page), heard(result.page), semitones)
   }
 
   claim if succeeds {
@@ -88,9 +87,10 @@ pub fn arrange(
     timing.all_bars_fit(result.page) == timing.all_bars_fit(page)
   }
 
-  claim if succeeds and result.octaves is not none { grade.range.holds(heard(result.page), 0) }
+  claim if succeeds and result.octaves is not none { grade.range.holds(played(result.page), 0) }
   claim every other: Int {
-    if succeeds and grade.range.holds(heard(page), interval.semitones + result.nudge + 12 * other) {
+    if succeeds
+        and grade.range.holds(played(page), interval.semitones + result.nudge + 12 * other) {
       result.octaves is some(octaves) and octaves.abs() <= other.abs()
     }
   }
@@ -108,27 +108,20 @@ pub fn arrange(
   }
 
   claim if succeeds and not result.is_flagged() {
-    fitting.fits(heard(page), grade, interval.semitones + result.nudge, result.octaves else 0)
+    fitting.fits(played(page), grade, interval.semitones + result.nudge, result.octaves else 0)
   }
 
   claim every nudge in -reach..=reach {
     every octaves: Int {
-      if succeeds and fitting.fits(heard(page), grade, interval.semitones + nudge, octaves) {
+      if succeeds and fitting.fits(played(page), grade, interval.semitones + nudge, octaves) {
         chosen = (Int(result.nudge), result.octaves else 0)
         not result.is_flagged()
-          and fitting.is_as_good(heard(page), interval, grade.keys, chosen, (nudge, octaves))
+          and fitting.is_as_good(played(page), interval, grade.keys, chosen, (nudge, octaves))
       }
     }
   }
 
-  all_heard = repeats.play(page)
-  music = all_heard[..page.size]
-  prove music == played(page)
-  prove every symbol in all_heard { music.has(symbol) or symbol is :note(_) }
-  prove if any symbol in all_heard { symbol is :note(_) } {
-    any symbol in music { symbol is :note(_) }
-  }
-
+  music = accidentals.play(page)
   jumps = repeats.find(music)
   broken = ties.find_broken(music)
   if repeats.find_broken_tie(page, jumps) is some(at) and at < (broken else page.size) {
@@ -139,19 +132,14 @@ pub fn arrange(
   if repeats.find_two_pitches(page, music, jumps) is some(at) { fail TwoPitches { at } }
 
   // If nothing fits the grade, it stays at the named interval, where an octave may fit the range.
-  (nudge, octaves): (Nudge, Int?) = match nearby.best_fit(all_heard, interval, grade, reach) {
+  (nudge, octaves): (Nudge, Int?) = match nearby.best_fit(music, interval, grade, reach) {
     some(fit) => (fit.nudge, fit.octaves)
-    none => (0, grade.range.pick_octaves(all_heard, interval.semitones))
+    none => (0, grade.range.pick_octaves(music, interval.semitones))
   }
-
-  prove grade.range.holds(all_heard, interval.semitones + nudge)
-    or any symbol in music { symbol is :note(_) }
-  prove fitting.can_spell_all(all_heard, interval.semitones + nudge, grade.keys)
-    == fitting.can_spell_all(music, interval.semitones + nudge, grade.keys)
 
   by = interval.plus_octaves(octaves else 0)
   moved = transposition.move(music, by, nudge, grade.keys)
-  _ = take all_heard  // A long exercise would otherwise be held one more time.
+  _ = take music  // A long exercise would otherwise be held one more time.
   engraved = repeats.engrave(moved)
   proof timing.same_bars_fit(page, engraved)
   Arrangement { page: engraved, nudge, octaves, unlisted: grade.keys.first_unlisted(moved) }
@@ -180,11 +168,11 @@ pub proof fn nearby_only_saves(
     arrange(page, interval, grade, 0) fails _
   }
 
-  spec all_heard = repeats.play(page)
-  if nearby.best_fit(all_heard, interval, grade, 0) returns named
-      and nearby.best_fit(all_heard, interval, grade, reach) returns best {
+  spec music = accidentals.play(page)
+  if nearby.best_fit(music, interval, grade, 0) returns named
+      and nearby.best_fit(music, interval, grade, reach) returns best {
     prove if named is some(fit) {
-      fit.nudge == 0 and fitting.fits(all_heard, grade, interval.semitones, fit.octaves)
+      fit.nudge == 0 and fitting.fits(music, grade, interval.semitones, fit.octaves)
     }
 
     prove if named is not none { best == named }

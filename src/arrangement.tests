@@ -1,5 +1,5 @@
-import ./accidentals
 import ./samples
+import ./pitch { Pitch }
 
 fn up(name: Str, words: Str, lowest: Str, highest: Str) -> Arrangement {
   by = interval.parse(name) else panic("not an interval")

@@ -110,26 +110,6 @@ proof fn read_by_the_rules(page: [Symbol<Notehead>], jumps: Jumps, end: Int) {
   if jumps.has(end) { replay.opens_a_bar(page, end) }
 }
 
-// The page as it's first played, followed by the note that each repeat goes back to. So it has
-// every pitch that's heard.
-pub fn play(page: [Symbol<Notehead>]) -> List<Symbol<Pitch>> {
-  claim result == replay.heard(page)
-  claim reading.accidentals_last_the_bar(page)
-
-  var heard = accidentals.play(page)
-  jumps = find(heard)
-  if jumps.is_empty() { return heard }
-
-  for end in 0..page.size {
-    invariant heard == played(page) + replay.reprises(page, end)
-
-    proof read_by_the_rules(page, jumps, end)
-    if jumps.get(end) is some(back) and back.reprise(page) is some(note) { heard.push(:note(note)) }
-  }
-
-  heard
-}
-
 // Finds the first note whose tie leads back to a different sound or to a rest.
 pub fn find_broken_tie(page: [Symbol<Notehead>], jumps: Jumps) -> Int? {
   proved require are_found(jumps, played(page), page.size)

@@ -5,7 +5,6 @@ import ./pitch { Pitch, Position }
 import ./reading { played }
 import ./score { Note, Notehead, Symbol }
 import ./spelling
-import ./transposition
 
 // The index of the first note or rest since the latest sign that starts a passage, or else of all.
 pub spec fn opening(music: [Symbol<Pitch>]) -> Int? {
@@ -40,22 +39,6 @@ pub spec fn reprise(page: [Symbol<Notehead>], end: Int) -> Note<Pitch>? {
   :note(note) = page[at] else return none
   sound = try pitch_from(page, end, at, note.pitch)
   Note { pitch: sound, rhythm: note.rhythm, is_tied: note.is_tied }
-}
-
-// Those notes, for the signs among the first `count` symbols.
-pub spec fn reprises(page: [Symbol<Notehead>], count: Int) -> [Symbol<Pitch>] {
-  claim every symbol in result { symbol is :note(_) }
-  claim result.is_empty() or any symbol in played(page) { symbol is :note(_) }
-
-  if count <= 0 { return [] }
-  note = reprise(page, count - 1) else return reprises(page, count - 1)
-  symbol: Symbol<Pitch> = :note(note)
-  reprises(page, count - 1) + [symbol]
-}
-
-// The page as it's first played, and then the note that each repeat goes back to.
-pub spec fn heard(page: [Symbol<Notehead>]) -> [Symbol<Pitch>] {
-  played(page) + reprises(page, page.size)
 }
 
 // The player goes back to the note at `at`, and plays another pitch than they did at first.
@@ -150,47 +133,11 @@ pub proof fn opens_a_bar(page: [Symbol<Notehead>], count: Int) {
   if count > 0 { opens_a_bar(page, count - 1) }
 }
 
-// Moving music changes nothing about where the player goes back to.
-pub proof fn same_openings(from: [Symbol<Pitch>], to: [Symbol<Pitch>], semitones: Int, count: Int) {
-  require transposition.is_moved(from, to, semitones) and 0 <= count <= from.size
-
-  claim every end in 0..=count { opening(from[..end]) == opening(to[..end]) }
-
-  if count > 0 { same_openings(from, to, semitones, count - 1) }
-}
-
-// The note that the player goes back to, if there is one, has moved by that many semitones.
-pub spec fn is_reprise_moved(
-  from: [Symbol<Notehead>],
-  to: [Symbol<Notehead>],
-  semitones: Int,
-  end: Int,
-) -> Bool {
-  was = reprise(from, end) else return reprise(to, end) is none
-  reprise(to, end) is some(now)
-    and now.pitch.semitone() == was.pitch.semitone() + semitones
-    and now.rhythm == was.rhythm
-    and now.is_tied == was.is_tied
-}
-
-pub proof fn reprises_move(
-  from: [Symbol<Notehead>],
-  to: [Symbol<Notehead>],
-  semitones: Int,
-  count: Int,
-) {
-  require every end in 0..count { is_reprise_moved(from, to, semitones, end) }
-
-  claim transposition.is_moved(reprises(from, count), reprises(to, count), semitones)
-
-  if count > 0 { reprises_move(from, to, semitones, count - 1) }
-}
-
 // These rules add nothing for a page that has no sign to go back from.
 pub proof fn need_a_repeat(page: [Symbol<Notehead>]) {
   require every symbol in page { symbol is not :sign(:barline(:repeat_end | :repeat_both)) }
 
-  claim heard(page) == played(page) and keeps_ties(page)
+  claim sounds_the_same_each_time(page) and keeps_ties(page)
   claim every at in 0..page.size {
     not has_two_pitches(page, at) and not needs_restating(page, at)
   }

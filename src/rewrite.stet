@@ -1,4 +1,5 @@
 // Turns the lines of one exercise into what's printed for it.
+import ./accidentals
 import ./arrangement { Arrangement, BrokenTie, TwoPitches }
 import ./bars { Overfill }
 import ./exercise { Exercise }
@@ -11,8 +12,7 @@ import ./nearby { Reach }
 import ./notation
 import ./range { Range }
 import ./reading { played }
-import ./repeats
-import ./replay { heard }
+import ./replay
 import ./score { Notehead, Symbol }
 import ./ties
 import ./timing
@@ -34,7 +34,7 @@ fn range_text(ends: Range) -> Text {
 }
 
 fn range_reason(page: [Symbol<Notehead>], grade: Str, allowed: Range) -> Text {
-  ends = range.span(repeats.play(page)) else panic("rests fit any range")
+  ends = range.span(accidentals.play(page)) else panic("rests fit any range")
   "no octave of {range_text(ends)} fits grade {grade}'s range of {range_text(allowed)}"
 }
 
@@ -188,7 +188,7 @@ pub fn section(
       and timing.all_bars_fit(source.page)
       and arrangement.arrange(source.page, by, allowed, reach) returns arranged {
     is_in_range = any octaves: Int {
-      allowed.range.holds(heard(source.page), by.semitones + arranged.nudge + 12 * octaves)
+      allowed.range.holds(played(source.page), by.semitones + arranged.nudge + 12 * octaves)
     }
 
     range_flag = if is_in_range {
@@ -205,7 +205,7 @@ pub fn section(
     result.text == "{source.heading}\n{range_flag}{key_flag}{notation.page_text(arranged.page)}"
       and result.outcome
         == (if is_in_range and arranged.unlisted is none { :done } else { :flagged })
-      and if is_in_range { allowed.range.holds(heard(arranged.page), 0) }
+      and if is_in_range { allowed.range.holds(played(arranged.page), 0) }
   }
 
   // One that's printed with no flag is in its grade's range and keys. None is flagged if a
@@ -216,12 +216,12 @@ pub fn section(
       and grades.get(source.grade) is some(allowed)
       and arrangement.arrange(source.page, by, allowed, reach) returns arranged {
     if result.outcome == :done {
-      allowed.range.holds(heard(arranged.page), 0)
+      allowed.range.holds(played(arranged.page), 0)
         and fitting.keeps_to(played(arranged.page), allowed.keys)
     } else {
       every nudge in -reach..=reach {
         every octaves: Int {
-          not fitting.fits(heard(source.page), allowed, by.semitones + nudge, octaves)
+          not fitting.fits(played(source.page), allowed, by.semitones + nudge, octaves)
         }
       }
     }
