@@ -553,3 +553,30 @@ test "such a note is a mistake with or without --nearby, which only saves a flag
     ranges: "grade 1 G3 C6 keys Ab\n",
   )
 }
+
+test "a line that starts with a sharp before its note is a mistake" with scenarios {
+  top = "grade 1\nkey C major\n"
+  problem = "isn't a note, a rest or a barline"
+  expect_for_clarinet(
+    "up M2",
+    "exercise Slip\n{top}time 4/4\nC4/1 |\n#F4/2 G4/2 |\nC4/1 ||\n"
+      + "exercise Double\n{top}C4/1 |\n  ##F4/2.~ F4/4 ||\n{next_in_c}",
+    CommandResult {
+      exit_code: 2,
+      stdout: next_in_d,
+      stderr: "transpose: line 6: left out 'exercise Slip': '#F4/2' {problem}\n"
+        + "transpose: line 12: left out 'exercise Double': '##F4/2.~' {problem}\n",
+    },
+  )
+}
+
+test "nor is it a comment before the first exercise, but it is in the ranges file" with scenarios {
+  expect_with_keys(
+    "up M2",
+    "#F4/2 G4/2 |\n{next_in_c}",
+    next_in_d,
+    ["line 1: left out all before the first exercise: expected a line such as 'exercise Minuet'"],
+    exit_code: 2,
+    ranges: "#F4/2 is the lowest\ngrade 1 G3 C6\n",
+  )
+}
