@@ -111,3 +111,39 @@ test "a whole page reads back as the same symbols" (
     line_numbers,
   }
 }
+
+type SharpCount = Int where 1 <= it <= 4
+
+// What makes a word less than exactly a note.
+type Slip = space_before | no_length | stray_mark
+
+fn Slip.applied(self, word: Str) -> Text {
+  match self {
+    :space_before => " {word}"
+    :no_length => word.cut('/').0
+    :stray_mark => "{word},"
+  }
+}
+
+test "sharps before a note are a mistake anywhere, and before anything else start a comment" (
+  count: SharpCount,
+  word: Word,
+  slip: Slip?,
+  others: List<Word>,
+) {
+  written = notation.page_text([word.symbol()])
+  first = "{"#".repeat(count)}{if slip is some(made) { made.applied(written) } else { written }}"
+  rest = notation.page_text(others.map(other => other.symbol()))
+  top = "exercise A\ngrade 1\nkey C major\n"
+  for space in [" ", "\t", "  "] {
+    for line in [first, "{first}{space}{rest}", "{space}{first}{space}{rest}"] {
+      if word is :note(_, _, _, _) and slip is none {
+        message = "'{first}' isn't a note, a rest or a barline"
+        expect parsed("{top}{line}") fails Mistake { line_number: 13, message }
+        expect parsed("{top}| {line}") fails Mistake { line_number: 13, message }
+      } else {
+        expect parsed("{top}{line}").page.has(:sign(:text(line)))
+      }
+    }
+  }
+}
