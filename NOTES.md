@@ -66,6 +66,8 @@ The rest:
   U+2029.
 - Byte-order marks at the start of any line are dropped, so files that have them can be joined.
 - Only comments may come before the first exercise.
+- Only a note that could be read in stops a `#` from starting a comment. So `#r/4`, `#|`, `#F4/2|`
+  and `#C10/4` start comments.
 - Only one of an exercise's mistakes is reported: the first in its text, or else a grade with no
   range, or else whichever comes first of a broken tie and a note or rest that overfills its bar. If
   one note is both, it's the bar that's reported. A note with two pitches comes last, and a tie

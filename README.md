@@ -44,7 +44,12 @@ An exercise runs up to the next `exercise` line. It needs one `grade`, which is 
 | `\|`, `\|\|` | Barlines. The end of a line isn't one. |
 | `\|:`, `:\|`, `:\|:` | Repeat signs, which are barlines too. They start a passage that's played twice, end one, or do both. |
 
-A plain note follows the key signature, so `F4` above is F sharp. An accidental, even a natural,
+**To comment out music, put a space after the `#`,** as in `# F4/2 G4/2 |`. It's then copied, and not
+moved. A line whose first word is one or more `#` and then a note with its length, such as `#F4/2`,
+is a mistake, since `F#4/2` may have been meant. `#F4 is sharp` and `#2 of 3` are comments, and so
+is every line of the ranges file that starts with `#`.
+
+A plain note follows the key signature, so the Lament's `F4` is F sharp. An accidental, even a natural,
 lasts in its own octave until a barline or another accidental on that line or space. A `key` line
 doesn't cancel it, though other plain notes follow the new key at once. A tie carries its pitch over
 a barline, for the tied note alone.

@@ -78,12 +78,19 @@ fn on_one_line(text: Str) -> Text {
   line
 }
 
+// A note needs a space between it and the #.
+fn commented(text: Str) -> Text {
+  word = text.words().first() else ""
+  is_note = notation.parse_symbol(word.trim_start_chars("#")) is some(:note(_))
+  " #{if is_note { " " } else { "" }}{text}"
+}
+
 fn Line.symbols(self) -> List<Symbol<Notehead>> {
   match self {
     :music(first, others) => [first.symbol()] + others.map(word => word.symbol())
     :key(signature) => [:key(signature)]
     :time(beats, unit) => [:sign(:time(Time { beats, unit }, Frozen.of("time {beats}/{unit}")))]
-    :comment(text) => [:sign(:text(" #{on_one_line(text)}"))]
+    :comment(text) => [:sign(:text(commented(on_one_line(text))))]
     :blank => [:sign(:text(""))]
   }
 }

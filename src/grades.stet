@@ -11,6 +11,9 @@ pub data Grade { range: Range, keys: KeyList = :unlimited }
 pub type Grades { by_name: Map<Text, Grade> }
   claim every _, grade in @by_name { grade.range.is_written() }
 
+// This file has no music, so anything may follow a comment's #.
+fn is_comment_or_blank(line: Str) -> Bool { line.is_blank() or line.trim_start().starts_with("#") }
+
 fn parse_range(words: [Str]) -> (Text, Range)? {
   ["grade", grade, lowest, highest, ..] = words else return none
   if words.size > 4 and words[4] != "keys" { return none }
@@ -53,7 +56,7 @@ fn parse_keys(words: [Str], line_number: Int) -> KeyList {
 // The line starts with "grade", this grade, the range's lowest note and its highest.
 spec fn gives(line: [u8], grade: Str, allowed: Range) -> Bool {
   line.utf8() is some(text)
-    and not notation.is_comment_or_blank(text)
+    and not is_comment_or_blank(text)
     and text.words().list() is ["grade", name, lowest, highest, ..]
     and name == grade
     and notation.parse_pitch(lowest) == allowed.lowest
@@ -64,7 +67,7 @@ spec fn gives(line: [u8], grade: Str, allowed: Range) -> Bool {
 spec fn lists(line: [u8], grade: Str, keys: KeyList) -> Bool {
   text = line.utf8() else return false
   words = text.words().list()
-  not notation.is_comment_or_blank(text)
+  not is_comment_or_blank(text)
     and words.get(1) == grade
     and if words.size > 4 { names(words[5..], keys) } else { keys is :unlimited }
 }
@@ -92,7 +95,7 @@ pub fn parse(lines: [List<u8>]) -> Grades {
   for index, bytes in lines {
     line_number = index + 1
     line = mistake.line_text(bytes, line_number)
-    if notation.is_comment_or_blank(line) { continue }
+    if is_comment_or_blank(line) { continue }
 
     words = line.words().list()
     (grade, allowed) = parse_range(words)

@@ -85,6 +85,7 @@ type Step =
 table Remark | line: Str {
   comment    | "  # exercise  C4/4 é"
   blank      | ""
+  no_music   | "#F4 is sharp"
   old_flag   | "flag too wide"
 }
 
@@ -488,6 +489,7 @@ const broken_tie = "a tie doesn't lead to a note of the same pitch"
 // What's wrong with an exercise, as its last lines. The mistake is on the first of them.
 table Fault      | lines: Str        | message: Str {
   typo           | "C4/4 H4/4"       | "'H4/4' isn't a note, a rest or a barline"
+  sharp_first    | "#F4/4 G4/4"      | "'#F4/4' isn't a note, a rest or a barline"
   bad_key        | "key C\nC4/4"     | "expected a key such as 'key F# minor'"
   bad_time       | "time 3"          | "expected a time such as 'time 3/4'"
   second_grade   | "grade wide"      | "there's a second grade"

@@ -137,6 +137,8 @@ pub fn page_text(page: [Symbol<Notehead>]) -> Text {
   text
 }
 
+// A line that starts with a word such as "#F4/2" may be music whose sharp is misplaced.
 pub fn is_comment_or_blank(line: Str) -> Bool {
-  line.is_blank() or line.trim_start().starts_with("#")
+  first = line.words().first() else return true
+  first.starts_with("#") and parse_symbol(first.trim_start_chars("#")) is not some(:note(_))
 }
