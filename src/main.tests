@@ -580,3 +580,9 @@ test "nor is it a comment before the first exercise, but it is in the ranges fil
     ranges: "#F4/2 is the lowest\ngrade 1 G3 C6\n",
   )
 }
+
+test "a flag before the first exercise is dropped, and the comments are kept" with scenarios {
+  expect_for_clarinet("up M2", "# Book one\nflag check the ranges\n\n{next_in_c}", CommandResult {
+    stdout: "# Book one\n\n{next_in_d}",
+  })
+}
