@@ -586,3 +586,28 @@ test "a flag before the first exercise is dropped, and the comments are kept" wi
     stdout: "# Book one\n\n{next_in_d}",
   })
 }
+
+table OldFlag | line: Str {
+  bare        | "flag\n"
+  worded      | "flag too wide\n"
+  indented    | " \tflag\tC4/4 # exercise\n"
+}
+
+test "flag lines change nothing but line numbers, wherever they are" (flags: [List<OldFlag>; 12])
+    with scenarios {
+  lines = "# Book\n\n# One\n{leap}{minuet}".lines()
+  var input = "", leap_line = 0
+  for at, above in flags {
+    for flag in above { input.add(flag.line) }
+    if lines.get(at) is some(line) { input.add("{line}\n") }
+    if lines.get(at) == "exercise Leap" { leap_line = input.count("\n") }
+  }
+
+  with_tool(() => {
+    expect run_command("up M2 -r ranges", input: input) == CommandResult {
+      exit_code: 1,
+      stdout: "# Book\n\n# One\n{leap_in_d}{minuet_in_g}",
+      stderr: "transpose: line {leap_line}: flagged 'exercise Leap': {leap_reason}\n",
+    }
+  })
+}
