@@ -65,7 +65,7 @@ The rest:
   it is a mistake, in the ranges file too. Those are CR, vertical tab, form feed, U+0085, U+2028 and
   U+2029.
 - Byte-order marks at the start of any line are dropped, so files that have them can be joined.
-- Only comments may come before the first exercise.
+- Only comments and `flag` lines may come before the first exercise.
 - Only a note that could be read in stops a `#` from starting a comment. So `#r/4`, `#|`, `#F4/2|`
   and `#C10/4` start comments.
 - Only one of an exercise's mistakes is reported: the first in its text, or else a grade with no

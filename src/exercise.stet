@@ -13,6 +13,9 @@ pub data Exercise {
 
 pub fn is_heading(line: [u8]) -> Bool { line.words().first() == "exercise".bytes }
 
+// A flag is an earlier run's, about another instrument's grades, so it's dropped.
+pub fn is_flag(line: [u8]) -> Bool { line.words().first() == "flag".bytes }
+
 // The symbols of any line but a heading or a flag.
 fn parse_line(line: Str, line_number: Int) -> List<Symbol<Notehead>> {
   claim if succeeds { score.is_written(result) }
@@ -72,7 +75,7 @@ pub fn parse(lines: [List<u8>], first_line_number: Int) -> Exercise {
     prove line.bytes == lines[index]
     prove (first_word == "grade") == (line.bytes.word_list().first() == "grade".bytes)
     prove (first_word == "grade") == (lines[index].word_list().first() == "grade".bytes)
-    if first_word == "flag" { continue }  // It was an earlier run's, about another range.
+    if is_flag(lines[index]) { continue }
 
     symbols = parse_line(line, line_number)
     prove if first_word == "grade" { line.words().get(1) is not none }

@@ -694,10 +694,17 @@ test "every key matches the model, with each reach and several lists" with scena
 type Entry = sound(Piece) | faulty(Piece, Fault) | ungraded(Piece)
 
 // Nothing carries over from one exercise to the next: not a key, an accidental, a tie or a grade.
-test "a book of exercises matches the model" (shift: Shift, has_title: Bool, entries: List<Entry>)
-    with scenarios {
-  title = if has_title { "# Book\n\n" } else { "" }
-  var book = Book { shift, input: title, expected: CommandResult { stdout: title } }
+test "a book of exercises matches the model" (
+  shift: Shift,
+  opening: List<Remark>,
+  entries: List<Entry>,
+) with scenarios {
+  var book = Book { shift }
+  for remark in opening {
+    book.input.add("{remark.line}\n")
+    if remark != :old_flag { book.expected.stdout.add("{remark.line}\n") }
+  }
+
   for entry in entries {
     match entry {
       :sound(piece) => book.add(piece)

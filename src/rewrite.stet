@@ -128,12 +128,13 @@ fn rewrite_exercise(
   rewritten
 }
 
-// Only comments may come before the first exercise.
+// Only comments and flags may come before the first exercise.
 fn copy_preamble(lines: [List<u8>], first_line_number: Int) -> Rewritten {
   var text = ""
   for index, bytes in lines {
     line_number = first_line_number + index
     line = mistake.line_text(bytes, line_number)
+    if exercise.is_flag(bytes) { continue }
     if not notation.is_comment_or_blank(line) {
       fail Mistake { line_number, message: "expected a line such as 'exercise Minuet'" }
     }
@@ -243,9 +244,11 @@ pub fn section(
 
   claim if result.outcome == :left_out { result.text == "" }
 
-  // What's before the first exercise is all copied, unless it's left out.
+  // What's before the first exercise is all copied but for its flags, unless it's left out.
   claim if not is_exercise and result.outcome != :left_out {
-    result.outcome == :done and result.text.bytes == lines.flat_map(line => line + ['\n'])
+    result.outcome == :done
+      and result.text.bytes
+        == lines.flat_map(line => if exercise.is_flag(line) { [] } else { line + ['\n'] })
   }
 
   if lines.first() is some(heading) and exercise.is_heading(heading) {

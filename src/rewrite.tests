@@ -97,10 +97,10 @@ test "an exercise with a bar that's too long is left out, even if it would be fl
   expect up_a_tone("{top}time 2/4\nC2/2 C7/2").outcome == :left_out
 }
 
-test "only comments may come before the first exercise" {
+test "only comments and flags may come before the first exercise" {
   expect up_a_tone("") == Rewritten { text: "" }
   expect up_a_tone("# Book 1\n\n") == Rewritten { text: "# Book 1\n\n" }
-  expect up_a_tone("# Book 1\nC4/4") == Rewritten {
+  expect up_a_tone("{each("# Book 1", "flag old")}\n{each("C4/4", "flags")}") == Rewritten {
     text: "",
     outcome: :left_out,
     messages: [
@@ -152,8 +152,9 @@ test "no kind of line hides the next behind a break that isn't LF" {
     and message.contains("a line has to end with LF or CR LF")
 }
 
-test "nor does a comment before the first exercise" {
-  expect up_a_tone("# Book{each(samples.other_line_breaks)}exercise A").outcome == :left_out
+test "nor does a comment or a flag before the first exercise" {
+  line = each("# Book", "flag old")
+  expect up_a_tone("{line}{each(samples.other_line_breaks)}exercise A").outcome == :left_out
 }
 
 test "such a break is harmless at the end of a comment" {
