@@ -611,3 +611,12 @@ test "flag lines change nothing but line numbers, wherever they are" (flags: [Li
     }
   })
 }
+
+test "lines that end with CR CR LF all come out with LF alone" with scenarios {
+  top = "# Book one\n\nexercise Twice\ngrade 1\n# slowly\n"
+  expect_for_clarinet(
+    "up M2",
+    "{top}key C major\ntime 4/4\nC4/2 F#4/2 ||\n".replace("\n", "\r\r\n"),
+    CommandResult { stdout: "{top}key D major\ntime 4/4\nD4/2 G#4/2 ||\n" },
+  )
+}
