@@ -620,3 +620,23 @@ test "lines that end with CR CR LF all come out with LF alone" with scenarios {
     CommandResult { stdout: "{top}key D major\ntime 4/4\nD4/2 G#4/2 ||\n" },
   )
 }
+
+type ReturnCount = Int where 0 <= it <= 4
+
+test "CRs that end lines change nothing, even with no LF after the last" (
+  counts: [ReturnCount; 13],
+  has_last_feed: Bool,
+) with scenarios {
+  lines = "# Book \n\n{leap}flag old\n\n{minuet}time 2/4\t".lines()
+  var input = ""
+  for at, line in lines { input.add("{line}{"\r".repeat(counts[at])}\n") }
+  if not has_last_feed { _ = input.pop() }
+
+  with_tool(() => {
+    expect run_command("up M2 -r ranges", input: input) == CommandResult {
+      exit_code: 1,
+      stdout: "# Book \n\n{leap_in_d}\n{minuet_in_g}time 2/4\t\n",
+      stderr: "transpose: line 3: flagged 'exercise Leap': {leap_reason}\n",
+    }
+  })
+}
