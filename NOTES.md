@@ -61,9 +61,9 @@ The rest:
 - An exercise whose grade isn't in the ranges file is a mistake, and isn't merely flagged.
 - Line breaks are kept. Lines of music and keys lose any indentation and extra spaces, and other
   lines are copied as they are.
-- Lines end with LF or CR LF, and come out with LF. Any other line break with text on both sides of
-  it is a mistake, in the ranges file too. Those are CR, vertical tab, form feed, U+0085, U+2028 and
-  U+2029.
+- Lines end with LF, and come out with LF alone. Every CR at the end of a line is dropped, even if
+  it's the last line and has no LF. Any other line break with text on both sides of it is a mistake,
+  in the ranges file too. Those are CR, vertical tab, form feed, U+0085, U+2028 and U+2029.
 - Byte-order marks at the start of any line are dropped, so files that have them can be joined.
 - Only comments and `flag` lines may come before the first exercise.
 - Only a note that could be read in stops a `#` from starting a comment. So `#r/4`, `#|`, `#F4/2|`

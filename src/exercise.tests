@@ -52,9 +52,9 @@ test "text has to be UTF-8" {
   }
 }
 
-test "a spare CR at the end of a line is only a space" {
-  found = parse([copy "exercise A\r".bytes, copy "grade 1\r".bytes, copy "r/4\r".bytes], 1)
-  expect found.grade == "1" and notation.page_text(found.page) == "grade 1\r\nr/4\n"
+test "a CR among the spaces that end a line is only a space" {
+  found = parsed("exercise A\r \ngrade 1\r \nr/4\r ")
+  expect found.grade == "1" and notation.page_text(found.page) == "grade 1\r \nr/4\n"
 }
 
 type WrittenPosition = Int where 0 <= it <= 69

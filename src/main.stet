@@ -60,6 +60,15 @@ fn without_marks(line: [u8]) -> [u8] {
   rest
 }
 
+// The reader only drops the CR that's just before an LF.
+fn without_returns(line: [u8]) -> [u8] {
+  // It takes off every CR at the end, and nothing else.
+  claim line.starts_with(result) and result.last() != '\r'
+  claim every at in result.size..line.size { line[at] == '\r' }
+
+  line.trim_end_chars("\r")
+}
+
 fn read_grades(path: Path) -> Grades {
   var lines = List<List<u8>>()
   io.reader(path).each_line(line => lines.push(without_marks(line)))
@@ -101,7 +110,7 @@ fn print_section(
 spec fn lines_read() -> [List<u8>] {
   io.Reader.read_line.calls
     .filter_map(call => call.result else none)
-    .map(line => copy without_marks(line))
+    .map(line => copy without_returns(without_marks(line)))
 }
 
 // The sections that have been printed end just before this line.
@@ -158,7 +167,7 @@ fn transpose_all(path: Path?, by: Interval, ranges: Grades, reach: Reach) -> u8 
     invariant every print_section returned earlier { earlier <= code }  // It's the highest so far.
     invariant code == 0 or print_section returned code
 
-    line = without_marks(marked)
+    line = without_returns(without_marks(marked))
     prove is_printed_up_to(first_line_number)
     if exercise.is_heading(line) {
       code = max(code, print_section(held, first_line_number, by, ranges, reach))
