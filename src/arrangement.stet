@@ -129,6 +129,8 @@ pub fn arrange(
   }
 
   if broken is some(at) { fail BrokenTie { at } }
+
+  proof replay.first_notes_decide(page)
   if repeats.find_two_pitches(page, music, jumps) is some(at) { fail TwoPitches { at } }
 
   // If nothing fits the grade, it stays at the named interval, where an octave may fit the range.
@@ -141,6 +143,7 @@ pub fn arrange(
   moved = transposition.move(music, by, nudge, grade.keys)
   _ = take music  // A long exercise would otherwise be held one more time.
   engraved = repeats.engrave(moved)
+  proof replay.first_notes_decide(engraved)
   proof timing.same_bars_fit(page, engraved)
   Arrangement { page: engraved, nudge, octaves, unlisted: grade.keys.first_unlisted(moved) }
 }

@@ -172,8 +172,36 @@ pub fn engrave(music: [Symbol<Pitch>]) -> List<Symbol<Notehead>> {
   jumps = find(music)
   var restated = Set<Int>()
   for _, back in jumps {
+    invariant every at in restated {
+      any done in 0..music.size {
+        jumps.get(done) is some(jump) and jump.opening == at and jump.misreads(music)
+      }
+    }
+
+    invariant every done, jump in jumps {
+      if not _rest.has(done) and jump.misreads(music) { restated.has(jump.opening) }
+    }
+
     if back.misreads(music) { restated.add(back.opening) }
   }
 
-  accidentals.engrave(music, restated)
+  page = accidentals.engrave(music, restated)
+  prove every end in 0..page.size { reads_by_the_rules(page, jumps, end) } by {
+    read_by_the_rules(page, jumps, end)
+  }
+
+  prove every end, jump in jumps {
+    if music[jump.opening] is :note(note) { replay.reprise(page, end) == note }
+  }
+
+  prove every _, jump in jumps {
+    if jump.misreads(music) { replay.needs_restating(page, jump.opening) }
+  }
+
+  prove every at in restated { replay.needs_restating(page, at) }
+  prove every at in 0..page.size {
+    if replay.needs_restating(page, at) { restated.has(at) }
+  }
+
+  page
 }

@@ -133,6 +133,65 @@ pub proof fn opens_a_bar(page: [Symbol<Notehead>], count: Int) {
   if count > 0 { opens_a_bar(page, count - 1) }
 }
 
+// What's played doesn't depend on what comes later on the page.
+proof fn played_so_far(page: [Symbol<Notehead>], count: Int) {
+  require 0 <= count <= page.size
+
+  claim played(page[..count]) == played(page)[..count]
+
+  if count < page.size { played_so_far(page[..page.size - 1], count) }
+}
+
+// A note is first played by the tie that leads to it on the page.
+pub proof fn first_time(page: [Symbol<Notehead>], at: Int) {
+  require 0 <= at < page.size
+
+  claim if page[at] is :note(head) and played(page)[at] is :note(note) {
+    note.pitch == reading.pitch_after(page[..at], reading.tie_after(played(page)[..at]), head.pitch)
+  }
+
+  played_so_far(page, at + 1)
+  played_so_far(page, at)
+}
+
+// Once a passage's first note is as it was, so is each tie after it.
+proof fn ties_follow(page: [Symbol<Notehead>], end: Int, first: Int, at: Int) {
+  require goes_back_to(played(page), end) == first and first <= at < end
+  require not changes_pitch(page, end, first)
+
+  claim is_played_alike(page, end, first, at)
+  claim tie_again(page, end, first, at + 1) == reading.tie_after(played(page)[..at + 1])
+
+  if at > first { ties_follow(page, end, first, at - 1) }
+  first_time(page, at)
+}
+
+// So no other note can change on a repeat unless a passage's first does.
+pub proof fn first_notes_decide(page: [Symbol<Notehead>]) {
+  spec none_changes = every at in 0..page.size { not has_two_pitches(page, at) }
+  claim sounds_the_same_each_time(page) == none_changes
+
+  prove every end in 0..page.size {
+    every first in 0..end {
+      every at in first..end {
+        if goes_back_to(played(page), end) == first and not changes_pitch(page, end, first) {
+          is_played_alike(page, end, first, at)
+        }
+      }
+    }
+  } by {
+    ties_follow(page, end, first, at)
+  }
+
+  prove every end in 0..page.size {
+    every first in 0..page.size {
+      if changes_pitch(page, end, first) {
+        first < end and not is_played_alike(page, end, first, first)
+      }
+    }
+  }
+}
+
 // These rules add nothing for a page that has no sign to go back from.
 pub proof fn need_a_repeat(page: [Symbol<Notehead>]) {
   require every symbol in page { symbol is not :sign(:barline(:repeat_end | :repeat_both)) }
