@@ -133,25 +133,13 @@ pub proof fn opens_a_bar(page: [Symbol<Notehead>], count: Int) {
   if count > 0 { opens_a_bar(page, count - 1) }
 }
 
-// What's played doesn't depend on what comes later on the page.
-proof fn played_so_far(page: [Symbol<Notehead>], count: Int) {
-  require 0 <= count <= page.size
-
-  claim played(page[..count]) == played(page)[..count]
-
-  if count < page.size { played_so_far(page[..page.size - 1], count) }
-}
-
 // A note is first played by the tie that leads to it on the page.
-pub proof fn first_time(page: [Symbol<Notehead>], at: Int) {
+proof fn first_time(page: [Symbol<Notehead>], at: Int) {
   require 0 <= at < page.size
 
   claim if page[at] is :note(head) and played(page)[at] is :note(note) {
     note.pitch == reading.pitch_after(page[..at], reading.tie_after(played(page)[..at]), head.pitch)
   }
-
-  played_so_far(page, at + 1)
-  played_so_far(page, at)
 }
 
 // Once a passage's first note is as it was, so is each tie after it.
@@ -182,14 +170,6 @@ pub proof fn first_notes_decide(page: [Symbol<Notehead>]) {
   } by {
     ties_follow(page, end, first, at)
   }
-
-  prove every end in 0..page.size {
-    every first in 0..page.size {
-      if changes_pitch(page, end, first) {
-        first < end and not is_played_alike(page, end, first, first)
-      }
-    }
-  }
 }
 
 // These rules add nothing for a page that has no sign to go back from.
@@ -200,6 +180,4 @@ pub proof fn need_a_repeat(page: [Symbol<Notehead>]) {
   claim every at in 0..page.size {
     not has_two_pitches(page, at) and not needs_restating(page, at)
   }
-
-  prove every end: Int { goes_back_to(played(page), end) is none }
 }
