@@ -16,7 +16,7 @@ exercise is flagged. With no file, it reads standard input.
   `up P1` only fits the range.
 - **The ranges file** gives the new instrument's lowest and highest written note for each grade, in
   lines such as `grade 1 G3 A4`. A line may end with the grade's keys. The ones in examples/ are
-  made up.
+  made up. If `--ranges` is given twice, the last counts.
 - **`--nearby N`** lets an exercise go up to N semitones from the interval to avoid a flag. N is
   from 0 to 6, and 0 if it's left out.
 
@@ -24,7 +24,7 @@ exercise is flagged. With no file, it reads standard input.
 Input and output use the same notation, which is written as the music would be printed.
 
     exercise Lament
-    # A line that starts with # is a comment.
+    # A line that starts with # is a comment, unless a note is joined to the #.
     grade 3
     key F# major
     time 4/4
@@ -54,6 +54,9 @@ lasts in its own octave until a barline or another accidental on that line or sp
 doesn't cancel it, though other plain notes follow the new key at once. A tie carries its pitch over
 a barline, for the tied note alone.
 
+**A file that's cut short can pass for a whole one,** since no last barline is needed. `C4/16` that's
+cut to `C4/1` is read as a semibreve, and an exercise with no music is printed.
+
 ## Repeats
 At `:|` or `:|:` the player goes back to the latest `|:` or `:|:` before it, or to the exercise's
 start if there's none. They play from there once more, with the key and time that were in force
@@ -64,7 +67,8 @@ such as `||:` or `C4/4:|`, is a mistake.
 A tie leads to whatever is played next, which matters in three ways:
 
 - A tie over a passage's end leads back to its first note, and then on to the note after the sign.
-  Both must have its sound, so `|: C4/2 D4/2~ :| D4/1` is a mistake.
+  Both must have its sound, so `|: C4/2 D4/2~ :| D4/1` is a mistake. A tie over a repeat sign needs
+  a note after the sign too, so an exercise can't end with `|: C4/2 C4/2~ :|`.
 - A note that's tied into a passage gets an accidental if it needs one the second time. Up a major
   second from C major, `F#4/1~ |: F#4/1 :|` becomes `G#4/1~ |: G#4/1 :|`.
 - A note that would sound different on a repeat is a mistake, whatever the interval, grade or
@@ -144,10 +148,8 @@ Standard error gives the line number of each flag and mistake. Any line of the i
 with the word `flag` is dropped, since the range and the keys are judged again.
 
 ## What's proved, and what's tested
-The proofs about music have two limits. They start once an exercise's text has been read as notes,
-keys and barlines, and stop before those are written as text again. And they cover each note the
-first time it's played, but on a repeat only the passage's first note, as **Repeats** says below.
-Reading, writing and the rest of a repeat are only tested.
+The proofs about music start once an exercise's text has been read as notes, keys and barlines, and
+stop before those are written as text again. Reading and writing are only tested.
 
 **The music.** These are proved for every exercise that's printed. The claims are on `arrange`, in
 src/arrangement.stet. src/reading.stet has the rules by which they read a page, src/replay.stet
@@ -175,18 +177,14 @@ those for going back at a repeat, and src/fitting.stet those for fitting a grade
 - The letters have the keyboard's semitones, and signatures have their sharps and flats in the
   usual order.
 
-**Repeats.** These are about a passage's first note, as it's played on the repeat. A tie can make
-that differ from the first time, and the note is then said to have two pitches. The claims are on
-`arrange` too.
+**Repeats.** These claims are on `arrange` too.
 
-- It has moved by as many semitones as the rest. That's checked on every call, and an exercise that
-  fails is left out. It's proved that only a note with two pitches can fail. Which of those fail is
-  only tested.
-- It has to be in range, like any other note.
-- A tie that leads back to it must have its sound, though not its spelling. Otherwise the exercise
-  is left out for a broken tie.
-- If it has two pitches, the notes that it's tied on to must be able to follow both. So they must
-  have no accidental, and be on its line or space. Otherwise that tie is broken too.
+- In an exercise that's printed, every note sounds the same each time it's played, in the input and
+  in the output. That covers the whole of each passage, so on a repeat too every note is moved, and
+  is in range if it was the first time.
+- If an exercise is refused for two pitches, the note that's named does have two.
+- A tie that leads back to a passage's first note must have its sound, though not its spelling.
+  Otherwise the exercise is left out for a broken tie.
 - With no `:|` or `:|:`, none of this adds a note, an accidental or a mistake. That claim is on
   `need_a_repeat`.
 
@@ -207,12 +205,13 @@ src/exercise.stet and src/grades.stet.
   flagged if a permitted spelling, octave or nearby key would fit.
 - A flagged exercise has a `flag` line for its range just when no octave fits at the named interval.
   Next it has one for its first key that isn't allowed, if there's such a key.
-- `--nearby` changes neither its text nor its messages, except to save it from a flag. But a flagged
-  exercise that has a note with two pitches may be left out instead, even when another nearby key
-  would do. That claim is on `nearby_only_saves`.
+- `--nearby` changes neither its text nor its messages, except to save it from a flag. That claim is
+  on `nearby_only_saves`.
 - It's left out just when its text is refused, its grade has no range, a bar is too long, a tie is
-  broken, or a note with two pitches fails the check above. A tie is broken if it leads to another
-  sound, to a rest or to nothing. Which text is refused is only tested.
+  broken, or a note would sound different on a repeat. A tie is broken if it leads to another sound,
+  to a rest or to nothing. Which text is refused is only tested.
+- Whether it's left out never depends on the interval or on `--nearby`. That claim is on
+  `left_out_regardless`.
 - If it's flagged or left out, there's a message. If it's left out, none of it is printed.
 - No text can crash or hang its rewriting, short of running out of memory.
 
@@ -221,6 +220,7 @@ src/exercise.stet and src/grades.stet.
 - Once it starts on the input, it only stops early if reading or writing fails. The input is cut at
   its headings with no line lost or repeated. Each exercise is rewritten once and in order, its text
   is printed, and its messages are reported.
+- Each line of the input loses every CR at its end before it's rewritten.
 - Every exercise gets the same interval, in the direction that was asked for, and the same
   `--nearby`.
 - The exit code is the highest that any exercise calls for. If the command line is accepted but the
@@ -229,9 +229,9 @@ src/exercise.stet and src/grades.stet.
 **Only tested,** by examples, by reading generated pages back from their text, and by comparing the
 whole command with a separate model on generated books of exercises:
 
-- reading and writing the notation, which lines are headings, and that correct text is accepted. So
-  it's only tested that each note in an exercise's text is read, and that each is written out.
-- that the rest of a passage, after its first note, is right and in range on the repeat
+- reading and writing the notation, which lines are headings, comments or flags, and that correct
+  text is accepted. So it's only tested that each note in an exercise's text is read, and that each
+  is written out.
 - what the names of intervals, keys, lengths, times and a range's notes mean, and which ranges files
   are refused
 - the words and line numbers of messages and flags, which mistake a message names, that a change of

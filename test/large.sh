@@ -49,7 +49,7 @@ long_bar | cmp - out
 printf '%s\n' "transpose: line 100005: left out 'exercise 1': the bar is too long for 25000/1" \
   'exit 2' | cmp - err
 
-# 100,000 signs all lead back to one note, which has the accidental $3 and is tied over 100,000 bars.
+# 100,000 signs all lead back to one note, whose accidental is $3. It is tied over 100,000 bars.
 many_returns() {
   printf 'exercise 1\ngrade 1\nkey %s major\n%s#4/1~ |:\n%s%s4/1~ |\n' "$1" "$2" "$2" "$3"
   awk -v note="$2" 'BEGIN {
