@@ -141,6 +141,11 @@ pub fn arrange(
 
   by = interval.plus_octaves(octaves else 0)
   moved = transposition.move(music, by, nudge, grade.keys)
+
+  // If a fit was found, no key needs a flag.
+  prove fitting.keeps_to(moved, grade.keys)
+    == fitting.can_spell_all(played(page), interval.semitones + nudge, grade.keys)
+
   _ = take music  // A long exercise would otherwise be held one more time.
   engraved = repeats.engrave(moved)
   proof replay.first_notes_decide(engraved)
