@@ -15,8 +15,8 @@ exercise is flagged. With no file, it reads standard input.
   `d5` or `M13`. Up to a fifteenth it can be in words, as in `major-second` or `perfect-octave`.
   `up P1` only fits the range.
 - **The ranges file** gives the new instrument's lowest and highest written note for each grade, in
-  lines such as `grade 1 G3 A4`. A line may end with the grade's keys. The ones in examples/ are
-  made up. If `--ranges` is given twice, the last counts.
+  lines such as `grade 1 G3 A4`. A line may end with the grade's keys. No ranges are built in, and
+  the ones in examples/ are made up. If `--ranges` is given twice, the last counts.
 - **`--nearby N`** lets an exercise go up to N semitones from the interval to avoid a flag. N is
   from 0 to 6, and 0 if it's left out.
 
