@@ -27,7 +27,7 @@ test "a broken tie is refused" {
   expect up("P1", "C:major C4~ C4~ |", "C4", "C5") fails BrokenTie { at: 2, is_on_repeat: false }
 }
 
-test "so is one that a repeat breaks, and the earlier of the two kinds is named" {
+test "of a tie that's broken at once and one that a repeat breaks, the earlier is named" {
   expect up("P1", "C4 D4~ :| D4~ E4", "C4", "C5") fails BrokenTie { at: 1, is_on_repeat: true }
   expect up("P1", "C4~ D4~ :| D4", "C4", "C5") fails BrokenTie { at: 0, is_on_repeat: false }
   expect up("P1", "C4 C4~ :|", "C4", "C5") fails BrokenTie { at: 1, is_on_repeat: false }
@@ -42,17 +42,17 @@ test "a note that's tied into a passage has the accidental that it needs the sec
   expect_up_a_tone("C:major F#4~ :|: F#4~ | F4 :|", "D:major G#4~ :|: G#4~ | G4 :|")
 }
 
-test "it has none if the key, or a tie that leads back, does as well" {
+test "a passage's first note has no accidental if the key or a tie back does as well" {
   expect_up_a_tone("G:major F4~ |: F#4 A4 :|", "A:major G4~ |: G4 B4 :|")
   expect_up_a_tone("C:major F#4~ |: F#4 F4~ :| F4", "D:major G#4~ |: G4 G#4~ :| G4")
   expect_up_a_tone("C:major F#4~ |: F#4 A4", "D:major G#4~ |: G4 B4")
 }
 
-test "it has one if any of the signs that lead back calls for it" {
+test "a passage's first note has an accidental if any sign that leads back calls for it" {
   expect_up_a_tone("C:major F#4~ |: F#4 F4~ :| F4 :|", "D:major G#4~ |: G#4 G4~ :| G4 :|")
 }
 
-test "a tie into a respelled key can call for one that the input didn't need" {
+test "a tie into a respelled key can call for an accidental that the input didn't need" {
   expect_up_a_tone("B:major F4~ F#:major |: F4 :|", "C#:major G4~ Ab:major |: G#4 :|")
 }
 

@@ -1,4 +1,4 @@
-// These tests run the real main on a simulated machine.
+// These tests run the real main on a simulated machine. They're grouped by subject.
 import server/scenarios { CommandResult, becomes_true, run_command, start_command, write_file }
 
 const narrow_ranges = "grade 1 C4 G5\n"
@@ -55,6 +55,8 @@ table OldFlag | line: Str {
   indented    | " \tflag\tC4/4 # exercise\n"
 }
 
+// --- The command line ---
+
 test "exercises come from a file or from standard input" with scenarios {
   expected = CommandResult { stdout: minuet_in_g }
   expect transpose("up M2 --ranges ranges minuet") == expected
@@ -65,10 +67,43 @@ test "exercises come from a file or from standard input" with scenarios {
   expect transpose("up M2 -r ranges", "") == CommandResult {}
 }
 
-test "the output can be moved back down" with scenarios {
-  expect transpose("down M2 -r ranges", minuet_in_g)
-    == CommandResult { stdout: minuet.replace("B4/2 ||", "Bb4/2 ||") }
+test "a wrong command line is refused" with scenarios {
+  arguments = each("", "up M2 minuet", "sideways M2 -r ranges", "M2 -r ranges")
+  ended = transpose(arguments)
+  expect ended.exit_code == 2 and ended.stdout == "" and ended.stderr != ""
 }
+
+test "--nearby takes a whole number from 0 to 6" with scenarios {
+  for number in 0..=6 {
+    expect transpose("up M2 -r ranges minuet --nearby {number}")
+      == CommandResult { stdout: minuet_in_g }
+  }
+
+  for word in ["7", "-1", "1.5", "two", "", "99999999999999999999"] {
+    ended = transpose("up M2 -r ranges minuet --nearby {word}")
+    expect ended.exit_code == 2 and ended.stdout == "" and ended.stderr.contains("--nearby")
+  }
+}
+
+test "nothing is printed if the command can't start" with scenarios {
+  (arguments, message) = each(
+    ("up P3 -r ranges minuet", "'P3' isn't an interval such as M2, P5 or minor-third"),
+    ("up M2 -r x minuet", "\"x\": no such file or folder"),
+    ("up M2 -r ranges x", "\"x\": no such file or folder"),
+    ("up M2 -r minuet minuet", "the ranges file, line 1: expected a range such as 'grade 1 E3 C5'"),
+  )
+  expect transpose(arguments) == CommandResult { exit_code: 2, stderr: messages([message]) }
+}
+
+test "a mistake in a list of keys stops the run" with scenarios {
+  ranges = "grade 1 G3 A4 keys C G F Am\ngrade 2 F3 G5 keys C G#m G#\n"
+  expect transpose("up M2 -r ranges", glad, ranges) == CommandResult {
+    exit_code: 2,
+    stderr: messages(["the ranges file, line 2: 'G#' has more than seven sharps or flats"]),
+  }
+}
+
+// --- The stream of exercises, and exit codes ---
 
 test "a flag gives exit code 1, and later exercises go on" with scenarios {
   expect transpose("up M2 -r ranges", "# Book\n{leap}{minuet}") == CommandResult {
@@ -90,22 +125,6 @@ test "a mistake gives exit code 2, and loses only its own exercise" with scenari
   }
 }
 
-test "nothing is printed if the command can't start" with scenarios {
-  (arguments, message) = each(
-    ("up P3 -r ranges minuet", "'P3' isn't an interval such as M2, P5 or minor-third"),
-    ("up M2 -r x minuet", "\"x\": no such file or folder"),
-    ("up M2 -r ranges x", "\"x\": no such file or folder"),
-    ("up M2 -r minuet minuet", "the ranges file, line 1: expected a range such as 'grade 1 E3 C5'"),
-  )
-  expect transpose(arguments) == CommandResult { exit_code: 2, stderr: messages([message]) }
-}
-
-test "a wrong command line is refused" with scenarios {
-  arguments = each("", "up M2 minuet", "sideways M2 -r ranges", "M2 -r ranges")
-  ended = transpose(arguments)
-  expect ended.exit_code == 2 and ended.stdout == "" and ended.stderr != ""
-}
-
 test "an exercise is printed as soon as the next begins" with scenarios {
   on_machine(narrow_ranges, () => {
     process = start_command("up M2 -r ranges")
@@ -124,19 +143,6 @@ test "a reader that goes away ends the tool quietly" with scenarios {
     expect process.wait_for_exit(1m) == 141
     expect process.stderr() == ""
   })
-}
-
-test "lines that end with CR alone can't hide an exercise in a comment or a flag" with scenarios {
-  hidden = minuet.replace("\n", "\r")
-  (input, place) = each(
-    ("# Book\r{hidden}", "line 1: left out all before the first exercise"),
-    ("{minuet}# Next\r{hidden}", "line 5: left out 'exercise Minuet'"),
-    ("{minuet}flag old\r{hidden}", "line 5: left out 'exercise Minuet'"),
-  )
-  expect transpose("up M2 -r ranges", input) == CommandResult {
-    exit_code: 2,
-    stderr: messages(["{place}: a line has to end with LF or CR LF, and not CR alone"]),
-  }
 }
 
 test "if reading fails part way, only whole exercises are printed, and it says so" with scenarios {
@@ -160,10 +166,42 @@ test "if reading fails part way, only whole exercises are printed, and it says s
   })
 }
 
-test "an accidental is canceled in print, even after a change of key in its bar" with scenarios {
-  top = "exercise A\ngrade 1\n"
-  expect transpose("up M2 -r ranges", "{top}key C major\nF#4/2\nkey F major\nFn4/2 |\n")
-    == CommandResult { stdout: "{top}key D major\nG#4/2\nkey G major\nGn4/2 |\n" }
+// --- Line ends and byte-order marks ---
+
+test "lines that end with CR CR LF all come out with LF alone" with scenarios {
+  top = "# Book one\n\nexercise Twice\ngrade 1\n# slowly\n"
+  input = "{top}key C major\ntime 4/4\nC4/2 F#4/2 ||\n".replace("\n", "\r\r\n")
+  expect transpose("up M2 -r ranges", input, wide_ranges)
+    == CommandResult { stdout: "{top}key D major\ntime 4/4\nD4/2 G#4/2 ||\n" }
+}
+
+test "CRs that end lines change nothing, even with no LF after the last" (
+  counts: [ReturnCount; 13],
+  has_last_feed: Bool,
+) with scenarios {
+  lines = "# Book \n\n{leap}flag old\n\n{minuet}time 2/4\t".lines()
+  var input = ""
+  for at, line in lines { input.add("{line}{"\r".repeat(counts[at])}\n") }
+  if not has_last_feed { _ = input.pop() }
+
+  expect transpose("up M2 -r ranges", input) == CommandResult {
+    exit_code: 1,
+    stdout: "# Book \n\n{leap_in_d}\n{minuet_in_g}time 2/4\t\n",
+    stderr: messages(["line 3: flagged 'exercise Leap': {leap_reason}"]),
+  }
+}
+
+test "lines that end with CR alone can't hide an exercise in a comment or a flag" with scenarios {
+  hidden = minuet.replace("\n", "\r")
+  (input, place) = each(
+    ("# Book\r{hidden}", "line 1: left out all before the first exercise"),
+    ("{minuet}# Next\r{hidden}", "line 5: left out 'exercise Minuet'"),
+    ("{minuet}flag old\r{hidden}", "line 5: left out 'exercise Minuet'"),
+  )
+  expect transpose("up M2 -r ranges", input) == CommandResult {
+    exit_code: 2,
+    stderr: messages(["{place}: a line has to end with LF or CR LF, and not CR alone"]),
+  }
 }
 
 test "a word processor's line break can't hide notes in a comment or a flag" with scenarios {
@@ -194,6 +232,71 @@ test "byte-order marks that start lines change nothing" (
   }
 }
 
+// --- Comments and old flags ---
+
+test "a line that starts with a sharp before its note is a mistake" with scenarios {
+  top = "grade 1\nkey C major\n"
+  problem = "isn't a note, a rest or a barline"
+  input = "exercise Slip\n{top}time 4/4\nC4/1 |\n#F4/2 G4/2 |\nC4/1 ||\n"
+    + "exercise Double\n{top}C4/1 |\n  ##F4/2.~ F4/4 ||\n{next_in_c}"
+  expect transpose("up M2 -r ranges", input, wide_ranges) == CommandResult {
+    exit_code: 2,
+    stdout: next_in_d,
+    stderr: messages([
+      "line 6: left out 'exercise Slip': '#F4/2' {problem}",
+      "line 12: left out 'exercise Double': '##F4/2.~' {problem}",
+    ]),
+  }
+}
+
+test "a misplaced sharp is a mistake before any exercise, but not in the ranges file"
+    with scenarios {
+  ranges = "#F4/2 is the lowest\ngrade 1 G3 C6\n"
+  expect transpose("up M2 -r ranges", "#F4/2 G4/2 |\n{next_in_c}", ranges) == CommandResult {
+    exit_code: 2,
+    stdout: next_in_d,
+    stderr: messages([
+      "line 1: left out all before the first exercise: expected a line such as 'exercise Minuet'",
+    ]),
+  }
+}
+
+test "a flag before the first exercise is dropped, and the comments are kept" with scenarios {
+  input = "# Book one\nflag check the ranges\n\n{next_in_c}"
+  expect transpose("up M2 -r ranges", input, wide_ranges)
+    == CommandResult { stdout: "# Book one\n\n{next_in_d}" }
+}
+
+test "flag lines change nothing but line numbers, wherever they are" (flags: [List<OldFlag>; 12])
+    with scenarios {
+  lines = "# Book\n\n# One\n{leap}{minuet}".lines()
+  var input = "", leap_line = 0
+  for at, above in flags {
+    for flag in above { input.add(flag.line) }
+    if lines.get(at) is some(line) { input.add("{line}\n") }
+    if lines.get(at) == "exercise Leap" { leap_line = input.count("\n") }
+  }
+
+  expect transpose("up M2 -r ranges", input) == CommandResult {
+    exit_code: 1,
+    stdout: "# Book\n\n# One\n{leap_in_d}{minuet_in_g}",
+    stderr: messages(["line {leap_line}: flagged 'exercise Leap': {leap_reason}"]),
+  }
+}
+
+// --- Spelling and accidentals ---
+
+test "the output can be moved back down" with scenarios {
+  expect transpose("down M2 -r ranges", minuet_in_g)
+    == CommandResult { stdout: minuet.replace("B4/2 ||", "Bb4/2 ||") }
+}
+
+test "an accidental is canceled in print, even after a change of key in its bar" with scenarios {
+  top = "exercise A\ngrade 1\n"
+  expect transpose("up M2 -r ranges", "{top}key C major\nF#4/2\nkey F major\nFn4/2 |\n")
+    == CommandResult { stdout: "{top}key D major\nG#4/2\nkey G major\nGn4/2 |\n" }
+}
+
 test "a sharp in the input lasts through a change of key" with scenarios {
   top = "exercise Turn\ngrade 1\n"
   input = "{top}key C major\ntime 4/4\nF#4/2\nkey F major\nF4/2 | F4/1 ||\n"
@@ -201,12 +304,32 @@ test "a sharp in the input lasts through a change of key" with scenarios {
     == CommandResult { stdout: "{top}key D major\ntime 4/4\nG#4/2\nkey G major\nG#4/2 | G4/1 ||\n" }
 }
 
-test "so does a natural, while other notes follow the new key at once" with scenarios {
+test "a natural lasts through a change of key, which other notes follow at once" with scenarios {
   top = "exercise Natural\ngrade 2\n"
   input = "{top}key G major\ntime 4/4\nFn4/4\nkey D major\nF4/4 F5/4 C5/4 | F4/1 ||\n"
   expect transpose("up P5 -r ranges", input, wide_ranges) == CommandResult {
     stdout: "{top}key D major\ntime 4/4\nCn5/4\nkey A major\nCn5/4 C6/4 G5/4 | C5/1 ||\n",
   }
+}
+
+// --- Bars ---
+
+test "bars that are short, exactly full or in no time are printed" with scenarios {
+  (in_c, in_d) = each(
+    (
+      "time 3/4\nG4/4 | C5/8t B4/8t A4/8t G4/4.. F#4/16 | r/1 |\n"
+        + "E4/4.t E4/4 r/8... D4/64~ | D4/4 C4/4 ||\n",
+      "time 3/4\nA4/4 | D5/8t C5/8t B4/8t A4/4.. G#4/16 | r/1 |\n"
+        + "F4/4.t F4/4 r/8... E4/64~ | E4/4 D4/4 ||\n",
+    ),
+    (
+      "C4/breve D4/1 |\ntime 2/4\nE4/2 |\ntime 4/2\nF4/1\ntime 3/8\nG4/1 | C4/4. ||\n",
+      "D4/breve E4/1 |\ntime 2/4\nF4/2 |\ntime 4/2\nG4/1\ntime 3/8\nA4/1 | D4/4. ||\n",
+    ),
+  )
+  top = "exercise A\ngrade 1\n"
+  expect transpose("up M2 -r ranges", "{top}key C major\n{in_c}", wide_ranges)
+    == CommandResult { stdout: "{top}key D major\n{in_d}" }
 }
 
 test "a bar that's too long loses its own exercise, and the next has no time" with scenarios {
@@ -228,23 +351,17 @@ test "a bar that's too long loses its own exercise, and the next has no time" wi
   }
 }
 
-test "bars that are short, exactly full or in no time are printed" with scenarios {
-  (in_c, in_d) = each(
-    (
-      "time 3/4\nG4/4 | C5/8t B4/8t A4/8t G4/4.. F#4/16 | r/1 |\n"
-        + "E4/4.t E4/4 r/8... D4/64~ | D4/4 C4/4 ||\n",
-      "time 3/4\nA4/4 | D5/8t C5/8t B4/8t A4/4.. G#4/16 | r/1 |\n"
-        + "F4/4.t F4/4 r/8... E4/64~ | E4/4 D4/4 ||\n",
-    ),
-    (
-      "C4/breve D4/1 |\ntime 2/4\nE4/2 |\ntime 4/2\nF4/1\ntime 3/8\nG4/1 | C4/4. ||\n",
-      "D4/breve E4/1 |\ntime 2/4\nF4/2 |\ntime 4/2\nG4/1\ntime 3/8\nA4/1 | D4/4. ||\n",
-    ),
-  )
-  top = "exercise A\ngrade 1\n"
-  expect transpose("up M2 -r ranges", "{top}key C major\n{in_c}", wide_ranges)
-    == CommandResult { stdout: "{top}key D major\n{in_d}" }
+test "a bar between repeat signs can be too long" with scenarios {
+  top = "grade 2\nkey C major\ntime 2/4\n"
+  input = "exercise Full\n{top}|: C4/4 D4/4\nE4/2 :|\nexercise Next\n{top}C4/4 D4/4 :| E4/2 ||\n"
+  expect transpose("up M2 -r ranges", input, clarinet_ranges) == CommandResult {
+    exit_code: 2,
+    stdout: "exercise Next\ngrade 2\nkey D major\ntime 2/4\nD4/4 E4/4 :| F4/2 ||\n",
+    stderr: messages(["line 6: left out 'exercise Full': the bar is too long for 2/4"]),
+  }
 }
+
+// --- A grade's range and keys ---
 
 test "a key takes its listed spelling, and a grade with no list allows any" with scenarios {
   input = "exercise Sarabande\ngrade 6\nkey E major\ntime 3/4\n"
@@ -272,45 +389,7 @@ test "a key in the wrong mode is flagged, and its octave is still chosen" with s
   }
 }
 
-test "a mistake in a list of keys stops the run" with scenarios {
-  ranges = "grade 1 G3 A4 keys C G F Am\ngrade 2 F3 G5 keys C G#m G#\n"
-  expect transpose("up M2 -r ranges", glad, ranges) == CommandResult {
-    exit_code: 2,
-    stderr: messages(["the ranges file, line 2: 'G#' has more than seven sharps or flats"]),
-  }
-}
-
-test "--nearby takes a whole number from 0 to 6" with scenarios {
-  for number in 0..=6 {
-    expect transpose("up M2 -r ranges minuet --nearby {number}")
-      == CommandResult { stdout: minuet_in_g }
-  }
-
-  for word in ["7", "-1", "1.5", "two", "", "99999999999999999999"] {
-    ended = transpose("up M2 -r ranges minuet --nearby {word}")
-    expect ended.exit_code == 2 and ended.stdout == "" and ended.stderr.contains("--nearby")
-  }
-}
-
-test "if no nearby key fits, the flags are as they'd be without the option" with scenarios {
-  wide = "no octave of D4 to F#5 fits grade 1's range of G3 to A4"
-  in_d = "D major is not among grade 1's keys"
-  in_a = "A major is not among grade 1's keys"
-  arguments = each("up M2", "up M2 --nearby 0", "up M2 --nearby 1")
-  input = "exercise Leaps\ngrade 1\nkey C major\ntime 2/4\nC4/4 G4/4 | E5/4 r/4 ||\n"
-    + "exercise Too far\ngrade 1\nkey G major\nG3/4 B3/4 D4/2 ||\n"
-  expect transpose("{arguments} -r ranges", input, keyed_ranges) == CommandResult {
-    exit_code: 1,
-    stdout: "exercise Leaps\nflag {wide}\nflag {in_d}\ngrade 1\nkey D major\ntime 2/4\n"
-      + "D4/4 A4/4 | F5/4 r/4 ||\n"
-      + "exercise Too far\nflag {in_a}\ngrade 1\nkey A major\nA3/4 C4/4 E4/2 ||\n",
-    stderr: messages([
-      "line 1: flagged 'exercise Leaps': {wide}",
-      "line 1: flagged 'exercise Leaps': {in_d}",
-      "line 6: flagged 'exercise Too far': {in_a}",
-    ]),
-  }
-}
+// --- Nearby keys ---
 
 test "a nearby key saves one exercise, and one that fits is left alone" with scenarios {
   input = "exercise Jig\ngrade 1\nkey C major\ntime 3/4\nC4/4 E4/4 F#4/4 | G4/2 Fn4/4 | E4/2. ||\n"
@@ -360,6 +439,39 @@ test "all of an exercise's keys move together, with a tie between them" with sce
   }
 }
 
+test "a nearby key saves an exercise that repeats" with scenarios {
+  top = "exercise Jig\ngrade 1\nkey G major\ntime 6/8\n"
+  input = "{top}|: G4/4 A4/8 B4/4 C#5/8 | D5/4. G4/4. :|\n"
+  expect transpose("up M2 --nearby 2 -r ranges", input, keyed_ranges) == CommandResult {
+    stdout: "{top}|: G3/4 A3/8 B3/4 C#4/8 | D4/4. G3/4. :|\n",
+    stderr: messages([
+      "line 1: put 'exercise Jig' down 2 semitones and down 1 octave to fit grade 1",
+    ]),
+  }
+}
+
+test "if no nearby key fits, the flags are as they'd be without the option" with scenarios {
+  wide = "no octave of D4 to F#5 fits grade 1's range of G3 to A4"
+  in_d = "D major is not among grade 1's keys"
+  in_a = "A major is not among grade 1's keys"
+  arguments = each("up M2", "up M2 --nearby 0", "up M2 --nearby 1")
+  input = "exercise Leaps\ngrade 1\nkey C major\ntime 2/4\nC4/4 G4/4 | E5/4 r/4 ||\n"
+    + "exercise Too far\ngrade 1\nkey G major\nG3/4 B3/4 D4/2 ||\n"
+  expect transpose("{arguments} -r ranges", input, keyed_ranges) == CommandResult {
+    exit_code: 1,
+    stdout: "exercise Leaps\nflag {wide}\nflag {in_d}\ngrade 1\nkey D major\ntime 2/4\n"
+      + "D4/4 A4/4 | F5/4 r/4 ||\n"
+      + "exercise Too far\nflag {in_a}\ngrade 1\nkey A major\nA3/4 C4/4 E4/2 ||\n",
+    stderr: messages([
+      "line 1: flagged 'exercise Leaps': {wide}",
+      "line 1: flagged 'exercise Leaps': {in_d}",
+      "line 6: flagged 'exercise Too far': {in_a}",
+    ]),
+  }
+}
+
+// --- Repeats ---
+
 test "repeat signs come out where they were, and end a bar's accidentals" with scenarios {
   (before, after) = each(
     (
@@ -387,27 +499,6 @@ test "repeat signs needn't be paired, and may stand beside other barlines" with 
     stdout: "exercise Minuet\ngrade 3\nkey E major\ntime 3/4\n"
       + "B4/4 | E5/2 D5/4 | E5/2 :|\n|: G5/4 | F5/2 A#5/4 | B5/2 :|\n\n"
       + "exercise Open\ngrade 3\nkey A major\ntime 3/4\nA4/2. || |: r/1 | C5/2. ||\n",
-  }
-}
-
-test "a nearby key saves an exercise that repeats" with scenarios {
-  top = "exercise Jig\ngrade 1\nkey G major\ntime 6/8\n"
-  input = "{top}|: G4/4 A4/8 B4/4 C#5/8 | D5/4. G4/4. :|\n"
-  expect transpose("up M2 --nearby 2 -r ranges", input, keyed_ranges) == CommandResult {
-    stdout: "{top}|: G3/4 A3/8 B3/4 C#4/8 | D4/4. G3/4. :|\n",
-    stderr: messages([
-      "line 1: put 'exercise Jig' down 2 semitones and down 1 octave to fit grade 1",
-    ]),
-  }
-}
-
-test "a bar between repeat signs can be too long" with scenarios {
-  top = "grade 2\nkey C major\ntime 2/4\n"
-  input = "exercise Full\n{top}|: C4/4 D4/4\nE4/2 :|\nexercise Next\n{top}C4/4 D4/4 :| E4/2 ||\n"
-  expect transpose("up M2 -r ranges", input, clarinet_ranges) == CommandResult {
-    exit_code: 2,
-    stdout: "exercise Next\ngrade 2\nkey D major\ntime 2/4\nD4/4 E4/4 :| F4/2 ||\n",
-    stderr: messages(["line 6: left out 'exercise Full': the bar is too long for 2/4"]),
   }
 }
 
@@ -448,7 +539,7 @@ test "a note that a tie into its passage gives two pitches loses its exercise" w
   }
 }
 
-test "so does one that a tie leads back to, and the message has the note's line" with scenarios {
+test "a tie back that gives a note two pitches is a mistake, on that note's line" with scenarios {
   input = "exercise Back\ngrade 1\nkey C major\ntime 4/4\n"
     + "C4/1 |:\nF4/2 G4/2 |\nA4/2 F#4/2~ :|\nF4/1 ||\n"
   expect transpose("up M2 -r ranges", input, wide_ranges) == CommandResult {
@@ -457,20 +548,7 @@ test "so does one that a tie leads back to, and the message has the note's line"
   }
 }
 
-test "a note with one sound each time is printed, even if only ties give it that" with scenarios {
-  input = "exercise Written\n#1 of 3\ngrade 1\nkey C major\nF#4/2~ |: F#4/2 G4/2 :|\n"
-    + "exercise Tied both times\ngrade 1\nkey C major\n# F4/2 G4/2 |\n"
-    + "F#4/2~ |: F4/2 F#4/2~ :| F4/1 ||\n"
-    + "exercise By the key\ngrade 1\nkey G major\n#F4 is sharp\nF4/2~ |: F4/2 G4/2 :|\n"
-  expect transpose("up M2 -r ranges", input, wide_ranges) == CommandResult {
-    stdout: "exercise Written\n#1 of 3\ngrade 1\nkey D major\nG#4/2~ |: G#4/2 A4/2 :|\n"
-      + "exercise Tied both times\ngrade 1\nkey D major\n# F4/2 G4/2 |\n"
-      + "G#4/2~ |: G4/2 G#4/2~ :| G4/1 ||\n"
-      + "exercise By the key\ngrade 1\nkey A major\n#F4 is sharp\nG4/2~ |: G4/2 A4/2 :|\n",
-  }
-}
-
-test "such a note is a mistake with or without --nearby, which only saves a flag" with scenarios {
+test "a note with two pitches is a mistake with or without --nearby" with scenarios {
   top = "grade 1\nkey E major\n"
   input = "exercise Flat\n{top}Fb4/2~ |: F4/2 G4/2 :|\n"
     + "exercise Mended\n{top}Fb4/2~ |: Fb4/2 G4/2 :|\n"
@@ -496,74 +574,15 @@ test "such a note is a mistake with or without --nearby, which only saves a flag
   }
 }
 
-test "a line that starts with a sharp before its note is a mistake" with scenarios {
-  top = "grade 1\nkey C major\n"
-  problem = "isn't a note, a rest or a barline"
-  input = "exercise Slip\n{top}time 4/4\nC4/1 |\n#F4/2 G4/2 |\nC4/1 ||\n"
-    + "exercise Double\n{top}C4/1 |\n  ##F4/2.~ F4/4 ||\n{next_in_c}"
+test "a note with one sound each time is printed, even if only ties give it that" with scenarios {
+  input = "exercise Written\n#1 of 3\ngrade 1\nkey C major\nF#4/2~ |: F#4/2 G4/2 :|\n"
+    + "exercise Tied both times\ngrade 1\nkey C major\n# F4/2 G4/2 |\n"
+    + "F#4/2~ |: F4/2 F#4/2~ :| F4/1 ||\n"
+    + "exercise By the key\ngrade 1\nkey G major\n#F4 is sharp\nF4/2~ |: F4/2 G4/2 :|\n"
   expect transpose("up M2 -r ranges", input, wide_ranges) == CommandResult {
-    exit_code: 2,
-    stdout: next_in_d,
-    stderr: messages([
-      "line 6: left out 'exercise Slip': '#F4/2' {problem}",
-      "line 12: left out 'exercise Double': '##F4/2.~' {problem}",
-    ]),
-  }
-}
-
-test "nor is it a comment before the first exercise, but it is in the ranges file" with scenarios {
-  ranges = "#F4/2 is the lowest\ngrade 1 G3 C6\n"
-  expect transpose("up M2 -r ranges", "#F4/2 G4/2 |\n{next_in_c}", ranges) == CommandResult {
-    exit_code: 2,
-    stdout: next_in_d,
-    stderr: messages([
-      "line 1: left out all before the first exercise: expected a line such as 'exercise Minuet'",
-    ]),
-  }
-}
-
-test "a flag before the first exercise is dropped, and the comments are kept" with scenarios {
-  input = "# Book one\nflag check the ranges\n\n{next_in_c}"
-  expect transpose("up M2 -r ranges", input, wide_ranges)
-    == CommandResult { stdout: "# Book one\n\n{next_in_d}" }
-}
-
-test "flag lines change nothing but line numbers, wherever they are" (flags: [List<OldFlag>; 12])
-    with scenarios {
-  lines = "# Book\n\n# One\n{leap}{minuet}".lines()
-  var input = "", leap_line = 0
-  for at, above in flags {
-    for flag in above { input.add(flag.line) }
-    if lines.get(at) is some(line) { input.add("{line}\n") }
-    if lines.get(at) == "exercise Leap" { leap_line = input.count("\n") }
-  }
-
-  expect transpose("up M2 -r ranges", input) == CommandResult {
-    exit_code: 1,
-    stdout: "# Book\n\n# One\n{leap_in_d}{minuet_in_g}",
-    stderr: messages(["line {leap_line}: flagged 'exercise Leap': {leap_reason}"]),
-  }
-}
-
-test "lines that end with CR CR LF all come out with LF alone" with scenarios {
-  top = "# Book one\n\nexercise Twice\ngrade 1\n# slowly\n"
-  input = "{top}key C major\ntime 4/4\nC4/2 F#4/2 ||\n".replace("\n", "\r\r\n")
-  expect transpose("up M2 -r ranges", input, wide_ranges)
-    == CommandResult { stdout: "{top}key D major\ntime 4/4\nD4/2 G#4/2 ||\n" }
-}
-
-test "CRs that end lines change nothing, even with no LF after the last" (
-  counts: [ReturnCount; 13],
-  has_last_feed: Bool,
-) with scenarios {
-  lines = "# Book \n\n{leap}flag old\n\n{minuet}time 2/4\t".lines()
-  var input = ""
-  for at, line in lines { input.add("{line}{"\r".repeat(counts[at])}\n") }
-  if not has_last_feed { _ = input.pop() }
-
-  expect transpose("up M2 -r ranges", input) == CommandResult {
-    exit_code: 1,
-    stdout: "# Book \n\n{leap_in_d}\n{minuet_in_g}time 2/4\t\n",
-    stderr: messages(["line 3: flagged 'exercise Leap': {leap_reason}"]),
+    stdout: "exercise Written\n#1 of 3\ngrade 1\nkey D major\nG#4/2~ |: G#4/2 A4/2 :|\n"
+      + "exercise Tied both times\ngrade 1\nkey D major\n# F4/2 G4/2 |\n"
+      + "G#4/2~ |: G4/2 G#4/2~ :| G4/1 ||\n"
+      + "exercise By the key\ngrade 1\nkey A major\n#F4 is sharp\nG4/2~ |: G4/2 A4/2 :|\n",
   }
 }

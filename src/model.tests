@@ -647,7 +647,7 @@ test "the command matches the model" (shift: Shift, piece: Piece) with scenarios
   book.check()
 }
 
-test "so it does with lists of keys, and nearby ones" (
+test "the command matches the model with lists of keys, and nearby ones" (
   shift: Shift,
   lists: [List<Listed>; 5],
   nearby: Nearby?,

@@ -40,12 +40,12 @@ test "a note has two pitches whether or not those that it's tied on to can follo
   expect changed("F#4~ |: F#4~ F#4 :|") is none
 }
 
-test "any of the signs that lead back to it can change it" {
+test "any of the signs that lead back to a note can give it two pitches" {
   expect changed("F#4~ |: F4 F#4~ :| F4") is none
   expect changed("F#4~ |: F4 F#4~ :| F4 :|") == 2
   expect changed("F#4~ |: F4 :| F#4~ :| F4") == 2
 }
 
-test "the earliest such note is found, and only in a passage that's repeated" {
+test "the earliest note with two pitches is found, and only in a passage that's repeated" {
   expect changed("C#4~ |: C4 F#4~ |: F4 G#4~ |: G4 :| A#4~ |: A4 :|") == 8
 }

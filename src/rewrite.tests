@@ -152,12 +152,12 @@ test "no kind of line hides the next behind a break that isn't LF" {
     and message.contains("a line has to end with LF or CR LF")
 }
 
-test "nor does a comment or a flag before the first exercise" {
+test "no comment or flag hides the first exercise behind a break that isn't LF" {
   line = each("# Book", "flag old")
   expect up_a_tone("{line}{each(samples.other_line_breaks)}exercise A").outcome == :left_out
 }
 
-test "such a break is harmless at the end of a comment" {
+test "a break that isn't LF is harmless at the end of a comment" {
   line = "# Book{each(samples.other_line_breaks)} \n"
   expect up_a_tone(line) == Rewritten { text: line }
 }
@@ -172,7 +172,7 @@ test "a note with two pitches loses its exercise, whatever the grade's keys and 
   }
 }
 
-test "a bar that's too long is reported before such a note" {
+test "a bar that's too long is reported before a note with two pitches" {
   expect up_a_tone("{top}time 2/4\nE##4/2~ |: E4/2 :|\nF4/1").messages
     == ["line 10: left out 'exercise A': the bar is too long for 2/4"]
 }

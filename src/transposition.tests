@@ -50,7 +50,7 @@ test "a nearby key has the fewest sharps or flats, and six flats before six shar
   expect up("P1", "C:major C4", samples.keys("F# Gb"), -6) == samples.music("Gb:major G3")
 }
 
-test "unless only its other spelling is listed" {
+test "a nearby key takes its other spelling if only that is listed" {
   expect up("P1", "C:major C4 F#4", samples.keys("C#"), 1) == samples.music("C#:major C4 F##4")
   expect up("P1", "C:major C4 | F:major F4", samples.keys("F# Cb"), 6)
     == samples.music("F#:major F4 | Cb:major C5")
