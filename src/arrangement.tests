@@ -2,8 +2,8 @@ import ./samples
 import ./pitch { Pitch }
 
 fn up(name: Str, words: Str, lowest: Str, highest: Str) -> Arrangement {
-  by = interval.parse(name) else panic("not an interval")
-  arrange(samples.page(words), by, Grade { range: samples.range_of(lowest, highest) }, 0)
+  grade = Grade { range: samples.range_of(lowest, highest) }
+  arrange(samples.page(words), samples.interval_up(name), grade, 0)
 }
 
 test "accidentals are worked out again for the new key" {

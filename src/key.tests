@@ -1,6 +1,6 @@
-fn major(sharps: Sharps) -> Key { Key { sharps, mode: :major } }
+import ./samples { interval_up }
 
-fn up(name: Str) -> Interval { interval.parse(name) else panic("not an interval") }
+fn major(sharps: Sharps) -> Key { Key { sharps, mode: :major } }
 
 test "signatures add sharps and flats in the usual order, in every octave" {
   count = each(0..8)
@@ -27,11 +27,11 @@ test "a key knows its tonic" (letter: Letter, alteration: Alteration, mode: Mode
 }
 
 test "seven sharps or flats are kept, and eight are respelled" {
-  expect major(5).moved(up("M2")) == major(7)
-  expect major(6).moved(up("M2")) == major(-4)
-  expect major(-5).moved(up("M2").reversed()) == major(-7)
-  expect major(-6).moved(up("M2").reversed()) == major(4)
-  expect major(12).moved(up("A7")) == major(0)
+  expect major(5).moved(interval_up("M2")) == major(7)
+  expect major(6).moved(interval_up("M2")) == major(-4)
+  expect major(-5).moved(interval_up("M2").reversed()) == major(-7)
+  expect major(-6).moved(interval_up("M2").reversed()) == major(4)
+  expect major(12).moved(interval_up("A7")) == major(0)
 }
 
 test "notes are respelled with their key" {

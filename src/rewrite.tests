@@ -125,7 +125,7 @@ test "damaged input is rewritten or left out with a message" (position: u16, new
 }
 
 test "the ends of the notation can be moved by the widest intervals" {
-  upward = interval.parse(each("A70", "d70", "A67", "d2", "A7", "d1")) else panic("not an interval")
+  upward = samples.interval_up(each("A70", "d70", "A67", "d2", "A7", "d1"))
   by = each(upward, upward.reversed())
   key = each("F## major", "C## minor", "Cbb major", "Abb minor", "C major")
   (notes, outcome) = each(

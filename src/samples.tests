@@ -1,5 +1,6 @@
 // Helpers that let tests give music as text.
 import ./accidentals
+import ./interval { Interval }
 import ./key_list { KeyList }
 import ./notation
 import ./pitch { Pitch }
@@ -30,6 +31,9 @@ pub fn pitch_names(played: [Symbol<Pitch>]) -> Text {
     })
     .join(" ")
 }
+
+// Reads a name such as "M2".
+pub fn interval_up(name: Str) -> Interval { interval.parse(name) else panic("not an interval") }
 
 pub fn range_of(lowest: Str, highest: Str) -> Range {
   Range {

@@ -3,7 +3,7 @@ import ./samples
 fn up(name: Str, words: Str, keys: KeyList = :unlimited, nudge: Nudge = 0) -> List<Symbol<Pitch>> {
   music = samples.music(words)
   if ties.find_broken(music) is not none { panic("a broken tie") }
-  move(music, interval.parse(name) else panic("not an interval"), nudge, keys)
+  move(music, samples.interval_up(name), nudge, keys)
 }
 
 test "notes keep their place in the scale" {
