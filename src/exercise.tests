@@ -27,6 +27,7 @@ test "a bad line is refused, with its number" {
   (line, message) = each(
     ("C4/4", "there's no key before the first note"),
     ("r/4 C4", "'C4' isn't a note, a rest or a barline"),
+    ("\u{a0}", "'\u{a0}' isn't a note, a rest or a barline"),
     ("key H major", "expected a key such as 'key F# minor'"),
     ("key C major C4/4", "expected a key such as 'key F# minor'"),
     ("time 3/0", "expected a time such as 'time 3/4'"),

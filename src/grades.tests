@@ -53,3 +53,17 @@ test "a comment can't hide a range behind a break that isn't LF" {
   text = "# Clarinet{each(samples.other_line_breaks)}grade 1 C4 C5"
   expect parse(samples.lines(text)) fails Mistake { line_number: 1, .. }
 }
+
+test "of a line's mistakes, its range is named first, then its grade, then its keys" {
+  (line, message) = each(
+    ("grade 1 C5 C4 H", "expected a range such as 'grade 1 E3 C5'"),
+    ("grade 1 C5 C4 keys H", "the lowest note has to come first"),
+    ("grade 1 C4 C5 keys H", "grade 1 already has a range"),
+    ("grade 1 C4 C5 keys", "grade 1 already has a range"),
+  )
+  expect parse(samples.lines("grade 1 C4 C4\n{line}")) fails Mistake { line_number: 2, message }
+}
+
+test "a line of the ranges file is skipped if it has only spaces, of any kind" {
+  expect parse(samples.lines("\u{a0} \ngrade 1 C4 C5")).get("1") is not none
+}

@@ -4,6 +4,7 @@ import server/scenarios { CommandResult, becomes_true, run_command, start_comman
 const narrow_ranges = "grade 1 C4 G5\n"
 const wide_ranges = "grade 1 G3 C6\ngrade 2 E3 E6\n"
 const clarinet_ranges = "grade 1 G3 A4\ngrade 2 F3 G5\ngrade 3 E3 C6\n"
+const octave_ranges = "grade 1 G3 A4\ngrade 2 C4 C5\ngrade 3 E3 C6\n"
 const keyed_ranges = """
   grade 1 G3 A4 keys C G F Am
   grade 2 F3 G5 keys C G F D Bb Am Em Dm
@@ -19,6 +20,7 @@ const leap_in_d = "exercise Leap\nflag {leap_reason}\ngrade 1\nkey D major\nD4/2
 const glad = "exercise Glad\ngrade 1\nkey F major\nF3/4 A3/4 C4/2 ||\n"
 const next_in_c = "exercise Next\ngrade 1\nkey C major\nC4/1 ||\n"
 const next_in_d = "exercise Next\ngrade 1\nkey D major\nD4/1 ||\n"
+const broken_tie = "a tie doesn't lead to a note of the same pitch"
 const two_pitches = "a tie gives a repeated note two pitches"
 
 // Sets up a machine with the files `ranges` and `minuet`. A test only calls this itself if it has
@@ -232,6 +234,16 @@ test "byte-order marks that start lines change nothing" (
   }
 }
 
+test "both files may have byte-order marks and CR LF, and extra spaces are dropped" with scenarios {
+  ranges = "\u{feff}#F4/2 is only a comment here\r\ngrade 3 E3 C6\r\n"
+  input = "\u{feff}# Book one\r\nexercise One\r\ngrade 3\r\nkey D major\r\n  D6/2   F6/2 ||\r\n"
+    + "\u{feff}exercise Two\r\ngrade 3\r\nkey E minor\r\nE5/2 D#5/2 ||"
+  expect transpose("down M9 -r ranges", input, ranges) == CommandResult {
+    stdout: "# Book one\nexercise One\ngrade 3\nkey C major\nC5/2 E5/2 ||\n"
+      + "exercise Two\ngrade 3\nkey D minor\nD4/2 C#4/2 ||\n",
+  }
+}
+
 // --- Comments and old flags ---
 
 test "a line that starts with a sharp before its note is a mistake" with scenarios {
@@ -312,6 +324,25 @@ test "a natural lasts through a change of key, which other notes follow at once"
   }
 }
 
+test "a book can go down an interval that's in words, and respell a key" with scenarios {
+  book = "exercise Waltz\ngrade 3\nkey Eb major\ntime 3/4\n"
+    + "E4/4 G4/4 An4/4~ | A4/4 A4/4 B4/4 | Db5/2. ||\n"
+    + "exercise Bright\ngrade 3\nkey C# major\nC5/4 E5/4 F##5/4 G5/4 ||\n"
+  expect transpose("down minor-third -r ranges", book, octave_ranges) == CommandResult {
+    stdout: "exercise Waltz\ngrade 3\nkey C major\ntime 3/4\n"
+      + "C4/4 E4/4 F#4/4~ | F4/4 Fn4/4 G4/4 | Bb4/2. ||\n"
+      + "exercise Bright\ngrade 3\nkey Bb major\nB4/4 D5/4 En5/4 F5/4 ||\n",
+  }
+}
+
+test "a triple sharp takes the next letter, and a tie keeps its first spelling" with scenarios {
+  top = "exercise Sharps\ngrade 3\n"
+  input = "{top}key C major\ntime 4/4\nF##4/4 G4/4 Bb4/4 B#4/4 | r/2 F#4/2~ | Gb4/1 ||\n"
+  expect transpose("up A1 -r ranges", input, octave_ranges) == CommandResult {
+    stdout: "{top}key C# major\ntime 4/4\nG4/4 G4/4 Bn4/4 B##4/4 | r/2 F##4/2~ | F4/1 ||\n",
+  }
+}
+
 // --- Bars ---
 
 test "bars that are short, exactly full or in no time are printed" with scenarios {
@@ -385,6 +416,24 @@ test "a key in the wrong mode is flagged, and its octave is still chosen" with s
     stderr: messages([
       "line 1: put 'exercise Sad' down 1 octave to fit grade 1",
       "line 1: flagged 'exercise Sad': {reason}",
+    ]),
+  }
+}
+
+test "a range goes by sound, and a flagged note may be printed above octave 9" with scenarios {
+  wide = "no octave of G4 to B5 fits grade 1's range of G3 to A4"
+  ends = "no octave of G0 to F#10 fits grade 3's range of E3 to C6"
+  input = "exercise Wide\nflag from an earlier run\ngrade 1\nkey C major\nC4/2 E5/2 ||\n"
+    + "exercise Edge\ngrade 2\nkey F# major\nE3/2 F3/2 ||\n"
+    + "exercise Ends\ngrade 3\nkey C major\nC0/2 B9/2 ||\n"
+  expect transpose("up P5 -r ranges", input, octave_ranges) == CommandResult {
+    exit_code: 1,
+    stdout: "exercise Wide\nflag {wide}\ngrade 1\nkey G major\nG4/2 B5/2 ||\n"
+      + "exercise Edge\ngrade 2\nkey C# major\nB3/2 C4/2 ||\n"
+      + "exercise Ends\nflag {ends}\ngrade 3\nkey G major\nG0/2 F10/2 ||\n",
+    stderr: messages([
+      "line 1: flagged 'exercise Wide': {wide}",
+      "line 10: flagged 'exercise Ends': {ends}",
     ]),
   }
 }
@@ -523,10 +572,7 @@ test "a tie over the end of a passage has to suit its first note too" with scena
   expect transpose("up M2 -r ranges", input, clarinet_ranges) == CommandResult {
     exit_code: 2,
     stdout: "exercise B\ngrade 3\nkey D major\n|: E4/2\nE4/2~ :|\nE4/1\n",
-    stderr: messages([
-      "line 5: left out 'exercise A': "
-        + "a tie doesn't lead to a note of the same pitch when its passage is repeated",
-    ]),
+    stderr: messages(["line 5: left out 'exercise A': {broken_tie} when its passage is repeated"]),
   }
 }
 
@@ -585,4 +631,42 @@ test "a note with one sound each time is printed, even if only ties give it that
       + "G#4/2~ |: G4/2 G#4/2~ :| G4/1 ||\n"
       + "exercise By the key\ngrade 1\nkey A major\n#F4 is sharp\nG4/2~ |: G4/2 A4/2 :|\n",
   }
+}
+
+test "a broken tie back is refused, and a tie into a respelled key is restated" with scenarios {
+  input = "exercise Back\ngrade 3\nkey C major\n|: C4/2\nD4/2~ :|\nD4/1 ||\n"
+    + "exercise Into\ngrade 3\nkey B major\nF4/1~\nkey F# major\n|: F4/1 :|\n"
+  expect transpose("up M2 -r ranges", input, octave_ranges) == CommandResult {
+    exit_code: 2,
+    stdout: "exercise Into\ngrade 3\nkey C# major\nG4/1~\nkey Ab major\n|: G#4/1 :|\n",
+    stderr: messages([
+      "line 5: left out 'exercise Back': {broken_tie} when its passage is repeated",
+    ]),
+  }
+}
+
+// --- Which mistake is named ---
+
+test "an unknown grade is named first, then a tie or a long bar, then two pitches" with scenarios {
+  (faulty, message) = each(
+    (
+      "exercise Lost\nkey C major\ngrade 9\ntime 2/4\nC4/1~ | D4/2 ||\n# about Next\n",
+      "line 3: left out 'exercise Lost': the ranges file has no grade 9",
+    ),
+    (
+      "exercise Both\ngrade 3\nkey C major\ntime 2/4\nC4/2~ |\nD4/2 |\nE4/1 ||\n",
+      "line 5: left out 'exercise Both': {broken_tie}",
+    ),
+    (
+      "exercise Both\ngrade 3\nkey C major\ntime 2/4\nF#4/2~ |: F4/2 :|\nE4/1 ||\n",
+      "line 6: left out 'exercise Both': the bar is too long for 2/4",
+    ),
+  )
+  next = "exercise Next\ngrade 3\n"
+  expect transpose("up M2 -r ranges", "{faulty}{next}key C major\nC4/1 ||\n", octave_ranges)
+    == CommandResult {
+      exit_code: 2,
+      stdout: "{next}key D major\nD4/1 ||\n",
+      stderr: messages([message]),
+    }
 }
