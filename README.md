@@ -186,7 +186,7 @@ those for going back at a repeat, and src/fitting.stet those for fitting a grade
 - A tie that leads back to a passage's first note must have its sound, though not its spelling.
   Otherwise the exercise is left out for a broken tie.
 - With no `:|` or `:|:`, none of this adds a note, an accidental or a mistake. That claim is on
-  `need_a_repeat`.
+  `add_nothing_without_repeats`.
 
 **Bars.** These claims are on `find_overfill`, in src/bars.stet, and on `section`, in
 src/rewrite.stet. src/timing.stet has their rules.

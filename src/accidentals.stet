@@ -13,7 +13,7 @@ type Player {
 }
 
 spec fn Player.has_read(self, page: [Symbol<Notehead>]) -> Bool {
-  @key == reading.key_after(page)
+  @key == reading.key_in_force(page)
     and @tie == reading.tie_after(reading.played(page))
     and every position: Position {
       @last_heard.get(position) == reading.last_heard(reading.played(page), position)
@@ -98,7 +98,10 @@ pub fn play(page: [Symbol<Notehead>]) -> List<Symbol<Pitch>> {
 
 // Writes the music down, with the accidentals that a player needs to read straight through it. The
 // notes at the indexes in `restated` have one anyway.
-pub fn engrave(music: [Symbol<Pitch>], restated: Set<Int> = Set()) -> List<Symbol<Notehead>> {
+pub fn notate_straight_through(
+  music: [Symbol<Pitch>],
+  restated: Set<Int> = Set(),
+) -> List<Symbol<Notehead>> {
   claim reading.played(result) == music
   claim every at in 0..result.size {
     if result[at] is :note(note) {

@@ -27,7 +27,7 @@ test "an accidental that's repeated on a tied note lasts as any other does" {
 }
 
 fn expect_engraved(words: Str, expected: Str) {
-  expect notation.page_text(engrave(samples.music(words)))
+  expect notation.page_text(notate_straight_through(samples.music(words)))
     == notation.page_text(samples.page(expected))
 }
 

@@ -41,11 +41,12 @@ pub fn arrange(
 
   // A page is refused if it has a broken tie. Of those that are broken the first time through, the
   // first is the one that's named.
-  claim (fails BrokenTie) == not (ties.none_is_broken(played(page)) and replay.keeps_ties(page))
+  claim (fails BrokenTie)
+    == not (ties.none_is_broken(played(page)) and replay.keeps_ties_back(page))
   claim if fails BrokenTie { at, is_on_repeat } {
     if is_on_repeat {
       0 <= at < page.size
-        and not replay.keeps_ties(page)
+        and not replay.keeps_ties_back(page)
         and every earlier in 0..=at { not ties.is_broken(played(page), earlier) }
     } else {
       ties.is_first_broken(played(page), at)
@@ -124,7 +125,7 @@ pub fn arrange(
   music = accidentals.play(page)
   jumps = repeats.find(music)
   broken = ties.find_broken(music)
-  if repeats.find_broken_tie(page, jumps) is some(at) and at < (broken else page.size) {
+  if repeats.find_broken_tie_back(page, jumps) is some(at) and at < (broken else page.size) {
     fail BrokenTie { at, is_on_repeat: true }
   }
 

@@ -5,7 +5,7 @@ import ./score { Notehead, Symbol }
 
 pub data Exercise {
   heading: Text,  // The `exercise` line.
-  grade: Text,
+  grade_name: Text,
   grade_line_number: Int,
   page: List<Symbol<Notehead>>,  // All that's below the heading.
   line_numbers: List<Int>,       // Where each symbol was in the input.
@@ -40,9 +40,9 @@ fn parse_line(line: Str, line_number: Int) -> List<Symbol<Notehead>> {
 }
 
 // The line at `at` names this grade, and no other below the heading starts with the word `grade`.
-spec fn is_only_grade_line(lines: [List<u8>], at: Int, grade: Str) -> Bool {
+spec fn is_only_grade_line(lines: [List<u8>], at: Int, grade_name: Str) -> Bool {
   1 <= at < lines.size
-    and lines[at].word_list().get(1) == grade.bytes
+    and lines[at].word_list().get(1) == grade_name.bytes
     and every other in 1..lines.size {
       (lines[other].word_list().first() == "grade".bytes) == (other == at)
     }
@@ -54,7 +54,7 @@ pub fn parse(lines: [List<u8>], first_line_number: Int) -> Exercise {
 
   claim if succeeds {
     result.heading.bytes == lines[0]
-      and is_only_grade_line(lines, result.grade_line_number - first_line_number, result.grade)
+      and is_only_grade_line(lines, result.grade_line_number - first_line_number, result.grade_name)
       and result.line_numbers.size == result.page.size
       and score.is_written(result.page)
   }
@@ -65,7 +65,7 @@ pub fn parse(lines: [List<u8>], first_line_number: Int) -> Exercise {
   for index in 1..lines.size {
     invariant line_numbers.size == page.size
     invariant match found_grade {
-      some((grade, number)) => is_only_grade_line(lines[..index], number - first_line_number, grade)
+      some((name, number)) => is_only_grade_line(lines[..index], number - first_line_number, name)
       none => every other in 1..index { lines[other].word_list().first() != "grade".bytes }
     }
 
@@ -84,13 +84,13 @@ pub fn parse(lines: [List<u8>], first_line_number: Int) -> Exercise {
       fail Mistake { line_number, message: "there's no key before the first note" }
     }
 
-    if first_word == "grade" and line.words().get(1) is some(grade) {
+    if first_word == "grade" and line.words().get(1) is some(name) {
       if found_grade is not none {
         fail Mistake { line_number, message: "there's a second grade" }
       }
 
-      prove lines[index].word_list().get(1) == grade.bytes
-      found_grade = (grade, line_number)
+      prove lines[index].word_list().get(1) == name.bytes
+      found_grade = (name, line_number)
     }
 
     page.append(symbols)
@@ -98,7 +98,7 @@ pub fn parse(lines: [List<u8>], first_line_number: Int) -> Exercise {
     line_numbers.grow_to(page.size, line_number)
   }
 
-  (grade, grade_line_number) = found_grade
+  (grade_name, grade_line_number) = found_grade
     else fail Mistake { line_number: first_line_number, message: "there's no grade" }
-  Exercise { heading, grade, grade_line_number, page, line_numbers }
+  Exercise { heading, grade_name, grade_line_number, page, line_numbers }
 }

@@ -13,7 +13,7 @@ test "a heading starts with the whole word" {
 test "lines, comments and times are kept" {
   body = "# Slowly\ngrade 2\nkey G major\ntime 6/8\n\nG4/4. F4/8~\nF4/4 ||\n"
   found = parsed("exercise A\n{body}")
-  expect found.heading == "exercise A" and found.grade == "2" and found.grade_line_number == 12
+  expect found.heading == "exercise A" and found.grade_name == "2" and found.grade_line_number == 12
   expect notation.page_text(found.page) == body
 }
 
@@ -55,7 +55,7 @@ test "text has to be UTF-8" {
 
 test "a CR among the spaces that end a line is only a space" {
   found = parsed("exercise A\r \ngrade 1\r \nr/4\r ")
-  expect found.grade == "1" and notation.page_text(found.page) == "grade 1\r \nr/4\n"
+  expect found.grade_name == "1" and notation.page_text(found.page) == "grade 1\r \nr/4\n"
 }
 
 type WrittenPosition = Int where 0 <= it <= 69
@@ -113,7 +113,7 @@ test "a whole page reads back as the same symbols" (
 
   expect parsed("exercise A\n{notation.page_text(page)}") == Exercise {
     heading: "exercise A",
-    grade: "3",
+    grade_name: "3",
     grade_line_number: 12 + above_grade.size,
     page,
     line_numbers,

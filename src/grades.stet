@@ -15,11 +15,11 @@ pub type Grades { by_name: Map<Text, Grade> }
 fn is_comment_or_blank(line: Str) -> Bool { line.is_blank() or line.trim_start().starts_with("#") }
 
 fn parse_range(words: [Str]) -> (Text, Range)? {
-  ["grade", grade, lowest, highest, ..] = words else return none
+  ["grade", name, lowest, highest, ..] = words else return none
   if words.size > 4 and words[4] != "keys" { return none }
 
   (
-    grade,
+    name,
     Range { lowest: try notation.parse_pitch(lowest), highest: try notation.parse_pitch(highest) },
   )
 }
@@ -43,7 +43,7 @@ fn parse_keys(words: [Str], line_number: Int) -> KeyList {
   for word in words {
     signature = notation.parse_listed_key(word)
       else fail Mistake { line_number, message: "'{word}' isn't a key such as Bb or F#m" }
-    if not signature.is_usual() {
+    if not signature.is_printable() {
       fail Mistake { line_number, message: "'{word}' has more than seven sharps or flats" }
     }
 
@@ -54,39 +54,39 @@ fn parse_keys(words: [Str], line_number: Int) -> KeyList {
 }
 
 // The line starts with "grade", this grade, the range's lowest note and its highest.
-spec fn gives(line: [u8], grade: Str, allowed: Range) -> Bool {
+spec fn gives(line: [u8], grade_name: Str, range: Range) -> Bool {
   line.utf8() is some(text)
     and not is_comment_or_blank(text)
     and text.words().list() is ["grade", name, lowest, highest, ..]
-    and name == grade
-    and notation.parse_pitch(lowest) == allowed.lowest
-    and notation.parse_pitch(highest) == allowed.highest
+    and name == grade_name
+    and notation.parse_pitch(lowest) == range.lowest
+    and notation.parse_pitch(highest) == range.highest
 }
 
 // The line is this grade's, and has these keys after its range and the word "keys", or no list.
-spec fn lists(line: [u8], grade: Str, keys: KeyList) -> Bool {
+spec fn lists(line: [u8], grade_name: Str, keys: KeyList) -> Bool {
   text = line.utf8() else return false
   words = text.words().list()
   not is_comment_or_blank(text)
-    and words.get(1) == grade
+    and words.get(1) == grade_name
     and if words.size > 4 { names(words[5..], keys) } else { keys is :unlimited }
 }
 
 pub fn parse(lines: [List<u8>]) -> Grades {
   // A grade has a range just if a line gives it that one.
   claim if succeeds {
-    every grade: Text {
-      every allowed: Range {
-        (result.get(grade)?.range == allowed) == any line in lines { gives(line, grade, allowed) }
+    every name: Text {
+      every range: Range {
+        (result.get(name)?.range == range) == any line in lines { gives(line, name, range) }
       }
     }
   }
 
   // Its keys are those of its line.
   claim if succeeds {
-    every grade: Text {
-      if result.get(grade) is some(found) {
-        any line in lines { lists(line, grade, found.keys) }
+    every name: Text {
+      if result.get(name) is some(grade) {
+        any line in lines { lists(line, name, grade.keys) }
       }
     }
   }
@@ -98,18 +98,18 @@ pub fn parse(lines: [List<u8>]) -> Grades {
     if is_comment_or_blank(line) { continue }
 
     words = line.words().list()
-    (grade, allowed) = parse_range(words)
+    (name, range) = parse_range(words)
       else fail Mistake { line_number, message: "expected a range such as 'grade 1 E3 C5'" }
-    if allowed.lowest.semitone() > allowed.highest.semitone() {
+    if range.lowest.semitone() > range.highest.semitone() {
       fail Mistake { line_number, message: "the lowest note has to come first" }
     }
 
-    if by_name.has(grade) {
-      fail Mistake { line_number, message: "grade {grade} already has a range" }
+    if by_name.has(name) {
+      fail Mistake { line_number, message: "grade {name} already has a range" }
     }
 
     keys: KeyList = if words.size > 4 { parse_keys(words[5..], line_number) } else { :unlimited }
-    by_name[grade] = Grade { range: allowed, keys }
+    by_name[name] = Grade { range, keys }
   }
 
   Grades { by_name }

@@ -16,7 +16,7 @@ pub type Sharps = Int where -14 <= it <= 14
 pub data Key { sharps: Sharps, mode: Mode }
 
 // It has at most seven sharps or flats, and so may be printed.
-pub fn Key.is_usual(self) -> Bool { -7 <= @sharps <= 7 }
+pub fn Key.is_printable(self) -> Bool { -7 <= @sharps <= 7 }
 
 pub const c_major = Key { sharps: 0, mode: :major }
 

@@ -12,13 +12,13 @@ pub type KeyList = unlimited | only(Set<Key>)
 pub fn KeyList.allows(self, signature: Key) -> Bool {
   claim result == spelling.is_allowed(self, signature.sharps, signature.mode)
 
-  signature.is_usual() and match self {
+  signature.is_printable() and match self {
     :unlimited => true
     :only(listed) => listed.has(signature)
   }
 }
 
-// The moved key as it's printed. If neither spelling is allowed, it has the usual one.
+// The moved key as it's printed. If neither spelling is allowed, it has the preferred one.
 pub fn KeyList.move_key(self, was: Key, interval: Interval, nudge: Nudge) -> Key {
   spec semitones = interval.semitones + nudge
   claim result.sharps
@@ -36,9 +36,14 @@ pub fn KeyList.move_key(self, was: Key, interval: Interval, nudge: Nudge) -> Key
     }
   }
 
-  usual = if nudge == 0 { was.moved(interval) } else { was.plainest(interval.semitones + nudge) }
-  other = usual.other_spelling()
-  if @allows(usual) or not @allows(other) { usual } else { other }
+  preferred = if nudge == 0 {
+    was.moved(interval)
+  } else {
+    was.plainest(interval.semitones + nudge)
+  }
+
+  other = preferred.other_spelling()
+  if @allows(preferred) or not @allows(other) { preferred } else { other }
 }
 
 pub fn KeyList.first_unlisted(self, music: [Symbol<Pitch>]) -> Key? {

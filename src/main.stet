@@ -15,10 +15,11 @@ type Direction = up | down
 
 // Rewrites sight-reading exercises for an instrument in another key.
 data Options {
-  direction: Direction,  // up or down
-  interval: Text,  // such as M2, m3, P5, A4, d5, M9 or major-second
+  direction: Direction,   // up or down
+  interval: Text,         // such as M2, m3, P5, A4, d5, M9 or major-second
   file: cli.FileOrDash?,  // the exercises, or else standard input
-  ranges: cli.File,  // the new instrument's ranges, in lines such as: grade 1 E3 C5 keys C G Am
+  // the new instrument's ranges, in lines such as: grade 1 E3 C5 keys C G Am
+  ranges_file: cli.File,
   nearby: Reach = 0,  // try up to N semitones either way before flagging
 }
 
@@ -26,7 +27,7 @@ Options is cli.Cli {
   direction as "DIRECTION",
   interval as "INTERVAL",
   file as "FILE",
-  ranges as "-r --ranges FILE",
+  ranges_file as "-r --ranges FILE",
   nearby as "--nearby N"
 }
 
@@ -80,11 +81,11 @@ fn print_section(
   lines: [List<u8>],
   line_number: Int,
   by: Interval,
-  ranges: Grades,
+  grades: Grades,
   reach: Reach,
 ) -> u8 {
   proved require by.is_in_bounds()
-  spec wanted = rewrite.section(lines, line_number, by, ranges, reach)
+  spec wanted = rewrite.section(lines, line_number, by, grades, reach)
   claim if succeeds { io.printed() == wanted.text.bytes }
   claim if succeeds {
     every message in wanted.messages { report(message: message) called }
@@ -98,7 +99,7 @@ fn print_section(
     }
   }
 
-  rewritten = rewrite.section(lines, line_number, by, ranges, reach)
+  rewritten = rewrite.section(lines, line_number, by, grades, reach)
   io.write_stdout(rewritten.text) catch cause { fail OutputLost { cause } }
 
   code = exit_code(rewritten.outcome)
@@ -127,7 +128,7 @@ spec fn is_one_section(lines: [List<u8>]) -> Bool {
 }
 
 // Returns the highest of the sections' exit codes.
-fn transpose_all(path: Path?, by: Interval, ranges: Grades, reach: Reach) -> u8 {
+fn transpose_all(path: Path?, by: Interval, grades: Grades, reach: Reach) -> u8 {
   proved require by.is_in_bounds()
 
   // Each section takes up where the one before it ended, and the last ends with the input. So no
@@ -148,8 +149,8 @@ fn transpose_all(path: Path?, by: Interval, ranges: Grades, reach: Reach) -> u8 
   }
 
   claim before print_section(lines) { is_one_section(lines) }
-  claim before print_section(by: given_by, ranges: given_ranges, reach: given_reach) {
-    given_by == by and identical(given_ranges, ranges) and given_reach == reach
+  claim before print_section(by: given_by, grades: given_grades, reach: given_reach) {
+    given_by == by and identical(given_grades, grades) and given_reach == reach
   }
 
   claim if succeeds {
@@ -170,7 +171,7 @@ fn transpose_all(path: Path?, by: Interval, ranges: Grades, reach: Reach) -> u8 
     line = without_returns(without_marks(marked))
     prove is_printed_up_to(first_line_number)
     if exercise.is_heading(line) {
-      code = max(code, print_section(held, first_line_number, by, ranges, reach))
+      code = max(code, print_section(held, first_line_number, by, grades, reach))
       first_line_number += held.size
       held.clear()
     }
@@ -179,7 +180,7 @@ fn transpose_all(path: Path?, by: Interval, ranges: Grades, reach: Reach) -> u8 
   }
 
   prove is_printed_up_to(first_line_number)
-  max(code, print_section(held, first_line_number, by, ranges, reach))
+  max(code, print_section(held, first_line_number, by, grades, reach))
 }
 
 fn main() -> u8 {
@@ -190,9 +191,9 @@ fn main() -> u8 {
 
   // The interval is the one that was named, in the direction and with the reach that were asked
   // for.
-  claim before transpose_all(_, by, ranges, reach) {
+  claim before transpose_all(_, by, grades, reach) {
     last read_grades returned found
-      and identical(found, ranges)
+      and identical(found, grades)
       and any cli.read<Options>(_, _, _, _, _) returned options {
         sign = if options.direction == :up { 1 } else { -1 }
         interval.parse(options.interval) is some(named)
@@ -215,14 +216,14 @@ fn main() -> u8 {
     else return report(2, "'{options.interval}' isn't an interval such as M2, P5 or minor-third")
   by = if options.direction == :up { upward } else { upward.reversed() }
 
-  ranges = read_grades(options.ranges.path()) catch e {
+  grades = read_grades(options.ranges_file.path()) catch e {
     return match e {
       Mistake(wrong) => report(2, "the ranges file, line {wrong.line_number}: {wrong.message}")
       io.Error(cause) => report(2, "{cause}")
     }
   }
 
-  transpose_all(options.file?.path(), by, ranges, options.nearby) catch e {
+  transpose_all(options.file?.path(), by, grades, options.nearby) catch e {
     match e {
       io.Error(cause) => report(2, "{cause}")
       // A reader such as `head` has had enough, so this ends quietly, as SIGPIPE would.

@@ -4,10 +4,10 @@ import ./key { Key }
 import ./pitch { Alteration, Pitch, Position }
 import ./score { Note, Notehead, Symbol }
 
-// The latest key signature.
-pub spec fn key_after(page: [Symbol<Notehead>]) -> Key {
+// The latest key signature, or C major if there's been none.
+pub spec fn key_in_force(page: [Symbol<Notehead>]) -> Key {
   last = page.last() else return key.c_major
-  if last is :key(signature) { signature } else { key_after(page[..page.size - 1]) }
+  if last is :key(signature) { signature } else { key_in_force(page[..page.size - 1]) }
 }
 
 // The latest accidental at this position since the last barline, whatever keys have come since.
@@ -36,7 +36,7 @@ pub spec fn pitch_after(page: [Symbol<Notehead>], tie: Pitch?, head: Notehead) -
   if head.accidental is some(alteration) { return Pitch { position: head.position, alteration } }
   if tie is some(held) and held.position == head.position { return held }
 
-  alteration = printed_in_bar(page, head.position) else key_after(page).alteration(head.position)
+  alteration = printed_in_bar(page, head.position) else key_in_force(page).alteration(head.position)
   Pitch { position: head.position, alteration }
 }
 
@@ -87,7 +87,8 @@ spec fn pitch_if_keys_cancel(page: [Symbol<Notehead>], tie: Pitch?, head: Notehe
   if head.accidental is some(alteration) { return Pitch { position: head.position, alteration } }
   if tie is some(held) and held.position == head.position { return held }
 
-  alteration = printed_since_key(page, head.position) else key_after(page).alteration(head.position)
+  alteration =
+    printed_since_key(page, head.position) else key_in_force(page).alteration(head.position)
   Pitch { position: head.position, alteration }
 }
 

@@ -25,7 +25,7 @@ pub spec fn are_found(jumps: Jumps, music: [Symbol<Pitch>], count: Int) -> Bool 
     match jumps.get(end) {
       some(back) => end < count
         and replay.goes_back_to(music, end) == back.opening
-        and back.key == (spelling.key_after(music[..back.opening]) else key.c_major)
+        and back.key == (spelling.latest_key(music[..back.opening]) else key.c_major)
         and back.tie == reading.tie_after(music[..end])
         and 0 <= back.tied_at < end
       none => end >= count or replay.goes_back_to(music, end) is none
@@ -42,26 +42,26 @@ pub fn find(music: [Symbol<Pitch>]) -> Jumps {
   }
 
   var jumps = Map<Int, Jump>(), opening: (Int, Key)? = none
-  var latest_key = key.c_major, tie: Pitch? = none, tied_at = 0
+  var key_in_force = key.c_major, tie: Pitch? = none, tied_at = 0
   for at, symbol in music {
     invariant are_found(jumps, music, at)
-    invariant latest_key == (spelling.key_after(music[..at]) else key.c_major)
+    invariant key_in_force == (spelling.latest_key(music[..at]) else key.c_major)
     invariant tie == reading.tie_after(music[..at])
     invariant 0 <= tied_at and (tied_at == 0 or tied_at < at)
     invariant match opening {
       some((first, signature)) => replay.opening(music[..at]) == first
-        and signature == (spelling.key_after(music[..first]) else key.c_major)
+        and signature == (spelling.latest_key(music[..first]) else key.c_major)
       none => replay.opening(music[..at]) is none
     }
 
-    if opening is none and symbol is :note(_) | :sign(:rest(_)) { opening = (at, latest_key) }
+    if opening is none and symbol is :note(_) | :sign(:rest(_)) { opening = (at, key_in_force) }
 
     match symbol {
       :note(note) => {
         tie = if note.is_tied { note.pitch } else { none }
         tied_at = at
       }
-      :key(signature) => latest_key = signature
+      :key(signature) => key_in_force = signature
       :sign(:rest(_)) => tie = none
       :sign(:barline(barline)) => {
         if barline.ends_passage and opening is some((first, signature)) {
@@ -111,10 +111,10 @@ proof fn read_by_the_rules(page: [Symbol<Notehead>], jumps: Jumps, end: Int) {
 }
 
 // Finds the first note whose tie leads back to a different sound or to a rest.
-pub fn find_broken_tie(page: [Symbol<Notehead>], jumps: Jumps) -> Int? {
+pub fn find_broken_tie_back(page: [Symbol<Notehead>], jumps: Jumps) -> Int? {
   proved require are_found(jumps, played(page), page.size)
 
-  claim (result is none) == replay.keeps_ties(page)
+  claim (result is none) == replay.keeps_ties_back(page)
   claim if result is some(at) { 0 <= at < page.size }
 
   for end, back in jumps {
@@ -185,7 +185,7 @@ pub fn engrave(music: [Symbol<Pitch>]) -> List<Symbol<Notehead>> {
     if back.misreads(music) { restated.add(back.opening) }
   }
 
-  page = accidentals.engrave(music, restated)
+  page = accidentals.notate_straight_through(music, restated)
   prove every end in 0..page.size { reads_by_the_rules(page, jumps, end) } by {
     read_by_the_rules(page, jumps, end)
   }

@@ -1,7 +1,7 @@
 import ./samples
 
 fn broken(words: Str) -> Int? {
-  find_broken_tie(samples.page(words), find(samples.music(words)))
+  find_broken_tie_back(samples.page(words), find(samples.music(words)))
 }
 
 fn changed(words: Str) -> Int? {

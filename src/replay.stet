@@ -91,7 +91,7 @@ pub spec fn breaks_tie_back(page: [Symbol<Notehead>], end: Int) -> Bool {
 }
 
 // No tie that leads back is broken.
-pub spec fn keeps_ties(page: [Symbol<Notehead>]) -> Bool {
+pub spec fn keeps_ties_back(page: [Symbol<Notehead>]) -> Bool {
   every end in 0..page.size { not breaks_tie_back(page, end) }
 }
 
@@ -120,13 +120,14 @@ pub proof fn opens_a_bar(page: [Symbol<Notehead>], count: Int) {
   require 0 <= count <= page.size
 
   spec music = played(page)
-  claim reading.key_after(page[..count]) == (spelling.key_after(music[..count]) else key.c_major)
+  claim reading.key_in_force(page[..count])
+    == (spelling.latest_key(music[..count]) else key.c_major)
   claim if opening(music[..count]) is none {
     every position: Position { reading.printed_in_bar(page[..count], position) is none }
   }
 
   claim if opening(music[..count]) is some(at) {
-    reading.key_after(page[..at]) == (spelling.key_after(music[..at]) else key.c_major)
+    reading.key_in_force(page[..at]) == (spelling.latest_key(music[..at]) else key.c_major)
       and every position: Position { reading.printed_in_bar(page[..at], position) is none }
   }
 
@@ -173,10 +174,10 @@ pub proof fn first_notes_decide(page: [Symbol<Notehead>]) {
 }
 
 // These rules add nothing for a page that has no sign to go back from.
-pub proof fn need_a_repeat(page: [Symbol<Notehead>]) {
+pub proof fn add_nothing_without_repeats(page: [Symbol<Notehead>]) {
   require every symbol in page { symbol is not :sign(:barline(:repeat_end | :repeat_both)) }
 
-  claim sounds_the_same_each_time(page) and keeps_ties(page)
+  claim sounds_the_same_each_time(page) and keeps_ties_back(page)
   claim every at in 0..page.size {
     not has_two_pitches(page, at) and not needs_restating(page, at)
   }

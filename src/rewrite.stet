@@ -33,13 +33,13 @@ fn range_text(ends: Range) -> Text {
   "{notation.pitch_text(ends.lowest)} to {notation.pitch_text(ends.highest)}"
 }
 
-fn range_reason(page: [Symbol<Notehead>], grade: Str, allowed: Range) -> Text {
+fn range_reason(page: [Symbol<Notehead>], grade_name: Str, grade_range: Range) -> Text {
   ends = range.span(accidentals.play(page)) else panic("rests fit any range")
-  "no octave of {range_text(ends)} fits grade {grade}'s range of {range_text(allowed)}"
+  "no octave of {range_text(ends)} fits grade {grade_name}'s range of {range_text(grade_range)}"
 }
 
-fn key_reason(unlisted: Key, grade: Str) -> Text {
-  "{notation.key_text(unlisted)} is not among grade {grade}'s keys"
+fn key_reason(unlisted: Key, grade_name: Str) -> Text {
+  "{notation.key_text(unlisted)} is not among grade {grade_name}'s keys"
 }
 
 // Such as "down 2 octaves", or none for no distance.
@@ -88,13 +88,13 @@ fn rewrite_exercise(
   proved require by.is_in_bounds()
 
   source = exercise.parse(lines, line_number)
-  allowed = grades.get(source.grade) else fail Mistake {
+  grade = grades.get(source.grade_name) else fail Mistake {
     line_number: source.grade_line_number,
-    message: "the ranges file has no grade {source.grade}",
+    message: "the ranges file has no grade {source.grade_name}",
   }
 
   overfill = bars.find_overfill(source.page)
-  arranged = arrangement.arrange(source.page, by, allowed, reach) catch refusal {
+  arranged = arrangement.arrange(source.page, by, grade, reach) catch refusal {
     match refusal {
       BrokenTie(broken) => {
         // The earlier is reported, since a missing barline can be what broke the tie.
@@ -113,15 +113,17 @@ fn rewrite_exercise(
   name = source.heading.trim()
   var rewritten = Rewritten { text: "{source.heading}\n" }
   if shift_text(arranged) is some(shift) {
-    rewritten.messages.push("line {line_number}: put '{name}' {shift} to fit grade {source.grade}")
+    rewritten.messages.push(
+      "line {line_number}: put '{name}' {shift} to fit grade {source.grade_name}"
+    )
   }
 
   if arranged.octaves is none {
-    rewritten.flag(line_number, name, range_reason(arranged.page, source.grade, allowed.range))
+    rewritten.flag(line_number, name, range_reason(arranged.page, source.grade_name, grade.range))
   }
 
   if arranged.unlisted is some(unlisted) {
-    rewritten.flag(line_number, name, key_reason(unlisted, source.grade))
+    rewritten.flag(line_number, name, key_reason(unlisted, source.grade_name))
   }
 
   rewritten.text.add(notation.page_text(arranged.page))
@@ -174,9 +176,9 @@ pub fn section(
 
   claim if is_exercise and exercise.parse(lines, line_number) returns source {
     (result.outcome == :left_out)
-      == (grades.get(source.grade) is none
+      == (grades.get(source.grade_name) is none
         or not ties.none_is_broken(played(source.page))
-        or not replay.keeps_ties(source.page)
+        or not replay.keeps_ties_back(source.page)
         or not timing.all_bars_fit(source.page)
         or not replay.sounds_the_same_each_time(source.page))
   }
@@ -185,28 +187,28 @@ pub fn section(
   // flag just if no octave fits, and then another just if a key isn't allowed.
   claim if is_exercise
       and exercise.parse(lines, line_number) returns source
-      and grades.get(source.grade) is some(allowed)
+      and grades.get(source.grade_name) is some(grade)
       and timing.all_bars_fit(source.page)
-      and arrangement.arrange(source.page, by, allowed, reach) returns arranged {
+      and arrangement.arrange(source.page, by, grade, reach) returns arranged {
     is_in_range = any octaves: Int {
-      allowed.range.holds(played(source.page), by.semitones + arranged.nudge + 12 * octaves)
+      grade.range.holds(played(source.page), by.semitones + arranged.nudge + 12 * octaves)
     }
 
     range_flag = if is_in_range {
       ""
     } else {
-      "flag {range_reason(arranged.page, source.grade, allowed.range)}\n"
+      "flag {range_reason(arranged.page, source.grade_name, grade.range)}\n"
     }
 
     key_flag = match arranged.unlisted {
-      some(unlisted) => "flag {key_reason(unlisted, source.grade)}\n"
+      some(unlisted) => "flag {key_reason(unlisted, source.grade_name)}\n"
       none => ""
     }
 
     result.text == "{source.heading}\n{range_flag}{key_flag}{notation.page_text(arranged.page)}"
       and result.outcome
         == (if is_in_range and arranged.unlisted is none { :done } else { :flagged })
-      and if is_in_range { allowed.range.holds(played(arranged.page), 0) }
+      and if is_in_range { grade.range.holds(played(arranged.page), 0) }
   }
 
   // One that's printed with no flag is in its grade's range and keys. None is flagged if a
@@ -214,15 +216,15 @@ pub fn section(
   claim if is_exercise
       and result.outcome != :left_out
       and exercise.parse(lines, line_number) returns source
-      and grades.get(source.grade) is some(allowed)
-      and arrangement.arrange(source.page, by, allowed, reach) returns arranged {
+      and grades.get(source.grade_name) is some(grade)
+      and arrangement.arrange(source.page, by, grade, reach) returns arranged {
     if result.outcome == :done {
-      allowed.range.holds(played(arranged.page), 0)
-        and fitting.keeps_to(played(arranged.page), allowed.keys)
+      grade.range.holds(played(arranged.page), 0)
+        and fitting.keeps_to(played(arranged.page), grade.keys)
     } else {
       every nudge in -reach..=reach {
         every octaves: Int {
-          not fitting.fits(played(source.page), allowed, by.semitones + nudge, octaves)
+          not fitting.fits(played(source.page), grade, by.semitones + nudge, octaves)
         }
       }
     }
@@ -232,8 +234,8 @@ pub fn section(
   claim if is_exercise
       and result.outcome != :left_out
       and exercise.parse(lines, line_number) returns source
-      and grades.get(source.grade) is some(allowed)
-      and arrangement.arrange(source.page, by, allowed, reach) returns arranged {
+      and grades.get(source.grade_name) is some(grade)
+      and arrangement.arrange(source.page, by, grade, reach) returns arranged {
     timing.all_bars_fit(arranged.page)
   }
 
@@ -279,8 +281,8 @@ pub proof fn nearby_only_saves(
 
   if lines.size > 0
       and exercise.parse(lines, line_number) returns source
-      and grades.get(source.grade) is some(allowed) {
-    arrangement.nearby_only_saves(source.page, by, allowed, reach)
+      and grades.get(source.grade_name) is some(grade) {
+    arrangement.nearby_only_saves(source.page, by, grade, reach)
   }
 }
 

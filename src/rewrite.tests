@@ -1,8 +1,8 @@
 import ./samples
 
 fn up_a_tone(text: Str, keys: Str = "", reach: Reach = 0) -> Rewritten {
-  ranges = grades.parse(samples.lines("grade 1 C4 G5 {keys}"))
-  section(samples.lines(text), 5, Interval { steps: 1, semitones: 2 }, ranges, reach)
+  all_grades = grades.parse(samples.lines("grade 1 C4 G5 {keys}"))
+  section(samples.lines(text), 5, Interval { steps: 1, semitones: 2 }, all_grades, reach)
 }
 
 const top = "exercise A\ngrade 1\nkey F major\n"
@@ -114,9 +114,9 @@ test "damaged input is rewritten or left out with a message" (position: u16, new
   index = Int(position) % input.size
   if new_byte is some(byte) { input[index] = byte } else { input.truncate(index) }
 
-  ranges = grades.parse(samples.lines("grade 1 C4 G5"))
+  all_grades = grades.parse(samples.lines("grade 1 C4 G5"))
   lines = input.split('\n').map(line => copy line)
-  rewritten = section(lines, 1, Interval { steps: 1, semitones: 2 }, ranges, 0)
+  rewritten = section(lines, 1, Interval { steps: 1, semitones: 2 }, all_grades, 0)
   if rewritten.outcome == :left_out {
     expect rewritten.text == "" and rewritten.messages.size == 1
   } else if not input.is_empty() {
@@ -138,7 +138,9 @@ test "the ends of the notation can be moved by the widest intervals" {
 
   sharpest = grades.parse(samples.lines("grade 1 C0 B9 keys C# A#m"))
   flattest = grades.parse(samples.lines("grade 1 C0 B9 keys Cb Abm"))
-  for ranges in [sharpest, flattest] { expect section(lines, 1, by, ranges, 6).outcome == outcome }
+  for all_grades in [sharpest, flattest] {
+    expect section(lines, 1, by, all_grades, 6).outcome == outcome
+  }
 }
 
 test "no kind of line hides the next behind a break that isn't LF" {

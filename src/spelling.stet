@@ -33,15 +33,15 @@ spec fn plainest_sharps(was: Key, semitones: Int) -> Int {
 // The signature that's printed, if `nudge` semitones are added to the interval. A key that isn't
 // allowed takes its other spelling, if that is.
 pub spec fn printed_sharps(was: Key, steps: Int, semitones: Int, nudge: Int, keys: KeyList) -> Int {
-  usual = if nudge == 0 {
+  preferred = if nudge == 0 {
     new_sharps(was, steps, semitones)
   } else {
     plainest_sharps(was, semitones + nudge)
   }
 
-  if is_allowed(keys, usual, was.mode) { return usual }
-  if is_allowed(keys, usual - 12, was.mode) { return usual - 12 }
-  if is_allowed(keys, usual + 12, was.mode) { usual + 12 } else { usual }
+  if is_allowed(keys, preferred, was.mode) { return preferred }
+  if is_allowed(keys, preferred - 12, was.mode) { return preferred - 12 }
+  if is_allowed(keys, preferred + 12, was.mode) { preferred + 12 } else { preferred }
 }
 
 // How many lines and spaces a key and its notes move, if it comes out with that many sharps. That's
@@ -51,9 +51,9 @@ pub spec fn note_steps(was: Key, sharps: Int, semitones: Int) -> Int {
 }
 
 // The latest key signature, if there's been one.
-pub spec fn key_after(music: [Symbol<Pitch>]) -> Key? {
+pub spec fn latest_key(music: [Symbol<Pitch>]) -> Key? {
   last = music.last() else return none
-  if last is :key(signature) { signature } else { key_after(music[..music.size - 1]) }
+  if last is :key(signature) { signature } else { latest_key(music[..music.size - 1]) }
 }
 
 // Each key has its new signature, and each note has moved by as many letters as its key. A note
@@ -71,7 +71,7 @@ pub spec fn follows_the_interval(
       :key(was) =>
         to[at] is :key(now) and now.sharps == printed_sharps(was, steps, semitones, nudge, keys)
       :note(was) => if reading.tie_after(from[..at]) is none {
-        signature = key_after(from[..at]) else key.c_major
+        signature = latest_key(from[..at]) else key.c_major
         sharps = printed_sharps(signature, steps, semitones, nudge, keys)
         letters = note_steps(signature, sharps, semitones + nudge)
         to[at] is :note(now) and now.pitch.is_nearest_to(was.pitch.position + letters)
@@ -91,8 +91,8 @@ spec fn is_in_scale(symbol: Symbol<Pitch>, signature: Key?) -> Bool {
 // unless a tie leads to it.
 pub spec fn keeps_the_scale(from: [Symbol<Pitch>], to: [Symbol<Pitch>]) -> Bool {
   to.size == from.size and every at in 0..from.size {
-    if is_in_scale(from[at], key_after(from[..at])) and reading.tie_after(from[..at]) is none {
-      is_in_scale(to[at], key_after(to[..at]))
+    if is_in_scale(from[at], latest_key(from[..at])) and reading.tie_after(from[..at]) is none {
+      is_in_scale(to[at], latest_key(to[..at]))
     }
   }
 }

@@ -67,8 +67,8 @@ pub fn move(
       none => tie is none
     }
 
-    invariant match spelling.key_after(music[..at]) {
-      some(was) => written_key == was and spelling.key_after(moved) == printed_key
+    invariant match spelling.latest_key(music[..at]) {
+      some(was) => written_key == was and spelling.latest_key(moved) == printed_key
       none => written_key == key.c_major
     }
 
