@@ -32,6 +32,11 @@ fn Player.pitch_of(self, head: Notehead) -> Pitch {
   Pitch { position: head.position, alteration: head.accidental else @in_force(head.position) }
 }
 
+// What a notehead means as the first note of a bar, in this key and with this tie leading to it.
+pub fn pitch_at_bar_start(signature: Key, tie: Pitch?, head: Notehead) -> Pitch {
+  Player { key: signature, tie }.pitch_of(head)
+}
+
 // The notehead that gets this player to play the note next.
 fn Player.notehead_for(self, note: Pitch, is_restated: Bool) -> Notehead {
   plain = Notehead { position: note.position, accidental: none }

@@ -7,13 +7,13 @@ import ./reading { played }
 import ./replay
 import ./score { Note, Notehead, Symbol }
 import ./spelling
+import ./ties { HeldTie }
 
 // A move back from the end of a passage to its start.
 pub data Jump {
-  opening: Int,  // The index of the passage's first note or rest.
-  key: Key,      // The key there.
-  tie: Pitch?,   // What the passage's last note is still holding.
-  tied_at: Int,  // That note's index, if there's a tie.
+  opening: Int,   // The index of the passage's first note or rest.
+  key: Key,       // The key there.
+  tie: HeldTie?,  // What the passage's last note is still holding.
 }
 
 // Each is under the index of its sign. A passage with no note or rest has none.
@@ -26,8 +26,8 @@ pub spec fn are_found(jumps: Jumps, music: [Symbol<Pitch>], count: Int) -> Bool 
       some(back) => end < count
         and replay.goes_back_to(music, end) == back.opening
         and back.key == (spelling.latest_key(music[..back.opening]) else key.c_major)
-        and back.tie == reading.tie_after(music[..end])
-        and 0 <= back.tied_at < end
+        and back.tie?.pitch == reading.tie_after(music[..end])
+        and if back.tie is some(held) { 0 <= held.at < end }
       none => end >= count or replay.goes_back_to(music, end) is none
     }
   }
@@ -42,12 +42,12 @@ pub fn find(music: [Symbol<Pitch>]) -> Jumps {
   }
 
   var jumps = Map<Int, Jump>(), opening: (Int, Key)? = none
-  var key_in_force = key.c_major, tie: Pitch? = none, tied_at = 0
+  var key_in_force = key.c_major, tie: HeldTie? = none
   for at, symbol in music {
     invariant are_found(jumps, music, at)
     invariant key_in_force == (spelling.latest_key(music[..at]) else key.c_major)
-    invariant tie == reading.tie_after(music[..at])
-    invariant 0 <= tied_at and (tied_at == 0 or tied_at < at)
+    invariant tie?.pitch == reading.tie_after(music[..at])
+    invariant if tie is some(held) { 0 <= held.at < at }
     invariant match opening {
       some((first, signature)) => replay.opening(music[..at]) == first
         and signature == (spelling.latest_key(music[..first]) else key.c_major)
@@ -57,15 +57,12 @@ pub fn find(music: [Symbol<Pitch>]) -> Jumps {
     if opening is none and symbol is :note(_) | :sign(:rest(_)) { opening = (at, key_in_force) }
 
     match symbol {
-      :note(note) => {
-        tie = if note.is_tied { note.pitch } else { none }
-        tied_at = at
-      }
+      :note(note) => tie = ties.held_after(note, at)
       :key(signature) => key_in_force = signature
       :sign(:rest(_)) => tie = none
       :sign(:barline(barline)) => {
         if barline.ends_passage and opening is some((first, signature)) {
-          jumps[at] = Jump { opening: first, key: signature, tie, tied_at }
+          jumps[at] = Jump { opening: first, key: signature, tie }
         }
 
         if barline.starts_passage { opening = none }
@@ -79,12 +76,7 @@ pub fn find(music: [Symbol<Pitch>]) -> Jumps {
 
 // What the player makes of this notehead, if the passage opens with it.
 fn Jump.pitch_of(self, head: Notehead) -> Pitch {
-  if head.accidental is none and @tie is some(held) and held.position == head.position {
-    return held
-  }
-
-  alteration = head.accidental else @key.alteration(head.position)
-  Pitch { position: head.position, alteration }
+  accidentals.pitch_at_bar_start(@key, @tie?.pitch, head)
 }
 
 // The passage's first note as it's played this time, or none if it opens with a rest.
@@ -123,8 +115,8 @@ pub fn find_broken_tie_back(page: [Symbol<Notehead>], jumps: Jumps) -> Int? {
     }
 
     proof read_by_the_rules(page, jumps, end)
-    if back.tie is some(held) and back.reprise(page)?.pitch.semitone() != held.semitone() {
-      return back.tied_at
+    if back.tie is some(held) and back.reprise(page)?.pitch.semitone() != held.pitch.semitone() {
+      return held.at
     }
   }
 

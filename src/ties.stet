@@ -1,7 +1,15 @@
 // What it takes for a tie to make sense.
 import ./pitch { Pitch }
 import ./reading
-import ./score { Symbol }
+import ./score { Note, Symbol }
+
+// A tie that hasn't reached its next note yet. `at` is the index of the note that it starts on.
+pub data HeldTie { at: Int, pitch: Pitch }
+
+// The tie that's held after the note at `at`, if any.
+pub fn held_after(note: Note<Pitch>, at: Int) -> HeldTie? {
+  if note.is_tied { HeldTie { at, pitch: note.pitch } } else { none }
+}
 
 // Each note that a tie leads to sounds like the one that it came from.
 pub spec fn keep_their_sound(music: [Symbol<Pitch>]) -> Bool {
@@ -57,28 +65,27 @@ pub fn find_broken(music: [Symbol<Pitch>]) -> Int? {
 
   claim if result is none { keep_their_sound(music) }
 
-  var tie: Pitch? = none, tied_at = 0
+  var tie: HeldTie? = none
   for at, symbol in music {
-    invariant tie == reading.tie_after(music[..at])
+    invariant tie?.pitch == reading.tie_after(music[..at])
     invariant if tie is some(held) {
-      0 <= tied_at < at
-        and takes_no_time(music, tied_at + 1, at)
-        and music[tied_at] is :note(note)
+      0 <= held.at < at
+        and takes_no_time(music, held.at + 1, at)
+        and music[held.at] is :note(note)
         and note.is_tied
-        and note.pitch == held
+        and note.pitch == held.pitch
     }
 
     invariant every earlier in 0..at {
-      if tie is none or earlier != tied_at { not is_broken(music, earlier) }
+      if tie?.at != earlier { not is_broken(music, earlier) }
     }
 
-    if symbol is :sign(:rest(_)) and tie is not none { return tied_at }
+    if symbol is :sign(:rest(_)) and tie is some(held) { return held.at }
     if symbol is :note(note) {
-      if tie is some(held) and held.semitone() != note.pitch.semitone() { return tied_at }
-      tie = if note.is_tied { note.pitch } else { none }
-      tied_at = at
+      if tie is some(held) and held.pitch.semitone() != note.pitch.semitone() { return held.at }
+      tie = held_after(note, at)
     }
   }
 
-  if tie is none { none } else { tied_at }
+  tie?.at
 }
