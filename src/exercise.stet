@@ -1,7 +1,9 @@
 // One exercise as text: from its `exercise` line up to the next one.
+import ./key { Key }
+import ./line_kind
 import ./mistake { Mistake }
 import ./notation
-import ./score { Notehead, Symbol }
+import ./score { Notehead, Symbol, Time }
 
 pub data Exercise {
   heading: Text,  // The `exercise` line.
@@ -11,32 +13,36 @@ pub data Exercise {
   line_numbers: List<Int>,       // Where each symbol was in the input.
 }
 
-pub fn is_heading(line: [u8]) -> Bool { line.words().first() == "exercise".bytes }
+fn parse_grade_line(line: Str, line_number: Int) -> Str {
+  claim if succeeds { line.bytes.word_list().get(1) == result.bytes }
 
-// A flag is an earlier run's, about another instrument's grades, so it's dropped.
-pub fn is_flag(line: [u8]) -> Bool { line.words().first() == "flag".bytes }
+  [_, name] = line.words().list()
+    else fail Mistake { line_number, message: "expected a grade such as 'grade 2'" }
+  name
+}
 
-// The symbols of any line but a heading or a flag.
-fn parse_line(line: Str, line_number: Int) -> List<Symbol<Notehead>> {
+fn parse_key_line(line: Str, line_number: Int) -> Key {
+  if line.words().list() is [_, tonic, mode]
+      and notation.parse_key(tonic, mode) is some(signature) {
+    return signature
+  }
+
+  fail Mistake { line_number, message: "expected a key such as 'key F# minor'" }
+}
+
+fn parse_time_line(line: Str, line_number: Int) -> Time {
+  if line.words().list() is [_, meter] and notation.parse_time(meter) is some(time) { return time }
+
+  fail Mistake { line_number, message: "expected a time such as 'time 3/4'" }
+}
+
+fn parse_music_line(line: Str, line_number: Int) -> List<Symbol<Notehead>> {
   claim if succeeds { score.is_written(result) }
 
-  if notation.is_comment_or_blank(line) { return [:sign(:text(line))] }
-
-  words = line.words().list()
-  match words {
-    ["grade", _] => [:sign(:text(line))]
-    ["grade", ..] => fail Mistake { line_number, message: "expected a grade such as 'grade 2'" }
-    ["time", meter] if notation.parse_time(meter) is some(time) => [
-      :sign(:time(time, Frozen.of(line))),
-    ]
-    ["time", ..] => fail Mistake { line_number, message: "expected a time such as 'time 3/4'" }
-    ["key", tonic, mode] if notation.parse_key(tonic, mode) is some(key) => [:key(key)]
-    ["key", ..] => fail Mistake { line_number, message: "expected a key such as 'key F# minor'" }
-    else => words.map(word => {
-      notation.parse_symbol(word)
-        else fail Mistake { line_number, message: "'{word}' isn't a note, a rest or a barline" }
-    })
-  }
+  line.words().list().map(word => {
+    notation.parse_symbol(word)
+      else fail Mistake { line_number, message: "'{word}' isn't a note, a rest or a barline" }
+  })
 }
 
 // The line at `at` names this grade, and no other below the heading starts with the word `grade`.
@@ -44,7 +50,7 @@ spec fn is_only_grade_line(lines: [List<u8>], at: Int, grade_name: Str) -> Bool 
   1 <= at < lines.size
     and lines[at].word_list().get(1) == grade_name.bytes
     and every other in 1..lines.size {
-      (lines[other].word_list().first() == "grade".bytes) == (other == at)
+      line_kind.has_first_word(lines[other], "grade") == (other == at)
     }
 }
 
@@ -66,34 +72,38 @@ pub fn parse(lines: [List<u8>], first_line_number: Int) -> Exercise {
     invariant line_numbers.size == page.size
     invariant match found_grade {
       some((name, number)) => is_only_grade_line(lines[..index], number - first_line_number, name)
-      none => every other in 1..index { lines[other].word_list().first() != "grade".bytes }
+      none => every other in 1..index { not line_kind.has_first_word(lines[other], "grade") }
     }
 
     line_number = first_line_number + index
     line = mistake.line_text(lines[index], line_number)
-    first_word = line.words().first()
-    prove line.bytes == lines[index]
-    prove (first_word == "grade") == (line.bytes.word_list().first() == "grade".bytes)
-    prove (first_word == "grade") == (lines[index].word_list().first() == "grade".bytes)
-    if is_flag(lines[index]) { continue }
+    match line_kind.of(line) {
+      :flag => continue
+      :comment => page.push(:sign(:text(line)))
+      :grade => {
+        name = parse_grade_line(line, line_number)
+        if found_grade is not none {
+          fail Mistake { line_number, message: "there's a second grade" }
+        }
 
-    symbols = parse_line(line, line_number)
-    prove if first_word == "grade" { line.words().get(1) is not none }
-    if first_word == "key" { has_key = true }
-    if not has_key and symbols.any(symbol => symbol is :note(_)) {
-      fail Mistake { line_number, message: "there's no key before the first note" }
-    }
-
-    if first_word == "grade" and line.words().get(1) is some(name) {
-      if found_grade is not none {
-        fail Mistake { line_number, message: "there's a second grade" }
+        found_grade = (name, line_number)
+        page.push(:sign(:text(line)))
       }
+      :key => {
+        page.push(:key(parse_key_line(line, line_number)))
+        has_key = true
+      }
+      :time => page.push(:sign(:time(parse_time_line(line, line_number), Frozen.of(line))))
+      :music => {
+        symbols = parse_music_line(line, line_number)
+        if not has_key and symbols.any(symbol => symbol is :note(_)) {
+          fail Mistake { line_number, message: "there's no key before the first note" }
+        }
 
-      prove lines[index].word_list().get(1) == name.bytes
-      found_grade = (name, line_number)
+        page.append(symbols)
+      }
     }
 
-    page.append(symbols)
     page.push(:sign(:line_end))
     line_numbers.grow_to(page.size, line_number)
   }

@@ -5,11 +5,6 @@ import ./score { Barline, Note, Rhythm, Time }
 
 fn parsed(text: Str) -> Exercise { parse(samples.lines(text), 10) }
 
-test "a heading starts with the whole word" {
-  expect is_heading(each("exercise", "exercise 1", " exercise\tA b"))
-  expect not is_heading(each("", "exercises", "# exercise"))
-}
-
 test "lines, comments and times are kept" {
   body = "# Slowly\ngrade 2\nkey G major\ntime 6/8\n\nG4/4. F4/8~\nF4/4 ||\n"
   found = parsed("exercise A\n{body}")

@@ -4,9 +4,9 @@
 import cli
 import io
 import system
-import ./exercise
 import ./grades { Grades }
 import ./interval { Interval }
+import ./line_kind
 import ./mistake { Mistake }
 import ./nearby { Reach }
 import ./rewrite { Outcome }
@@ -123,7 +123,7 @@ spec fn is_printed_up_to(line_number: Int) -> Bool {
 // The first section has no heading. Each later one starts with a heading, and has no other.
 spec fn is_one_section(lines: [List<u8>]) -> Bool {
   every at, line in lines {
-    exercise.is_heading(line) == (at == 0 and print_section called)
+    line_kind.is_heading(line) == (at == 0 and print_section called)
   }
 }
 
@@ -170,7 +170,7 @@ fn transpose_all(path: Path?, by: Interval, grades: Grades, reach: Reach) -> u8 
 
     line = without_returns(without_marks(marked))
     prove is_printed_up_to(first_line_number)
-    if exercise.is_heading(line) {
+    if line_kind.is_heading(line) {
       code = max(code, print_section(held, first_line_number, by, grades, reach))
       first_line_number += held.size
       held.clear()

@@ -136,9 +136,3 @@ pub fn page_text(page: [Symbol<Notehead>]) -> Text {
 
   text
 }
-
-// A line that starts with a word such as "#F4/2" may be music whose sharp is misplaced.
-pub fn is_comment_or_blank(line: Str) -> Bool {
-  first = line.words().first() else return true
-  first.starts_with("#") and parse_symbol(first.trim_start_chars("#")) is not some(:note(_))
-}

@@ -7,6 +7,7 @@ import ./fitting
 import ./grades { Grades }
 import ./interval { Interval }
 import ./key { Key }
+import ./line_kind
 import ./mistake { Mistake }
 import ./nearby { Reach }
 import ./notation
@@ -136,12 +137,13 @@ fn copy_preamble(lines: [List<u8>], first_line_number: Int) -> Rewritten {
   for index, bytes in lines {
     line_number = first_line_number + index
     line = mistake.line_text(bytes, line_number)
-    if exercise.is_flag(bytes) { continue }
-    if not notation.is_comment_or_blank(line) {
-      fail Mistake { line_number, message: "expected a line such as 'exercise Minuet'" }
+    match line_kind.of(line) {
+      :flag => {}
+      :comment => text.add("{line}\n")
+      :grade | :key | :time | :music => {
+        fail Mistake { line_number, message: "expected a line such as 'exercise Minuet'" }
+      }
     }
-
-    text.add("{line}\n")
   }
 
   Rewritten { text }
@@ -162,7 +164,7 @@ pub fn section(
 ) -> Rewritten {
   proved require by.is_in_bounds()
   require 0 <= line_number <= 1 << 62
-  spec is_exercise = lines.size > 0 and exercise.is_heading(lines[0])
+  spec is_exercise = lines.size > 0 and line_kind.is_heading(lines[0])
 
   // No text can crash it or hang it, which would lose the exercises that follow.
   claim never panics
@@ -249,11 +251,14 @@ pub fn section(
   // What's before the first exercise is all copied but for its flags, unless it's left out.
   claim if not is_exercise and result.outcome != :left_out {
     result.outcome == :done
-      and result.text.bytes
-        == lines.flat_map(line => if exercise.is_flag(line) { [] } else { line + ['\n'] })
+      and result.text.bytes == lines.flat_map(line => if line_kind.has_first_word(line, "flag") {
+        []
+      } else {
+        line + ['\n']
+      })
   }
 
-  if lines.first() is some(heading) and exercise.is_heading(heading) {
+  if lines.first() is some(heading) and line_kind.is_heading(heading) {
     rewrite_exercise(lines, line_number, by, grades, reach) catch wrong {
       left_out("'{heading.trim().utf8_lossy()}'", wrong)
     }
