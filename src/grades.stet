@@ -11,17 +11,30 @@ pub data Grade { range: Range, keys: KeyList = :unlimited }
 pub type Grades { by_name: Map<Text, Grade> }
   claim every _, grade in @by_name { grade.range.is_written() }
 
-// This file has no music, so anything may follow a comment's #.
-fn is_comment_or_blank(line: Str) -> Bool { line.is_blank() or line.trim_start().starts_with("#") }
+// Blank lines and comments are skipped. This file has no music, so anything may follow a #.
+fn is_skipped(line: Str) -> Bool { line.is_blank() or line.trim_start().starts_with("#") }
 
-fn parse_range(words: [Str]) -> (Text, Range)? {
+// `key_words` are those that follow the word "keys", if the line has it.
+data GradeLine { name: Str, range: Range, key_words: [Str]? }
+
+// As in "grade 1 E3 C5".
+const words_in_a_range = 4
+
+fn parse_line(words: [Str]) -> GradeLine? {
   ["grade", name, lowest, highest, ..] = words else return none
-  if words.size > 4 and words[4] != "keys" { return none }
+  rest = words[words_in_a_range..]
+  key_words: [Str]? = match rest {
+    [] => none
+    ["keys", ..] => rest[1..]
+    else => return none
+  }
 
-  (
-    name,
-    Range { lowest: try notation.parse_pitch(lowest), highest: try notation.parse_pitch(highest) },
-  )
+  range = Range {
+    lowest: try notation.parse_pitch(lowest),
+    highest: try notation.parse_pitch(highest),
+  }
+
+  GradeLine { name, range, key_words }
 }
 
 // The keys are just those that the words name.
@@ -56,7 +69,7 @@ fn parse_keys(words: [Str], line_number: Int) -> KeyList {
 // The line starts with "grade", this grade, the range's lowest note and its highest.
 spec fn gives(line: [u8], grade_name: Str, range: Range) -> Bool {
   line.utf8() is some(text)
-    and not is_comment_or_blank(text)
+    and not is_skipped(text)
     and text.words().list() is ["grade", name, lowest, highest, ..]
     and name == grade_name
     and notation.parse_pitch(lowest) == range.lowest
@@ -67,7 +80,7 @@ spec fn gives(line: [u8], grade_name: Str, range: Range) -> Bool {
 spec fn lists(line: [u8], grade_name: Str, keys: KeyList) -> Bool {
   text = line.utf8() else return false
   words = text.words().list()
-  not is_comment_or_blank(text)
+  not is_skipped(text)
     and words.get(1) == grade_name
     and if words.size > 4 { names(words[5..], keys) } else { keys is :unlimited }
 }
@@ -95,10 +108,10 @@ pub fn parse(lines: [List<u8>]) -> Grades {
   for index, bytes in lines {
     line_number = index + 1
     line = mistake.line_text(bytes, line_number)
-    if is_comment_or_blank(line) { continue }
+    if is_skipped(line) { continue }
 
     words = line.words().list()
-    (name, range) = parse_range(words)
+    GradeLine { name, range, key_words } = parse_line(words)
       else fail Mistake { line_number, message: "expected a range such as 'grade 1 E3 C5'" }
     if range.lowest.semitone() > range.highest.semitone() {
       fail Mistake { line_number, message: "the lowest note has to come first" }
@@ -108,7 +121,11 @@ pub fn parse(lines: [List<u8>]) -> Grades {
       fail Mistake { line_number, message: "grade {name} already has a range" }
     }
 
-    keys: KeyList = if words.size > 4 { parse_keys(words[5..], line_number) } else { :unlimited }
+    keys: KeyList = match key_words {
+      some(listed) => parse_keys(listed, line_number)
+      none => :unlimited
+    }
+
     by_name[name] = Grade { range, keys }
   }
 
