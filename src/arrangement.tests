@@ -1,9 +1,12 @@
+import ./accidentals
+import ./checking
 import ./samples
-import ./pitch { Pitch }
 
 fn up(name: Str, words: Str, lowest: Str, highest: Str) -> Arrangement {
   grade = Grade { range: samples.range_of(lowest, highest) }
-  arrange(samples.page(words), samples.interval_up(name), grade, 0)
+  music = samples.music(words)
+  if checking.find_fault(samples.page(words), music) is not none { panic("a fault") }
+  arrange(music, samples.interval_up(name), grade, 0)
 }
 
 test "accidentals are worked out again for the new key" {
@@ -19,18 +22,6 @@ test "the whole page drops an octave to fit" {
 test "a page that can't fit stays at the named interval" {
   expect up("P5", "C:major C4 D5", "C4", "C5")
     == Arrangement { page: samples.page("G:major G4 A5"), octaves: none }
-}
-
-test "a broken tie is refused" {
-  expect up("P1", "C:major C4~ D4", "C4", "C5") fails BrokenTie { at: 1, is_on_repeat: false }
-  expect up("P1", "C:major C4~ r C4", "C4", "C5") fails BrokenTie { at: 1, is_on_repeat: false }
-  expect up("P1", "C:major C4~ C4~ |", "C4", "C5") fails BrokenTie { at: 2, is_on_repeat: false }
-}
-
-test "of a tie that's broken at once and one that a repeat breaks, the earlier is named" {
-  expect up("P1", "C4 D4~ :| D4~ E4", "C4", "C5") fails BrokenTie { at: 1, is_on_repeat: true }
-  expect up("P1", "C4~ D4~ :| D4", "C4", "C5") fails BrokenTie { at: 0, is_on_repeat: false }
-  expect up("P1", "C4 C4~ :|", "C4", "C5") fails BrokenTie { at: 1, is_on_repeat: false }
 }
 
 fn expect_up_a_tone(words: Str, expected: Str) {
@@ -54,17 +45,6 @@ test "a passage's first note has an accidental if any sign that leads back calls
 
 test "a tie into a respelled key can call for an accidental that the input didn't need" {
   expect_up_a_tone("B:major F4~ F#:major |: F4 :|", "C#:major G4~ Ab:major |: G#4 :|")
-}
-
-test "a note with two pitches is refused, whether or not the new key could show both" {
-  (words, at) = each(
-    ("C:major F#4~ |: F4 A4 :|", 3),
-    ("C:major |: F4 F#4~ :| F4", 2),
-    ("G:major F4~ C:major |: F4 :|", 4),
-    ("C:major F##4~ |: F4 :|", 3),
-    ("B:major Fn4~ F#:major |: F4 :|", 4),
-  )
-  expect up(each("P1", "A1", "M2"), words, "C3", "C6") fails TwoPitches { at }
 }
 
 // The indexes of the page with each passage written out twice, the second time in the key that it
@@ -118,15 +98,17 @@ test "a page that's written out in full is played right, or else is refused" {
         music = performed(samples.page(words))
         is_broken = ties.find_broken(music) is not none
         changed = first_changed(samples.page(words))
-        arranged = up("M2", words, "C3", "C6") catch refusal {
-          match refusal {
-            BrokenTie(_) => expect is_broken
-            TwoPitches(note) => expect changed == note.at
+        if checking.find_fault(samples.page(words), samples.music(words)) is some(fault) {
+          match fault.problem {
+            :broken_tie | :broken_tie_back => expect is_broken
+            :two_pitches => expect changed == fault.at
+            :long_bar(_) => panic("there's no time")
           }
 
           continue
         }
 
+        arranged = up("M2", words, "C3", "C6")
         expect not is_broken and changed is none
         expect sounds(performed(arranged.page)) == sounds(music).map(sound => sound + 2)
       }

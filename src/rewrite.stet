@@ -1,8 +1,8 @@
 // Turns the lines of one exercise into what's printed for it.
 import ./accidentals
-import ./arrangement { Arrangement, BrokenTie, TwoPitches }
-import ./bars { Overfill }
-import ./exercise { Exercise }
+import ./arrangement { Arrangement }
+import ./checking
+import ./exercise
 import ./fitting
 import ./grades { Grades }
 import ./interval { Interval }
@@ -13,9 +13,7 @@ import ./nearby { Reach }
 import ./notation
 import ./range { Range }
 import ./reading { played }
-import ./replay
 import ./score { Notehead, Symbol }
-import ./ties
 import ./timing
 
 // In rising order of how much it needs the writer's attention.
@@ -57,28 +55,6 @@ fn shift_text(arranged: Arrangement) -> Text? {
   semitones else octaves
 }
 
-fn too_long(source: Exercise, overfill: Overfill) -> Mistake {
-  Mistake {
-    line_number: source.line_numbers[overfill.at],
-    message: "the bar is too long for {overfill.time.beats}/{overfill.time.unit}",
-  }
-}
-
-fn broken_tie(source: Exercise, broken: BrokenTie) -> Mistake {
-  when = if broken.is_on_repeat { " when its passage is repeated" } else { "" }
-  Mistake {
-    line_number: source.line_numbers[broken.at],
-    message: "a tie doesn't lead to a note of the same pitch{when}",
-  }
-}
-
-fn two_pitches(source: Exercise, note: TwoPitches) -> Mistake {
-  Mistake {
-    line_number: source.line_numbers[note.at],
-    message: "a tie gives a repeated note two pitches",
-  }
-}
-
 fn rewrite_exercise(
   lines: [List<u8>],
   line_number: Int,
@@ -94,23 +70,10 @@ fn rewrite_exercise(
     message: "the ranges file has no grade {source.grade_name}",
   }
 
-  overfill = bars.find_overfill(source.page)
-  arranged = arrangement.arrange(source.page, by, grade, reach) catch refusal {
-    match refusal {
-      BrokenTie(broken) => {
-        // The earlier is reported, since a missing barline can be what broke the tie.
-        if overfill is some(found) and found.at <= broken.at { fail too_long(source, found) }
-        fail broken_tie(source, broken)
-      }
-      TwoPitches(note) => {
-        if overfill is some(found) { fail too_long(source, found) }
-        fail two_pitches(source, note)
-      }
-    }
-  }
+  music = accidentals.play(source.page)
+  if checking.find_fault(source.page, music) is some(fault) { fail fault.mistake(source) }
 
-  if overfill is some(found) { fail too_long(source, found) }
-
+  arranged = arrangement.arrange(music, by, grade, reach)
   name = source.heading.trim()
   var rewritten = Rewritten { text: "{source.heading}\n" }
   if shift_text(arranged) is some(shift) {
@@ -178,11 +141,7 @@ pub fn section(
 
   claim if is_exercise and exercise.parse(lines, line_number) returns source {
     (result.outcome == :left_out)
-      == (grades.get(source.grade_name) is none
-        or not ties.none_is_broken(played(source.page))
-        or not replay.keeps_ties_back(source.page)
-        or not timing.all_bars_fit(source.page)
-        or not replay.sounds_the_same_each_time(source.page))
+      == (grades.get(source.grade_name) is none or not checking.has_no_fault(source.page))
   }
 
   // Any other is arranged for its own grade, and printed under its heading. Between them come a
@@ -190,8 +149,8 @@ pub fn section(
   claim if is_exercise
       and exercise.parse(lines, line_number) returns source
       and grades.get(source.grade_name) is some(grade)
-      and timing.all_bars_fit(source.page)
-      and arrangement.arrange(source.page, by, grade, reach) returns arranged {
+      and checking.has_no_fault(source.page)
+      and arrangement.arrange(accidentals.play(source.page), by, grade, reach) returns arranged {
     is_in_range = any octaves: Int {
       grade.range.holds(played(source.page), by.semitones + arranged.nudge + 12 * octaves)
     }
@@ -219,7 +178,7 @@ pub fn section(
       and result.outcome != :left_out
       and exercise.parse(lines, line_number) returns source
       and grades.get(source.grade_name) is some(grade)
-      and arrangement.arrange(source.page, by, grade, reach) returns arranged {
+      and arrangement.arrange(accidentals.play(source.page), by, grade, reach) returns arranged {
     if result.outcome == :done {
       grade.range.holds(played(arranged.page), 0)
         and fitting.keeps_to(played(arranged.page), grade.keys)
@@ -237,7 +196,7 @@ pub fn section(
       and result.outcome != :left_out
       and exercise.parse(lines, line_number) returns source
       and grades.get(source.grade_name) is some(grade)
-      and arrangement.arrange(source.page, by, grade, reach) returns arranged {
+      and arrangement.arrange(accidentals.play(source.page), by, grade, reach) returns arranged {
     timing.all_bars_fit(arranged.page)
   }
 
@@ -286,8 +245,9 @@ pub proof fn nearby_only_saves(
 
   if lines.size > 0
       and exercise.parse(lines, line_number) returns source
-      and grades.get(source.grade_name) is some(grade) {
-    arrangement.nearby_only_saves(source.page, by, grade, reach)
+      and grades.get(source.grade_name) is some(grade)
+      and checking.find_fault(source.page, accidentals.play(source.page)) is none {
+    arrangement.nearby_only_saves(accidentals.play(source.page), by, grade, reach)
   }
 }
 

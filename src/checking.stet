@@ -1,0 +1,82 @@
+// Decides whether an exercise is left out, and which of its mistakes is named. Nothing here knows
+// the interval or the reach.
+import ./bars
+import ./exercise { Exercise }
+import ./mistake { Mistake }
+import ./pitch { Pitch }
+import ./reading { played }
+import ./repeats
+import ./replay
+import ./score { Notehead, Symbol, Time }
+import ./ties
+import ./timing
+
+// What can be wrong with music that has been read. A tie back leads to the start of a repeat.
+pub type Problem = long_bar(Time) | broken_tie | broken_tie_back | two_pitches
+
+fn Problem.message(self) -> Text {
+  tie = "a tie doesn't lead to a note of the same pitch"
+  match self {
+    :long_bar(time) => "the bar is too long for {time.beats}/{time.unit}"
+    :broken_tie => tie
+    :broken_tie_back => "{tie} when its passage is repeated"
+    :two_pitches => "a tie gives a repeated note two pitches"
+  }
+}
+
+// `at` is the index of the note or rest that overfills its bar, starts the tie or has two pitches.
+pub data Fault { at: Int, problem: Problem }
+
+pub fn Fault.mistake(self, source: Exercise) -> Mistake {
+  Mistake { line_number: source.line_numbers[@at], message: @problem.message() }
+}
+
+// If both are on one note, it's the first.
+fn earlier(first: Fault?, second: Fault?) -> Fault? {
+  one = first else return second
+  other = second else return first
+  if other.at < one.at { other } else { one }
+}
+
+spec fn has_no_broken_tie(page: [Symbol<Notehead>]) -> Bool {
+  ties.none_is_broken(played(page)) and replay.keeps_ties_back(page)
+}
+
+pub spec fn has_no_fault(page: [Symbol<Notehead>]) -> Bool {
+  timing.all_bars_fit(page) and has_no_broken_tie(page) and replay.sounds_the_same_each_time(page)
+}
+
+// Finds the fault to name: the earliest long bar or broken tie, or else a note with two pitches.
+pub fn find_fault(page: [Symbol<Notehead>], music: [Symbol<Pitch>]) -> Fault? {
+  proved require music == played(page)
+
+  claim never panics
+  claim (result is none) == has_no_fault(page)
+  claim if result is none { ties.keep_their_sound(music) }
+
+  // The fault that's named is there, and no tie that's broken the first time through is before it.
+  // Two pitches are only named if nothing else is wrong.
+  claim if result is some(Fault { at, problem }) {
+    0 <= at < page.size and match problem {
+      :long_bar(time) => timing.is_first_overfill(page, at, time)
+        and every before in 0..at { not ties.is_broken(music, before) }
+      :broken_tie => ties.is_first_broken(music, at)
+      :broken_tie_back => not replay.keeps_ties_back(page)
+        and every before in 0..=at { not ties.is_broken(music, before) }
+      :two_pitches =>
+        replay.has_two_pitches(page, at) and timing.all_bars_fit(page) and has_no_broken_tie(page)
+    }
+  }
+
+  jumps = repeats.find(music)
+  bar = bars.find_overfill(page).map(over => Fault { at: over.at, problem: :long_bar(over.time) })
+  tie = ties.find_broken(music).map(at => Fault { at, problem: :broken_tie })
+  back =
+    repeats.find_broken_tie_back(page, jumps).map(at => Fault { at, problem: :broken_tie_back })
+
+  // On one note the bar comes first, since a missing barline can be what broke the tie.
+  if earlier(bar, earlier(tie, back)) is some(fault) { return fault }
+
+  proof replay.first_notes_decide(page)
+  repeats.find_two_pitches(page, music, jumps).map(at => Fault { at, problem: :two_pitches })
+}
