@@ -1,7 +1,10 @@
 // Decides whether an exercise is left out, and which of its mistakes is named. Nothing here knows
 // the interval or the reach.
+import ./accidentals
+import ./arrangement
 import ./bars
 import ./exercise { Exercise }
+import ./grades { Grade, Grades }
 import ./mistake { Mistake }
 import ./pitch { Pitch }
 import ./reading { played }
@@ -26,10 +29,6 @@ fn Problem.message(self) -> Text {
 
 // `at` is the index of the note or rest that overfills its bar, starts the tie or has two pitches.
 pub data Fault { at: Int, problem: Problem }
-
-pub fn Fault.mistake(self, source: Exercise) -> Mistake {
-  Mistake { line_number: source.line_numbers[@at], message: @problem.message() }
-}
 
 // If both are on one note, it's the first.
 fn earlier(first: Fault?, second: Fault?) -> Fault? {
@@ -79,4 +78,48 @@ pub fn find_fault(page: [Symbol<Notehead>], music: [Symbol<Pitch>]) -> Fault? {
 
   proof replay.first_notes_decide(page)
   repeats.find_two_pitches(page, music, jumps).map(at => Fault { at, problem: :two_pitches })
+}
+
+// An exercise with no mistake, its own grade, and its page as it's played.
+pub data Accepted { source: Exercise, grade: read Grade, music: List<Symbol<Pitch>> }
+
+pub spec fn Accepted.is_sound(self) -> Bool {
+  @music == played(@source.page)
+    and has_no_fault(@source.page)
+    and arrangement.is_movable(@music)
+    and @grade.range.is_written()
+}
+
+// Fails with the first mistake in the text, or else a grade with no range, or else the fault that
+// `find_fault` names. `line_number` is the heading's.
+pub fn accept(lines: [List<u8>], line_number: Int, grades: Grades) -> Accepted {
+  require lines.size > 0
+
+  // An exercise is refused just if it can't be read, its grade has no range or its music has a
+  // fault. Otherwise it's given the grade that it names.
+  claim if exercise.parse(lines, line_number) fails _ { fails }
+  claim if exercise.parse(lines, line_number) returns source {
+    match grades.get(source.grade_name) {
+      some(grade) => succeeds == has_no_fault(source.page)
+        and if succeeds {
+          identical(result.source, source) and identical(result.grade, grade)
+        }
+      none => fails
+    }
+  }
+
+  claim if succeeds { result.is_sound() }
+
+  source = exercise.parse(lines, line_number)
+  grade = grades.get(source.grade_name) else fail Mistake {
+    line_number: source.grade_line_number,
+    message: "the ranges file has no grade {source.grade_name}",
+  }
+
+  music = accidentals.play(source.page)
+  if find_fault(source.page, music) is some(fault) {
+    fail Mistake { line_number: source.line_numbers[fault.at], message: fault.problem.message() }
+  }
+
+  Accepted { source, grade, music }
 }

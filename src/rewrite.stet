@@ -1,8 +1,7 @@
 // Turns the lines of one exercise into what's printed for it.
 import ./accidentals
 import ./arrangement { Arrangement }
-import ./checking
-import ./exercise
+import ./checking { Accepted }
 import ./fitting
 import ./grades { Grades }
 import ./interval { Interval }
@@ -55,25 +54,60 @@ fn shift_text(arranged: Arrangement) -> Text? {
   semitones else octaves
 }
 
+// `line_number` is the heading's.
 fn rewrite_exercise(
-  lines: [List<u8>],
+  take accepted: Accepted,
   line_number: Int,
   by: Interval,
-  grades: Grades,
   reach: Reach,
 ) -> Rewritten {
-  proved require by.is_in_bounds()
+  proved require accepted.is_sound() and by.is_in_bounds()
 
-  source = exercise.parse(lines, line_number)
-  grade = grades.get(source.grade_name) else fail Mistake {
-    line_number: source.grade_line_number,
-    message: "the ranges file has no grade {source.grade_name}",
+  spec given = old accepted
+  spec wanted = arrangement.arrange(given.music, by, given.grade, reach)
+  spec is_in_range = any octaves: Int {
+    given.grade.range.holds(given.music, by.semitones + wanted.nudge + 12 * octaves)
   }
 
-  music = accidentals.play(source.page)
-  if checking.find_fault(source.page, music) is some(fault) { fail fault.mistake(source) }
+  // It's arranged for its own grade, and printed under its heading. Between them come a flag just
+  // if no octave fits, and then another just if a key isn't allowed.
+  claim result.text == {
+    grade_name = given.source.grade_name
+    range_flag = if is_in_range {
+      ""
+    } else {
+      "flag {range_reason(wanted.page, grade_name, given.grade.range)}\n"
+    }
 
+    key_flag = match wanted.unlisted {
+      some(unlisted) => "flag {key_reason(unlisted, grade_name)}\n"
+      none => ""
+    }
+
+    "{given.source.heading}\n{range_flag}{key_flag}{notation.page_text(wanted.page)}"
+  }
+
+  claim result.outcome == if is_in_range and wanted.unlisted is none { :done } else { :flagged }
+
+  // With no flag for its range it's in range, and with no flag at all it's in its keys too.
+  claim if is_in_range { given.grade.range.holds(played(wanted.page), 0) }
+  claim if result.outcome == :done { fitting.keeps_to(played(wanted.page), given.grade.keys) }
+
+  // It isn't flagged if a spelling, an octave or a nearby key would fit.
+  claim if result.outcome == :flagged {
+    every nudge in -reach..=reach {
+      every octaves: Int {
+        not fitting.fits(given.music, given.grade, by.semitones + nudge, octaves)
+      }
+    }
+  }
+
+  // No page is printed with a bar that's too long.
+  claim timing.all_bars_fit(wanted.page)
+
+  Accepted { source, grade, music } = take accepted
   arranged = arrangement.arrange(music, by, grade, reach)
+
   name = source.heading.trim()
   var rewritten = Rewritten { text: "{source.heading}\n" }
   if shift_text(arranged) is some(shift) {
@@ -133,71 +167,13 @@ pub fn section(
   claim never panics
   claim terminates
 
-  // An exercise is left out just if it can't be read, its grade has no range, a tie is broken, a
-  // bar is too long or a note would change on a repeat.
-  claim if is_exercise and exercise.parse(lines, line_number) fails _ {
+  // An exercise is left out if it isn't accepted, and otherwise it's rewritten.
+  claim if is_exercise and checking.accept(lines, line_number, grades) fails _ {
     result.outcome == :left_out
   }
 
-  claim if is_exercise and exercise.parse(lines, line_number) returns source {
-    (result.outcome == :left_out)
-      == (grades.get(source.grade_name) is none or not checking.has_no_fault(source.page))
-  }
-
-  // Any other is arranged for its own grade, and printed under its heading. Between them come a
-  // flag just if no octave fits, and then another just if a key isn't allowed.
-  claim if is_exercise
-      and exercise.parse(lines, line_number) returns source
-      and grades.get(source.grade_name) is some(grade)
-      and checking.has_no_fault(source.page)
-      and arrangement.arrange(accidentals.play(source.page), by, grade, reach) returns arranged {
-    is_in_range = any octaves: Int {
-      grade.range.holds(played(source.page), by.semitones + arranged.nudge + 12 * octaves)
-    }
-
-    range_flag = if is_in_range {
-      ""
-    } else {
-      "flag {range_reason(arranged.page, source.grade_name, grade.range)}\n"
-    }
-
-    key_flag = match arranged.unlisted {
-      some(unlisted) => "flag {key_reason(unlisted, source.grade_name)}\n"
-      none => ""
-    }
-
-    result.text == "{source.heading}\n{range_flag}{key_flag}{notation.page_text(arranged.page)}"
-      and result.outcome
-        == (if is_in_range and arranged.unlisted is none { :done } else { :flagged })
-      and if is_in_range { grade.range.holds(played(arranged.page), 0) }
-  }
-
-  // One that's printed with no flag is in its grade's range and keys. None is flagged if a
-  // spelling, an octave or a nearby key would fit.
-  claim if is_exercise
-      and result.outcome != :left_out
-      and exercise.parse(lines, line_number) returns source
-      and grades.get(source.grade_name) is some(grade)
-      and arrangement.arrange(accidentals.play(source.page), by, grade, reach) returns arranged {
-    if result.outcome == :done {
-      grade.range.holds(played(arranged.page), 0)
-        and fitting.keeps_to(played(arranged.page), grade.keys)
-    } else {
-      every nudge in -reach..=reach {
-        every octaves: Int {
-          not fitting.fits(played(source.page), grade, by.semitones + nudge, octaves)
-        }
-      }
-    }
-  }
-
-  // No page is printed with a bar that's too long.
-  claim if is_exercise
-      and result.outcome != :left_out
-      and exercise.parse(lines, line_number) returns source
-      and grades.get(source.grade_name) is some(grade)
-      and arrangement.arrange(accidentals.play(source.page), by, grade, reach) returns arranged {
-    timing.all_bars_fit(arranged.page)
+  claim if is_exercise and checking.accept(lines, line_number, grades) returns accepted {
+    result == rewrite_exercise(accepted, line_number, by, reach)
   }
 
   // Nothing is flagged or left out in silence, and nothing is printed in part.
@@ -218,9 +194,11 @@ pub fn section(
   }
 
   if lines.first() is some(heading) and line_kind.is_heading(heading) {
-    rewrite_exercise(lines, line_number, by, grades, reach) catch wrong {
-      left_out("'{heading.trim().utf8_lossy()}'", wrong)
+    accepted = checking.accept(lines, line_number, grades) catch wrong {
+      return left_out("'{heading.trim().utf8_lossy()}'", wrong)
     }
+
+    rewrite_exercise(accepted, line_number, by, reach)
   } else {
     copy_preamble(lines, line_number) catch wrong {
       left_out("all before the first exercise", wrong)
@@ -243,11 +221,8 @@ pub proof fn nearby_only_saves(
 
   claim within == without or (without.outcome == :flagged and within.outcome == :done)
 
-  if lines.size > 0
-      and exercise.parse(lines, line_number) returns source
-      and grades.get(source.grade_name) is some(grade)
-      and checking.find_fault(source.page, accidentals.play(source.page)) is none {
-    arrangement.nearby_only_saves(accidentals.play(source.page), by, grade, reach)
+  if lines.size > 0 and checking.accept(lines, line_number, grades) returns accepted {
+    arrangement.nearby_only_saves(accepted.music, by, accepted.grade, reach)
   }
 }
 
