@@ -79,6 +79,8 @@ fn Player.play(edit self, symbol: Symbol<Notehead>) -> Symbol<Pitch> {
 // Works out the pitch of each note on a page.
 pub fn play(page: [Symbol<Notehead>]) -> List<Symbol<Pitch>> {
   claim result == reading.played(page)
+
+  // Rule 3: in the input too, an accidental lasts until its bar ends.
   claim reading.accidentals_last_the_bar(page)
 
   var player = Player {}, music = List<Symbol<Pitch>>()

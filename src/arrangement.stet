@@ -1,4 +1,5 @@
-// Rewrites one printed page for another instrument. The claims here are the program's main rules.
+// Writes one exercise's music as a page for another instrument. The claims here are the program's
+// main rules. Wherever a claim's comment gives a rule's number, it's from NOTES.md.
 import ./fitting
 import ./grades { Grade }
 import ./interval { Interval, Nudge }
@@ -41,31 +42,54 @@ pub fn arrange(
 
   claim never panics
 
-  // No note changes on a repeat.
+  spec heard = played(result.page)
+  spec added_octaves = result.octaves else 0
+  spec nudged = interval.semitones + result.nudge
+
+  // --- Sound ---
+
+  // Rule 1: every note moves by the same number of semitones, which is within reach of the interval
+  // but for whole octaves. Each key moves with them, and keeps its mode.
+  // Rule 2: rhythms, rests, ties and barlines are unchanged.
+  // Rule 6: no key has more than seven sharps or flats.
+  claim transposition.is_moved(music, heard, nudged + 12 * added_octaves)
+  claim result.nudge.abs() <= reach
+
+  // Rule 4: tied notes have one pitch and one spelling.
+  claim ties.keep_their_spelling(heard)
+
+  // Rule 5: no note changes on a repeat. So a tie back that was sound in the input still is.
   claim replay.sounds_the_same_each_time(result.page)
 
-  claim if succeeds {
-    semitones = interval.semitones + result.nudge + 12 * (result.octaves else 0)
-    transposition.is_moved(music, played(result.page), semitones)
-  }
+  // --- Spelling ---
 
-  claim if succeeds {
-    octaves = result.octaves else 0
-    spelling.follows_the_interval(
-      music,
-      played(result.page),
-      interval.steps + 7 * octaves,
-      interval.semitones + 12 * octaves,
-      result.nudge,
-      grade.keys,
-    )
-  }
+  // Each key has the signature that the interval and the grade call for, and its notes go with it.
+  claim spelling.follows_the_interval(
+    music,
+    heard,
+    interval.steps + 7 * added_octaves,
+    interval.semitones + 12 * added_octaves,
+    result.nudge,
+    grade.keys,
+  )
 
-  claim spelling.keeps_the_scale(music, played(result.page))
-  claim ties.keep_their_spelling(played(result.page))
-  claim replay.has_just_the_needed_accidentals(result.page)
+  // A note of the scale stays in the scale.
+  claim spelling.keeps_the_scale(music, heard)
+
+  // --- Accidentals ---
+
+  // Rule 3: `heard` is what a player makes of the page, so the claims above say that they play the
+  // right notes. They do so if they keep each accidental until its bar ends, and also if they take
+  // a new key to cancel it.
   claim reading.accidentals_last_the_bar(result.page)
   claim reading.reads_the_same_if_keys_cancel(result.page)
+
+  // A note has an accidental just if it needs one, the first time through or on a repeat.
+  claim replay.has_just_the_needed_accidentals(result.page)
+
+  // --- Bars ---
+
+  // Rule 8: the bars fit just if those of the music's own page did.
   claim every page: List<Symbol<Notehead>> {
     if played(page) == music {
       timing.all_bars_fit(result.page) == timing.all_bars_fit(page)
@@ -74,33 +98,36 @@ pub fn arrange(
     timing.same_bars_fit(page, result.page)
   }
 
-  claim if result.octaves is not none { grade.range.holds(played(result.page), 0) }
+  // --- Range and keys ---
+
+  // Rule 7: if an octave is picked, every note is in range. If any fits, the nearest is picked.
+  claim if result.octaves is not none { grade.range.holds(heard, 0) }
   claim every other: Int {
-    if grade.range.holds(music, interval.semitones + result.nudge + 12 * other) {
+    if grade.range.holds(music, nudged + 12 * other) {
       result.octaves is some(octaves) and octaves.abs() <= other.abs()
     }
   }
 
-  claim if succeeds {
-    match result.unlisted {
-      some(signature) => fitting.is_first_unlisted(played(result.page), grade.keys, signature)
-      none => fitting.keeps_to(played(result.page), grade.keys)
-    }
+  // Rule 7: every key is allowed, or else the first that isn't is named.
+  claim match result.unlisted {
+    some(signature) => fitting.is_first_unlisted(heard, grade.keys, signature)
+    none => fitting.keeps_to(heard, grade.keys)
   }
 
-  // It only leaves the named interval to fit. If anything in reach fits, it takes the best.
-  claim if succeeds {
-    result.nudge.abs() <= reach and if result.is_flagged() { result.nudge == 0 }
+  // --- Nearby keys ---
+
+  // It only leaves the named interval to fit.
+  claim if result.is_flagged() {
+    result.nudge == 0
+  } else {
+    fitting.fits(music, grade, nudged, added_octaves)
   }
 
-  claim if not result.is_flagged() {
-    fitting.fits(music, grade, interval.semitones + result.nudge, result.octaves else 0)
-  }
-
+  // Rule 7: if anything in reach fits, there's no flag, and it takes the best.
   claim every nudge in -reach..=reach {
     every octaves: Int {
       if fitting.fits(music, grade, interval.semitones + nudge, octaves) {
-        chosen = (Int(result.nudge), result.octaves else 0)
+        chosen = (Int(result.nudge), added_octaves)
         not result.is_flagged()
           and fitting.is_as_good(music, interval, grade.keys, chosen, (nudge, octaves))
       }
@@ -126,7 +153,7 @@ pub fn arrange(
   Arrangement { page: engraved, nudge, octaves, unlisted: grade.keys.first_unlisted(moved) }
 }
 
-// A nearby key is only taken to save a page from its flag.
+// Rule 10: a nearby key is only taken to save a page from its flag.
 pub proof fn nearby_only_saves(
   music: List<Symbol<Pitch>>,
   interval: Interval,

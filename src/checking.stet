@@ -50,11 +50,18 @@ pub fn find_fault(page: [Symbol<Notehead>], music: [Symbol<Pitch>]) -> Fault? {
   proved require music == played(page)
 
   claim never panics
+
+  // Rule 4: a page with a broken tie has a fault, even if that tie leads back at a repeat.
+  // Rule 5: so does one with a note that would change on a repeat.
+  // Rule 8: so does one with a bar that's too long. No other page has one.
   claim (result is none) == has_no_fault(page)
+
+  // A page with no fault has the sound ties that `arrange` needs.
   claim if result is none { ties.keep_their_sound(music) }
 
-  // The fault that's named is there, and no tie that's broken the first time through is before it.
-  // Two pitches are only named if nothing else is wrong.
+  // Rule 8: a bar is only called too long if it is, and so it is with the other faults. No tie
+  // that's broken the first time through is passed over, and two pitches are only named if nothing
+  // else is wrong.
   claim if result is some(Fault { at, problem }) {
     0 <= at < page.size and match problem {
       :long_bar(time) => timing.is_first_overfill(page, at, time)

@@ -86,6 +86,8 @@ fn print_section(
 ) -> u8 {
   proved require by.is_in_bounds()
   spec wanted = rewrite.section(lines, line_number, by, grades, reach)
+
+  // Rule 9: its text is printed and its messages are reported, and its exit code says how it went.
   claim if succeeds { io.printed() == wanted.text.bytes }
   claim if succeeds {
     every message in wanted.messages { report(message: message) called }
@@ -131,8 +133,8 @@ spec fn is_one_section(lines: [List<u8>]) -> Bool {
 fn transpose_all(path: Path?, by: Interval, grades: Grades, reach: Reach) -> u8 {
   proved require by.is_in_bounds()
 
-  // Each section takes up where the one before it ended, and the last ends with the input. So no
-  // line is lost, repeated or misnumbered.
+  // Rule 9: each section takes up where the one before it ended, and the last ends with the input.
+  // So no line is lost, repeated or misnumbered.
   claim before print_section(lines, first) {
     is_printed_up_to(first)
       and 0 <= first - 1 <= lines_read().size - lines.size
@@ -189,8 +191,8 @@ fn main() -> u8 {
   claim never uses print_section except [transpose_all]
   claim transpose_all.calls.size <= 1
 
-  // The interval is the one that was named, in the direction and with the reach that were asked
-  // for.
+  // Rule 1: the interval is the one that was named, in the direction and with the reach that were
+  // asked for.
   claim before transpose_all(_, by, grades, reach) {
     last read_grades returned found
       and identical(found, grades)
@@ -203,8 +205,9 @@ fn main() -> u8 {
       }
   }
 
-  // The exit code is the sections' highest. If any may be missing, it's 2 or more, and there's a
-  // message unless the output's reader has gone. `--help` counts as a failure of `cli.read`.
+  // Rule 9: the exit code is the sections' highest. If any may be missing, it's 2 or more, and
+  // there's a message unless the output's reader has gone. `--help` counts as a failure of
+  // `cli.read`.
   claim every transpose_all returned code { result == code }
   claim transpose_all returned _
     or cli.read failed _

@@ -87,13 +87,14 @@ fn rewrite_exercise(
     "{given.source.heading}\n{range_flag}{key_flag}{notation.page_text(wanted.page)}"
   }
 
+  // Rule 7: it counts as flagged just if it has one of those flags.
   claim result.outcome == if is_in_range and wanted.unlisted is none { :done } else { :flagged }
 
-  // With no flag for its range it's in range, and with no flag at all it's in its keys too.
+  // Rule 7: with no flag for its range it's in range, and with none at all it's in its keys too.
   claim if is_in_range { given.grade.range.holds(played(wanted.page), 0) }
   claim if result.outcome == :done { fitting.keeps_to(played(wanted.page), given.grade.keys) }
 
-  // It isn't flagged if a spelling, an octave or a nearby key would fit.
+  // Rule 7: it isn't flagged if a spelling, an octave or a nearby key would fit.
   claim if result.outcome == :flagged {
     every nudge in -reach..=reach {
       every octaves: Int {
@@ -102,7 +103,7 @@ fn rewrite_exercise(
     }
   }
 
-  // No page is printed with a bar that's too long.
+  // Rule 8: no page is printed with a bar that's too long.
   claim timing.all_bars_fit(wanted.page)
 
   Accepted { source, grade, music } = take accepted
@@ -126,6 +127,10 @@ fn rewrite_exercise(
 
   rewritten.text.add(notation.page_text(arranged.page))
   rewritten
+}
+
+spec fn as_copied(line: [u8]) -> [u8] {
+  if line_kind.has_first_word(line, "flag") { [] } else { line + ['\n'] }
 }
 
 // Only comments and flags may come before the first exercise.
@@ -163,7 +168,7 @@ pub fn section(
   require 0 <= line_number <= 1 << 62
   spec is_exercise = lines.size > 0 and line_kind.is_heading(lines[0])
 
-  // No text can crash it or hang it, which would lose the exercises that follow.
+  // Rule 9: no text can crash it or hang it, which would lose the exercises that follow.
   claim never panics
   claim terminates
 
@@ -176,7 +181,7 @@ pub fn section(
     result == rewrite_exercise(accepted, line_number, by, reach)
   }
 
-  // Nothing is flagged or left out in silence, and nothing is printed in part.
+  // Rule 9: nothing is flagged or left out in silence, and nothing is printed in part.
   claim if result.outcome != :done {
     result.messages.first() is some(message) and message.size > 0
   }
@@ -185,12 +190,7 @@ pub fn section(
 
   // What's before the first exercise is all copied but for its flags, unless it's left out.
   claim if not is_exercise and result.outcome != :left_out {
-    result.outcome == :done
-      and result.text.bytes == lines.flat_map(line => if line_kind.has_first_word(line, "flag") {
-        []
-      } else {
-        line + ['\n']
-      })
+    result.outcome == :done and result.text.bytes == lines.flat_map(line => as_copied(line))
   }
 
   if lines.first() is some(heading) and line_kind.is_heading(heading) {
@@ -206,7 +206,7 @@ pub fn section(
   }
 }
 
-// Nearby keys change nothing, not even a message, unless they save an exercise from its flag.
+// Rule 10: nearby keys change nothing, not even a message, unless they save a flag.
 pub proof fn nearby_only_saves(
   lines: [List<u8>],
   line_number: Int,
@@ -226,7 +226,7 @@ pub proof fn nearby_only_saves(
   }
 }
 
-// What's left out for one interval and reach is left out for every other.
+// Rule 10: what's left out for one interval and reach is left out for every other.
 pub proof fn left_out_regardless(
   lines: [List<u8>],
   line_number: Int,
