@@ -1,15 +1,42 @@
 # transpose
 
-Rewrites sight-reading exercises for an instrument in another key. It moves every note by a named
-interval, works out the accidentals again bar by bar, and picks an octave that fits the exercise's
-grade. It flags an exercise that's outside its grade's range or keys, and can try nearby keys first.
-It holds one exercise at a time, so the input can be any length.
+This command rewrites sight-reading exercises for an instrument in another key, so that a syllabus
+writer can reuse them. It moves every note by a named interval, works out the accidentals again bar
+by bar, and picks an octave that fits the exercise's grade. It flags an exercise that's outside its
+grade's range or keys, and can try nearby keys first. It holds one exercise at a time, so the input
+can be any length.
 
-    stet build
+## Running it
+Build it with `stet build`, which writes tmp/main. Then run this from the project's folder, to move
+a flute exercise up a major second for a clarinet:
+
+```sh
+tmp/main up M2 --ranges examples/clarinet.ranges <<'END'
+exercise Morning Walk
+grade 2
+key F major
+time 3/4
+F4/4 A4/4 Bn4/4 | C5/2 B4/4 | A4/2. ||
+END
+```
+
+It prints the exercise in G major, where the B natural has become a C sharp:
+
+```text
+exercise Morning Walk
+grade 2
+key G major
+time 3/4
+G4/4 B4/4 C#5/4 | D5/2 C5/4 | B4/2. ||
+```
+
+The exercises can also come from a file:
+
     tmp/main up M2 --ranges examples/clarinet.ranges examples/flute.txt
 
-That prints [examples/clarinet.txt](examples/clarinet.txt), and exits with 1 because the last
-exercise is flagged. With no file, it reads standard input.
+That turns [examples/flute.txt](examples/flute.txt) into
+[examples/clarinet.txt](examples/clarinet.txt), and exits with 1 because the last exercise is too
+wide for its grade, and is flagged.
 
 - **The interval** is `up` or `down`, and then a quality and a number, as in `M2`, `m3`, `P5`, `A4`,
   `d5` or `M13`. Up to a fifteenth it can be in words, as in `major-second` or `perfect-octave`.
@@ -148,96 +175,42 @@ Standard error gives the line number of each flag and mistake. Any line of the i
 with the word `flag` is dropped, since the range and the keys are judged again.
 
 ## What's proved, and what's tested
-The proofs about music start once an exercise's text has been read as notes, keys and barlines, and
-stop before those are written as text again. Reading and writing are only tested.
+`stet prove` checks the proofs, and `stet test --scripts` runs the tests. The proofs about music
+start once an exercise's text has been read as notes, keys and barlines, and stop before those are
+written as text again. Within those bounds, all of this is proved:
 
-**The music.** These are proved for every exercise that's printed. The claims are on `arrange`, in
-src/arrangement.stet. src/reading.stet has the rules by which they read a page, src/replay.stet
-those for going back at a repeat, and src/fitting.stet those for fitting a grade.
+- **The music is the same.** Every note and key moves by the same number of semitones: the
+  interval's, plus whole octaves, and at most `--nearby`'s number more or fewer. Rhythms, rests,
+  ties and barlines don't change. Tied notes keep one pitch, and no note changes on a repeat.
+- **It's spelled properly.** No key has more than seven sharps or flats, and notes are spelled to
+  suit their key. An accidental lasts until its bar ends, and one is printed just where a player
+  could misread the note, or where the note differs from the bar's last on its line or space.
+- **It fits its grade, or it's flagged.** An exercise with no flag is in the range and the keys that
+  the ranges file gives its grade. None is flagged if a spelling, an octave or a nearby key would
+  fit, and the best fit is taken. `--nearby` changes nothing, except to save a flag.
+- **Only a mistake loses an exercise.** It's left out just when its text is refused, its grade has
+  no range, a bar is too long, a tie is broken or a note would change on a repeat. That never
+  depends on the interval or on `--nearby`.
+- **Nothing is lost in silence.** Unless reading or writing fails, each exercise is handled once and
+  in order. One that's flagged or left out gets a message and a failing exit code. No text can crash
+  or hang the rewriting of an exercise, short of running out of memory.
 
-- Read by its key signatures, accidentals and ties, every note has moved by the same number of
-  semitones: the interval's, plus whole octaves, and at most `--nearby`'s number more or fewer.
-- Rhythms, rests, ties and barlines are unchanged, and so each repeat sign keeps its place.
-- Tied notes have one pitch and one spelling.
-- Each key has moved by as many semitones as the notes, keeps its mode, and has at most seven sharps
-  or flats. At the named interval it's respelled only if it would have had more, or if just its
-  other spelling is listed. A nearby key has its plainest allowed spelling.
-- Each note has moved by as many letters as its key, or to the nearest letter that needs no triple
-  sharp or flat, and a note of the scale stays in the scale. A note that a tie leads to keeps the
-  tie's spelling instead.
-- In the input and in the output, each accidental lasts until the barline or the next accidental on
-  its line or space, even if the key changes first.
-- The output reads the same to a player who takes a new key to cancel accidentals.
-- A note has an accidental just when a player would misread it without one, or when it differs from
-  the bar's last note on that line or space. That counts a player who takes a new key to cancel
-  accidentals, and one who comes back to the note on a repeat.
-- If any octave fits the range, the nearest is picked, and every note is then in range.
-- If any key within `--nearby`'s reach fits the grade, the best is taken, in the order given under
-  "Nearby keys".
-- The letters have the keyboard's semitones, and signatures have their sharps and flats in the
-  usual order.
+The main claims are in src/arrangement.stet, src/checking.stet, src/rewrite.stet and src/main.stet.
+Their comments name the rules of [NOTES.md](NOTES.md), so a search of src/ for `Rule 7` finds the
+claims for that rule.
 
-**Repeats.** These claims are on `arrange` too.
+The rest is only tested, by examples, by reading generated pages back from their text, and by
+comparing the whole command with a separate model on generated books of exercises:
 
-- In an exercise that's printed, every note sounds the same each time it's played, in the input and
-  in the output. That covers the whole of each passage, so on a repeat too every note is moved, and
-  is in range if it was the first time.
-- If an exercise is refused for two pitches, the note that's named does have two.
-- A tie that leads back to a passage's first note must have its sound, though not its spelling.
-  Otherwise the exercise is left out for a broken tie.
-- With no `:|` or `:|:`, none of this adds a note, an accidental or a mistake. That claim is on
-  `add_nothing_without_repeats`.
-
-**Bars.** These claims are on `find_overfill`, in src/bars.stet, and on `section`, in
-src/rewrite.stet. src/timing.stet has their rules.
-
-- Lengths add up exactly, however large the time signature's numbers are.
-- A bar is found to be too long just when "Bars that are too long" says so. In the first such bar,
-  it finds the note or rest that overfills it, and the right time signature.
-- An exercise that's printed has no bar that's too long.
-
-**Each exercise.** These claims are on `section`, in src/rewrite.stet, and on `parse` in
-src/exercise.stet and src/grades.stet.
-
-- It's judged by the range and the keys that the ranges file gives for the grade on its own `grade`
-  line.
-- It's printed with no flag only if every key is allowed and every note is in range. It's never
-  flagged if a permitted spelling, octave or nearby key would fit.
-- A flagged exercise has a `flag` line for its range just when no octave fits at the named interval.
-  Next it has one for its first key that isn't allowed, if there's such a key.
-- `--nearby` changes neither its text nor its messages, except to save it from a flag. That claim is
-  on `nearby_only_saves`.
-- It's left out just when its text is refused, its grade has no range, a bar is too long, a tie is
-  broken, or a note would sound different on a repeat. A tie is broken if it leads to another sound,
-  to a rest or to nothing. Which text is refused is only tested.
-- Whether it's left out never depends on the interval or on `--nearby`. That claim is on
-  `left_out_regardless`.
-- If it's flagged or left out, there's a message. If it's left out, none of it is printed.
-- No text can crash or hang its rewriting, short of running out of memory.
-
-**The command.** These claims are in src/main.stet.
-
-- Once it starts on the input, it only stops early if reading or writing fails. The input is cut at
-  its headings with no line lost or repeated. Each exercise is rewritten once and in order, its text
-  is printed, and its messages are reported.
-- Each line of the input loses every CR at its end before it's rewritten.
-- Every exercise gets the same interval, in the direction that was asked for, and the same
-  `--nearby`.
-- The exit code is the highest that any exercise calls for. If the command line is accepted but the
-  run stops early, it's 2 or more, and there's a message unless the output's reader has gone.
-
-**Only tested,** by examples, by reading generated pages back from their text, and by comparing the
-whole command with a separate model on generated books of exercises:
-
-- reading and writing the notation, which lines are headings, comments or flags, and that correct
-  text is accepted. So it's only tested that each note in an exercise's text is read, and that each
-  is written out.
-- what the names of intervals, keys, lengths, times and a range's notes mean, and which ranges files
-  are refused
-- the words and line numbers of messages and flags, which mistake a message names, that a change of
-  octave, a nearby key and a second flag each get a message, and that messages reach standard error
-- that a correct command line is accepted and a wrong `--nearby` isn't, and that the right files are
-  read as lines
-- that each exercise is printed before the next is read to its end
-- that nothing outside the rewriting of an exercise crashes. There, arithmetic and indexes that
-  aren't proved safe are checked as it runs, as is the limit of 2^62 on a line's number.
+- Reading and writing the notation are only tested. That includes which lines are headings, comments
+  or flags, which text is refused, and that each note is read and written out.
+- So are the meanings of the names of intervals, keys, lengths, times and a range's notes, and which
+  command lines and ranges files are refused.
+- So are the words and line numbers of messages and flags, which of several mistakes is named, and
+  that messages reach standard error. The messages for a change of octave, a nearby key and a second
+  flag are only tested too.
+- It's only tested that the right files are read as lines, and that each exercise is printed before
+  the next is read to its end.
+- It's only tested that nothing outside the rewriting of an exercise crashes. There, arithmetic and
+  indexes that aren't proved safe are checked as it runs, as is the limit of 2^62 on a line's
+  number.

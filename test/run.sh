@@ -1,5 +1,5 @@
 #!/bin/sh
-# Runs the built program, $PROGRAM, on the files in examples/.
+# Runs the built program, $PROGRAM, on the files in examples/ and on README.md's first example.
 set -eu
 examples=$(dirname "$0")/../examples
 
@@ -17,6 +17,15 @@ expect_exit() {
 
 to_clarinet() { "$PROGRAM" up M2 --ranges "$examples/clarinet.ranges" "$@"; }
 to_full_disk() { to_clarinet "$examples/flute.txt" > /dev/full; }
+
+# Prints the block of README.md that's fenced as $1.
+readme_block() { sed -n "/^\`\`\`$1\$/,/^\`\`\`\$/p" "$examples/../README.md" | sed '1d;$d'; }
+
+readme_block sh | sed 's|tmp/main|"$PROGRAM"|; s|examples/|"$1"/|' > example.sh
+expect_exit 0 sh example.sh "$examples"
+test -s out
+test ! -s err
+readme_block text | diff - out
 
 expect_exit 1 to_clarinet "$examples/flute.txt"
 diff "$examples/clarinet.txt" out
