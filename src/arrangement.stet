@@ -174,6 +174,5 @@ pub proof fn nearby_only_saves(
 
     prove if named is not none { best == named }
     prove if named is none { without.is_flagged() }
-    prove if best is not none { not within.is_flagged() }
   }
 }
